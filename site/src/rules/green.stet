@@ -67,8 +67,9 @@ pub data Spot { x: Int, y: Int }
 
 pub fn Spot.vector(self) -> Vector { Vector { x: F64(@x), y: F64(@y) } }
 
+// This rounds down, so that the spot is in the same cell as the point.
 pub fn spot_near(point: Vector) -> Spot {
-  Spot { x: point.x.round().to_int_clamped(), y: point.y.round().to_int_clamped() }
+  Spot { x: point.x.floor().to_int_clamped(), y: point.y.floor().to_int_clamped() }
 }
 
 pub data Green { tiles: [Tile; cell_count], tee: Cell, cup: Cell }
