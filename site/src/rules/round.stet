@@ -1,0 +1,81 @@
+// A round is five balls on five greens, and the card of the strokes that have been played.
+import ./green { Green, Spot }
+import ./rolling
+import ./stroke { Stroke }
+
+pub const ball_count = 5
+
+// The first stroke on the card is number 1.
+pub type Ball = in_play(Spot) | arrived(on_stroke: Int)
+
+pub type Round {
+  pub readonly greens: [Green; ball_count],
+  pub readonly balls: [Ball; ball_count],
+  pub readonly card: List<Stroke>,
+}
+  // Every ball is just where it would be if it had played the whole card alone. So none has had a
+  // stroke of its own, or missed one, and none has been moved by a stroke that wasn't counted.
+  claim every i in 0..ball_count { @balls[i] == played_alone(@greens[i], @card) }
+  // Nobody is said to have arrived on a stroke that hasn't been played.
+  claim every i in 0..ball_count {
+    if @balls[i] is :arrived(number) { 1 <= number <= @card.size }
+  }
+
+// What becomes of a ball that starts on the tee and is given these strokes until it drops.
+pub spec fn played_alone(green: Green, strokes: [Stroke]) -> Ball {
+  last = strokes.last() else return :in_play(green.tee.center())
+  before = played_alone(green, strokes[..strokes.size - 1])
+  :in_play(spot) = before else return before
+  match rolling.ending(green, spot, last) {
+    :rests(next) => :in_play(next)
+    :splashes => before
+    :drops => :arrived(strokes.size)
+  }
+}
+
+pub fn Round.new(greens: [Green; ball_count]) -> Round {
+  claim result.greens == greens and result.card.is_empty()
+
+  var balls = [Ball.arrived(0); ball_count]
+  for i in 0..ball_count { balls[i] = :in_play(greens[i].tee.center()) }
+  Round { greens, balls, card: [] }
+}
+
+pub fn Round.is_finished(self) -> Bool {
+  claim result == every i in 0..ball_count { @balls[i] is :arrived(_) }
+
+  @balls.all(ball => ball is :arrived(_))
+}
+
+// Gives the stroke to every ball that's still in play. It does nothing once they've all arrived.
+pub fn Round.play(edit self, stroke: Stroke) {
+  // The stroke counts once, and nobody is charged for one after the reunion.
+  claim @card == if old @is_finished() { old @card } else { old @card + [stroke] }
+
+  // An arrived ball stays arrived, on the same stroke.
+  claim every i in 0..ball_count {
+    if old @balls[i] is :arrived(_) { @balls[i] == old @balls[i] }
+  }
+
+  claim @greens == old @greens
+
+  if @is_finished() { return }
+  @card.push(stroke)
+  for i in 0..ball_count {
+    :in_play(spot) = @balls[i] else continue
+    match rolling.ending(@greens[i], spot, stroke) {
+      :rests(next) => @balls[i] = :in_play(next)
+      :drops => @balls[i] = :arrived(@card.size)
+      :splashes => {}
+    }
+  }
+}
+
+// Plays the strokes from the tees. Any that come after the reunion are left off the card.
+pub fn replay(greens: [Green; ball_count], strokes: [Stroke]) -> Round {
+  claim result.greens == greens
+
+  var round = Round(greens)
+  for stroke in strokes { round.play(stroke) }
+  round
+}
