@@ -105,7 +105,7 @@ pub fn Green.is_connected(self) -> Bool {
 // Reads a plan from the source code. It has a word for each row, with T at the tee and O at the
 // cup.
 pub fn from_plan(plan: Str) -> Green {
-  marks = plan.replace(" ", "").replace("\n", "")
+  marks = plan.replace(" ", "")
   if marks.size != cell_count { panic("a plan needs a mark for each cell") }
   var tiles = [Tile.grass; cell_count]
   for i, mark in marks.bytes { tiles[i] = tile_marked(mark) }
