@@ -3,7 +3,7 @@ import random { Rng }
 import ../rules/band { Member }
 import ../rules/green { Cell, Corner, Direction, Green, Tile, all_cells, columns }
 
-const tries_for_a_patch = 30
+const tries_for_a_patch = 80
 
 // Each green gets `patches` of the hazard that its player's home is known for, and may get a bunker
 // or a slope besides.
@@ -64,10 +64,13 @@ fn is_walled(green: Green, cell: Cell, corner: Corner) -> Bool {
 }
 
 // Lays the tile over some free grass, unless that would cut part of the green off from the cup.
+// A hazard that no ball meets is dull, so the first half of the tries must get in the way.
 fn add_patch(edit green: Green, tile: Tile, edit rng: Rng) {
-  for _ in 0..tries_for_a_patch {
+  way = direct_way(green)
+  for attempt in 0..tries_for_a_patch {
     patch = any_patch(tile, edit rng)
     if not patch.all(cell => is_free(green, cell)) { continue }
+    if attempt < tries_for_a_patch / 2 and not patch.any(cell => way.has(cell)) { continue }
     var changed = green
     for cell in patch { changed.lay(cell, tile) }
     if changed.is_connected() {
@@ -76,6 +79,18 @@ fn add_patch(edit green: Green, tile: Tile, edit rng: Rng) {
     }
   }
 }
+
+// The cells that are on any shortest way from the tee to the cup.
+fn direct_way(green: Green) -> List<Cell> {
+  to_cup = green.steps_to_cup()
+  to_tee = Green { ..green, cup: green.tee }.steps_to_cup()
+  all_cells.filter(cell => {
+    (some(ahead), some(behind)) = (to_cup[cell.index()], to_tee[cell.index()]) else return false
+    to_cup[green.tee.index()] == ahead + behind
+  })
+}
+
+expect direct_way(green.from_plan("O.T.. ..... ..... ..... ..... ..... .....")) == all_cells[..3]
 
 // A drum stands in one cell. Anything else covers two or four.
 fn any_patch(tile: Tile, edit rng: Rng) -> List<Cell> {
