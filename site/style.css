@@ -7,9 +7,14 @@
   --ink: #221a2e;
   --paper: #fdf4df;
   --ground: #11292e;
+  --panel: #1b3a40;
+
+  /* The greens shrink on a short screen, so that the controls stay in sight. */
+  --page-width: min(100vw - 32px, max(960px, (100dvh - 465px) * 3.6), 1700px);
 }
 
-body { background: var(--ground) }
+body, main.dark { background: var(--ground) }
+main { min-height: 100dvh; padding-bottom: 12px }
 
 /* Each bandmate has a color of their own, and another for the land around their green. */
 .member-marge { --member: #ff8fc0; --homeland: #1f7a86 }
@@ -18,4 +23,19 @@ body { background: var(--ground) }
 .member-juno { --member: #62e0ee; --homeland: #234f7d }
 .member-rory { --member: #ff8657; --homeland: #7391ab }
 
-.course { display: grid; grid-template-columns: repeat(5, minmax(0, 1fr)); gap: 12px }
+.course, .deck { display: grid; gap: 12px; width: var(--page-width); margin-inline: auto }
+.course { grid-template-columns: repeat(5, minmax(0, 1fr)) }
+.deck { grid-template-columns: repeat(2, minmax(0, 1fr)); margin-top: 12px }
+
+.panel {
+  display: grid;
+  align-content: space-between;
+  gap: 8px;
+  padding: 12px 16px;
+  border-radius: 14px;
+  background: var(--panel);
+}
+
+@media (prefers-reduced-motion: reduce) {
+  * { animation-duration: 0s !important; transition: none !important }
+}

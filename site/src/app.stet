@@ -1,13 +1,14 @@
 import ./game
-import ./rules/band { Member }
-import ./views/greens { GreenCard }
+import ./views/controls { Controls }
+import ./views/greens { Course }
 
 view Page() {
   <main class="dark">
     <h1>"One Putt, Five Greens"</h1>
-    if game.current is some(round) {
-      <div class="course">
-        for member in Member.all { <GreenCard round={round} member={member}/> }
+    if game.current is some(session) {
+      <Course session={session}/>
+      <div class="deck">
+        <section class="panel" aria-label="Play"><Controls/></section>
       </div>
     } else {
       <p role="status">"The builder is playing these greens through…"</p>

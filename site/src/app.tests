@@ -1,4 +1,5 @@
 import test_tabs { css, open_tab, wait }
+import ./player { aim, balls, finish_first_set, let_balls_stop, open_game, putt, shown_aim, tees }
 
 with test_tabs
 
@@ -9,4 +10,39 @@ test "no green is shown until the builder has played the set through" {
   wait(100ms)
   expect tab.texts(css(".green strong")) == ["Marge", "Dex", "Ola", "Juno", "Rory"]
   expect tab.count(css(".ball")) == 5
+}
+
+test "one putt moves all five balls in the same way" {
+  tab = open_game()
+  expect balls(tab) == tees
+  putt(tab, -90, 3)
+  expect shown_aim(tab) == "90° left 3%"
+  expect balls(tab) == ["215 550", "315 550", "215 550", "215 550", "215 550"]
+}
+
+test "the balls are seen to roll, and Putt does nothing until they stop" {
+  tab = open_game()
+  aim(tab, 180, 9)
+  tab.click("Putt")
+  wait(300ms)
+  expect "250 560" < balls(tab)[0] < "250 645"
+  expect tab.is_disabled("Putt")
+  tab.press("enter")
+  let_balls_stop()
+  expect balls(tab)[0] == "250 651"
+  expect not tab.is_disabled("Putt")
+}
+
+test "an arrived ball leaves its green, and doesn't come back" {
+  tab = open_game()
+  putt(tab, -27, 45)
+  putt(tab, 180, 100)
+  expect balls(tab).map(ball => ball == "gone") == [false, true, false, false, false]
+  expect tab.texts(css(".member-dex .stamp")) == ["Arrived on stroke 1"]
+}
+
+test "the builder's route works when a person plays it" {
+  tab = open_game()
+  finish_first_set(tab)
+  expect balls(tab).all(ball => ball == "gone")
 }

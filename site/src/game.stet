@@ -1,12 +1,51 @@
-// The state of the page: the set that's on offer, and the round that's being played on it.
+// The state of the page: the set that's on offer, the round on it, and the stroke being aimed.
 import worker
 import ./builder/builder
-import ./rules/round { Round }
+import ./rules/rolling { ticks_a_second }
+import ./rules/session { Session }
+import ./rules/stroke { Stroke }
+
+const opening_aim = Stroke { angle: 0, strength: 25 }
+
+// After the last ball stops, there's a moment to see it drop or splash.
+const closing_ticks = 40
 
 // It's none until the builder has a set to offer.
-pub var current: Round? = none
+pub var current: Session? = none
+pub var aim = opening_aim
+
+// How much of the shot has been shown.
+pub var tick = 0
+
+pub live can_putt = @current?.can_putt() else false
+live is_rolling = @current?.shot is not none
 
 task build_set {
   offer = await worker.run(() => builder.build(1)) else return
-  @current = offer.map(found => Round(found.greens))
+  @current = offer.map(found => Session(found))
+}
+
+pub fn aim_at(stroke: Stroke) { @aim = stroke }
+
+pub fn putt() {
+  if edit @current is some(playing) { playing.putt(@aim) }
+}
+
+task show_shot {
+  run while @is_rolling
+
+  length = @current?.shot?.ticks() else return
+  var last_frame = await Window.next_frame()
+  var seconds = 0.0
+  while @tick < length + closing_ticks {
+    now = await Window.next_frame()
+
+    // A hidden tab gets no frames, so a long gap counts as a short one.
+    seconds += min(now - last_frame, 250.0) / 1000.0
+    last_frame = now
+    @tick = (seconds * F64(ticks_a_second)).to_int_clamped()
+  }
+
+  @tick = 0
+  if edit @current is some(playing) { playing.settle() }
 }

@@ -3,13 +3,15 @@ import ../rules/green { Green, Spot, cell_at, cell_size }
 import ../rules/round { Round, ball_count }
 import ../rules/stroke { Strength, Stroke }
 
-const longest_route = 8
+const longest_route = 9
 
 // How many of the most promising rounds are carried on after each stroke.
 const beam_width = 2
 
 const angle_step = 9
-const strengths: List<Strength> = [8, 20, 35, 55, 75, 100]
+
+// The hardest strokes are left out, so that par doesn't rest on flukes that nobody could foresee.
+const strengths: List<Strength> = [6, 14, 25, 38, 53, 70]
 
 // Besides its distance in cells, a ball counts this much for being out at all, and for being in
 // sand.
@@ -34,7 +36,7 @@ fn ranked_sequels(rounds: [Round]) -> List<Round> {
   steps = rounds[0].greens.map(green => green.steps_to_cup())
   var sequels = List<(F64, Round)>()
   for round in rounds {
-    for angle in 0..360 by angle_step {
+    for angle in angle_step - 180..=180 by angle_step {
       for strength in strengths {
         var sequel = round
         sequel.play(Stroke { angle, strength })

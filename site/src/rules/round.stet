@@ -1,6 +1,6 @@
 // A round is five balls on five greens, and the card of the strokes that have been played.
 import ./green { Green, Spot }
-import ./rolling
+import ./rolling { Path }
 import ./stroke { Stroke }
 
 pub const ball_count = 5
@@ -69,6 +69,14 @@ pub fn Round.play(edit self, stroke: Stroke) {
       :splashes => {}
     }
   }
+}
+
+// The way that each ball would roll, or none for one that has arrived.
+pub fn Round.paths(self, stroke: Stroke) -> List<Path?> {
+  List.filled_by(ball_count, i => match @balls[i] {
+    :in_play(spot) => some(rolling.path(@greens[i], spot, stroke))
+    :arrived(_) => none
+  })
 }
 
 // Plays the strokes from the tees. Any that come after the reunion are left off the card.

@@ -1,8 +1,8 @@
 // A stroke is the one angle and the one strength that every ball is given.
 import ./vector { Vector }
 
-// In degrees, clockwise from straight up the screen.
-pub type Angle = Int where 0 <= it < 360
+// In degrees to the right of straight up the screen.
+pub type Angle = Int where -179 <= it <= 180
 
 // On level grass, a ball rolls a distance that's in proportion to this.
 pub type Strength = Int where 1 <= it <= 100
@@ -17,13 +17,24 @@ pub fn Stroke.heading(self) -> Vector {
 
 // The angle wraps round, and the strength stops at its limits.
 pub fn Stroke.adjusted(self, turn: Int = 0, harder: Int = 0) -> Stroke {
-  Stroke { angle: (@angle + turn).floor_mod(360), strength: (@strength + harder).clamp(1, 100) }
+  Stroke { angle: wrapped(@angle + turn), strength: (@strength + harder).clamp(1, 100) }
 }
 
 // The stroke along an arrow, where a length of 1 is full strength.
 pub fn Stroke.along(arrow: Vector) -> Stroke {
   Stroke {
-    angle: arrow.x.atan2(-arrow.y).to_degrees().round().to_int_clamped().floor_mod(360),
+    angle: wrapped(arrow.x.atan2(-arrow.y).to_degrees().round().to_int_clamped()),
     strength: (arrow.length() * 100.0).round().to_int_clamped(1, 100),
+  }
+}
+
+fn wrapped(degrees: Int) -> Angle { (degrees + 179).floor_mod(360) - 179 }
+
+pub fn Stroke.angle_in_words(self) -> Text {
+  match @angle {
+    0 => "straight up"
+    180 => "straight down"
+    1..=179 => "{@angle}° right"
+    else => "{-@angle}° left"
   }
 }

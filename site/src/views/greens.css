@@ -1,4 +1,5 @@
 .green {
+  position: relative;
   margin: 0;
   overflow: hidden;
   border-radius: 14px;
@@ -20,6 +21,23 @@ figcaption {
 
 figcaption strong { font: 700 1.05rem / 1.4 var(--font-heading) }
 
-svg { display: block; width: 100% }
+svg { display: block; width: 100%; transition: opacity 0.4s }
 
-.ball { fill: var(--member); stroke: white; stroke-width: 5; filter: drop-shadow(0 3px 3px #000b) }
+.arrived svg { opacity: 0.3 }
+
+.stamp {
+  position: absolute;
+  inset: 45% 12% auto;
+  margin: 0;
+  padding: 0.4em;
+  border: 2px solid;
+  border-radius: 10px;
+  background: var(--ink);
+  color: var(--member);
+  font: 700 clamp(0.8rem, 1.4vw, 1.15rem) / 1.2 var(--font-heading);
+  text-align: center;
+  rotate: -6deg;
+  animation: stamp 0.25s ease-in;
+}
+
+@keyframes stamp { from { opacity: 0; scale: 1.8 } }

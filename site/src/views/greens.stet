@@ -1,20 +1,30 @@
-// One bandmate's green, with their ball on it.
+// The five greens, each with its bandmate's ball.
+import ./balls { BallAt, RollingBall }
 import ./terrain { Terrain }
+import ../game
 import ../rules/band { Member }
-import ../rules/rolling { ball_radius }
-import ../rules/round { Round }
+import ../rules/session { Session }
 
-pub view GreenCard(round: Round, member: Member) {
-  live green = round.greens[Int(member)]
-  live ball = round.balls[Int(member)]
+pub view Course(session: Session) {
+  <div class="course">
+    for member in Member.all { <GreenCard session={session} member={member}/> }
+  </div>
+}
 
-  <figure class="green member-{member.name}">
+view GreenCard(session: Session, member: Member) {
+  live green = session.offer.greens[Int(member)]
+  live ball = session.shown().balls[Int(member)]
+
+  <figure class="green member-{member.name}" class.arrived={@ball is :arrived(_)}>
     <figcaption><strong>{member.title}</strong><span>{member.home}</span></figcaption>
     <svg viewBox="-28 -28 556 760" role="img" aria-label="{member.title}'s green">
       <Terrain green={@green} member={member}/>
-      if @ball is :in_play(spot) {
-        <circle class="ball" cx={spot.x} cy={spot.y} r={ball_radius}/>
+      if session.shot is some(shot) and shot.paths[Int(member)] is some(path) {
+        <RollingBall path={path} tick={game.tick} cup={@green.cup.center()}/>
+      } else if @ball is :in_play(spot) {
+        <BallAt point={spot.vector()}/>
       }
     </svg>
+    if @ball is :arrived(number) { <p class="stamp">"Arrived on stroke {number}"</p> }
   </figure>
 }

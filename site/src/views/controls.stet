@@ -1,0 +1,41 @@
+// The panel where the stroke is set and played.
+import ../game
+import ../rules/stroke { Stroke }
+
+pub view Controls() {
+  <div class="controls">
+    <div class="sliders">
+      <label>
+        <span>"Angle"</span>
+        <input
+          type="range"
+          aria-label="Angle"
+          min="-179"
+          max="180"
+          aria-valuetext={game.aim.angle_in_words()}
+          value={game.aim.angle}
+          on.input={game.aim_at(Stroke { ..game.aim, angle: value })}
+        />
+        <b>{game.aim.angle_in_words()}</b>
+      </label>
+      <label>
+        <span>"Strength"</span>
+        <input
+          type="range"
+          aria-label="Strength"
+          min="1"
+          max="100"
+          value={game.aim.strength}
+          on.input={game.aim_at(Stroke { ..game.aim, strength: value })}
+        />
+        <b>"{game.aim.strength}%"</b>
+      </label>
+      <div class="buttons">
+        // A button that was really disabled would lose the focus at every stroke.
+        <button class="primary" aria-disabled={not game.can_putt} on.click={game.putt()}>
+          "Putt"
+        </button>
+      </div>
+    </div>
+  </div>
+}
