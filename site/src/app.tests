@@ -46,3 +46,22 @@ test "the builder's route works when a person plays it" {
   finish_first_set(tab)
   expect balls(tab).all(ball => ball == "gone")
 }
+
+test "a guide's ring is where the ball then stops, even across a slope" {
+  tab = open_game()
+  aim(tab, 0, 20)
+  ring = css(".member-ola .will-rest")
+  promised = "{tab.attribute(ring, "cx") else ""} {tab.attribute(ring, "cy") else ""}"
+  expect tab.attribute(css(".member-dex .guide"), "d")?.starts_with("M350 550L350 546L") == true
+  putt(tab, 0, 20)
+  expect balls(tab)[2] == promised and not promised.starts_with("250")
+}
+
+test "the guides warn of a splash, and show who will drop" {
+  tab = open_game()
+  aim(tab, 0, 30)
+  expect tab.count(css(".will-splash")) == 1 and tab.count(css(".member-juno .will-splash")) == 1
+  expect tab.count(css(".will-drop")) == 0
+  aim(tab, -27, 45)
+  expect tab.count(css(".will-drop")) == 1 and tab.count(css(".member-dex .will-drop")) == 1
+}

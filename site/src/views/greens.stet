@@ -1,8 +1,10 @@
 // The five greens, each with its bandmate's ball.
-import ./balls { BallAt, RollingBall }
+import ./balls { BallAt, GuideLine, RollingBall }
 import ./terrain { Terrain }
 import ../game
 import ../rules/band { Member }
+import ../rules/guide
+import ../rules/rolling
 import ../rules/session { Session }
 
 pub view Course(session: Session) {
@@ -13,6 +15,7 @@ pub view Course(session: Session) {
 
 view GreenCard(session: Session, member: Member) {
   live green = session.offer.greens[Int(member)]
+  live cup = @green.cup.center()
   live ball = session.shown().balls[Int(member)]
 
   <figure class="green member-{member.name}" class.arrived={@ball is :arrived(_)}>
@@ -20,8 +23,9 @@ view GreenCard(session: Session, member: Member) {
     <svg viewBox="-28 -28 556 760" role="img" aria-label="{member.title}'s green">
       <Terrain green={@green} member={member}/>
       if session.shot is some(shot) and shot.paths[Int(member)] is some(path) {
-        <RollingBall path={path} tick={game.tick} cup={@green.cup.center()}/>
+        <RollingBall path={path} tick={game.tick} cup={@cup}/>
       } else if @ball is :in_play(spot) {
+        <GuideLine guide={guide.along(rolling.path(@green, spot, game.aim))} cup={@cup}/>
         <BallAt point={spot.vector()}/>
       }
     </svg>
