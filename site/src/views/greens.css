@@ -1,4 +1,13 @@
+.course { user-select: none; -webkit-user-select: none }
+.ready { cursor: grab }
+.ready:active { cursor: grabbing }
+
+.elastic { position: fixed; inset: 0; z-index: 5; height: 100%; pointer-events: none }
+.elastic :is(circle, line) { fill: none; stroke: #fffc; stroke-linecap: round; stroke-width: 3 }
+.elastic text { fill: white; stroke: var(--ink); stroke-width: 4; paint-order: stroke; font-weight: 700 }
+
 .green {
+  touch-action: none;
   position: relative;
   margin: 0;
   overflow: hidden;

@@ -2,15 +2,35 @@
 import ./balls { BallAt, GuideLine, RollingBall }
 import ./terrain { Terrain }
 import ../game
+import ../pulling { Pull }
 import ../rules/band { Member }
 import ../rules/guide
 import ../rules/rolling
 import ../rules/session { Session }
 
 pub view Course(session: Session) {
-  <div class="course">
+  <div
+    class="course"
+    class.ready={game.can_putt}
+    on.pointerdown={pulling.begin(event)}
+    on.pointermove={pulling.follow(event)}
+    on.pointerup={pulling.release(event)}
+    on.pointercancel={pulling.cancel()}
+    on.contextmenu={pulling.cancel()}
+  >
     for member in Member.all { <GreenCard session={session} member={member}/> }
   </div>
+  if pulling.pull is some(pull) { <Elastic pull={pull}/> }
+}
+
+view Elastic(pull: Pull) {
+  <svg class="elastic" aria-hidden="true">
+    <circle cx={pull.start.x} cy={pull.start.y} r={pulling.slack}/>
+    if pull.stroke() is some(stroke) {
+      <line x1={pull.start.x} y1={pull.start.y} x2={pull.end.x} y2={pull.end.y}/>
+      <text x={pull.end.x + 18.0} y={pull.end.y}>"{stroke.strength}%"</text>
+    }
+  </svg>
 }
 
 view GreenCard(session: Session, member: Member) {

@@ -1,0 +1,56 @@
+import test_tabs { BrowserTab, css }
+import ./player { balls, let_balls_stop, open_game, shown_aim, tees }
+
+with test_tabs
+
+// Presses on the course, and drags by this many pixels.
+fn pull_back(tab: BrowserTab, across: F64, down: F64) {
+  tab.point_at(css(".course"), 300.0, 100.0)
+  tab.pointer_down()
+  tab.point_at(css(".course"), 300.0 + across, 100.0 + down)
+}
+
+test "pulling back aims the other way, and letting go putts" {
+  tab = open_game()
+  pull_back(tab, 0.0, -28.0)
+  expect shown_aim(tab) == "straight down 9%"
+  expect balls(tab) == tees
+  tab.pointer_up()
+  let_balls_stop()
+  expect balls(tab)[0] == "250 651"
+}
+
+test "a pull that's brought back to its start is called off" {
+  tab = open_game()
+  pull_back(tab, 200.0, 200.0)
+  expect shown_aim(tab) == "45° left 100%"
+  tab.point_at(css(".course"), 303.0, 103.0)
+  tab.pointer_up()
+  let_balls_stop()
+  expect balls(tab) == tees and shown_aim(tab) == "straight up 25%"
+}
+
+test "a pull that begins while the balls are rolling plays nothing" {
+  tab = open_game()
+  pull_back(tab, 0.0, -28.0)
+  tab.pointer_up()
+  pull_back(tab, 0.0, 100.0)
+  let_balls_stop()
+  tab.pointer_up()
+  let_balls_stop()
+  expect balls(tab)[0] == "250 651"
+}
+
+test "a second finger neither moves the aim nor plays the stroke" {
+  tab = open_game()
+  tab.finger_down(css(".course"), 300.0, 100.0)
+  tab.finger_move(css(".course"), 300.0, 72.0)
+  tab.finger_down(css(".course"), 500.0, 100.0, finger: 2)
+  tab.finger_move(css(".course"), 600.0, 200.0, finger: 2)
+  tab.finger_up(finger: 2)
+  let_balls_stop()
+  expect balls(tab) == tees and shown_aim(tab) == "straight down 9%"
+  tab.finger_up()
+  let_balls_stop()
+  expect balls(tab)[0] == "250 651"
+}
