@@ -1,9 +1,10 @@
 import ./game
+import ./keys
 import ./views/controls { Controls }
 import ./views/greens { Course }
 
 view Page() {
-  <main class="dark">
+  <main class="dark" on.keydown={keys.press(event)}>
     <h1>"One Putt, Five Greens"</h1>
     if game.current is some(session) {
       <Course session={session}/>

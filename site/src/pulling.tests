@@ -54,3 +54,32 @@ test "a second finger neither moves the aim nor plays the stroke" {
   let_balls_stop()
   expect balls(tab)[0] == "250 651"
 }
+
+test "Escape calls off a pull" {
+  tab = open_game()
+  pull_back(tab, 50.0, 50.0)
+  tab.press("escape")
+  tab.pointer_up()
+  let_balls_stop()
+  expect balls(tab) == tees and shown_aim(tab) == "straight up 25%"
+}
+
+test "if Space plays the stroke in the middle of a pull, letting go doesn't play it again" {
+  tab = open_game()
+  pull_back(tab, 0.0, -28.0)
+  tab.press("space")
+  let_balls_stop()
+  tab.pointer_up()
+  let_balls_stop()
+  expect balls(tab)[0] == "250 651"
+}
+
+test "the dial aims at the pointer while it's held, and doesn't putt" {
+  tab = open_game()
+  tab.point_at(css(".dial"), 105.0, 0.0)
+  tab.pointer_down()
+  tab.pointer_up()
+  tab.point_at(css(".dial"), 40.0, 40.0)
+  let_balls_stop()
+  expect balls(tab) == tees and shown_aim(tab) == "90° right 100%"
+}

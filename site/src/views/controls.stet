@@ -1,9 +1,11 @@
 // The panel where the stroke is set and played.
+import ./dial { Dial }
 import ../game
 import ../rules/stroke { Stroke }
 
 pub view Controls() {
   <div class="controls">
+    <Dial/>
     <div class="sliders">
       <label>
         <span>"Angle"</span>
@@ -32,7 +34,7 @@ pub view Controls() {
       </label>
       <div class="buttons">
         // A button that was really disabled would lose the focus at every stroke.
-        <button class="primary" aria-disabled={not game.can_putt} on.click={game.putt()}>
+        <button id="putt" class="primary" aria-disabled={not game.can_putt} on.click={game.putt()}>
           "Putt"
         </button>
       </div>

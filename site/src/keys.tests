@@ -1,0 +1,34 @@
+import test_tabs { css }
+import ./player { aim, balls, let_balls_stop, open_game, shown_aim, tees }
+
+with test_tabs
+
+test "the arrow keys aim, and Space putts" {
+  tab = open_game()
+  for key in ["shift+left", "shift+left", "right", "shift+down", "up", "up", "down"] {
+    tab.press(key)
+  }
+
+  expect shown_aim(tab) == "19° left 16%"
+  expect tab.attribute(css(".arrow"), "transform") == "rotate(-19)"
+  tab.press("space")
+  let_balls_stop()
+  expect balls(tab) != tees
+}
+
+test "holding Space down plays one stroke" {
+  tab = open_game()
+  aim(tab, 180, 2)
+  tab.key_down("space")
+  let_balls_stop()
+  tab.key_repeat("space")
+  tab.key_up("space")
+  let_balls_stop()
+  expect balls(tab)[0] == "250 572"
+}
+
+test "an arrow key on the Strength slider doesn't turn the stroke" {
+  tab = open_game()
+  tab.press_in("Strength", "right")
+  expect shown_aim(tab) == "straight up 26%"
+}
