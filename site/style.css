@@ -36,6 +36,8 @@ main { min-height: 100dvh; padding-bottom: 12px }
   background: var(--panel);
 }
 
+.news { margin: 0; color: var(--paper); font: italic 1.05rem / 1.3 var(--font-heading) }
+
 @media (prefers-reduced-motion: reduce) {
   * { animation-duration: 0s !important; transition: none !important }
 }

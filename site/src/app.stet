@@ -1,18 +1,31 @@
 import ./game
 import ./keys
+import ./rules/commentary
+import ./rules/session { Session }
 import ./views/controls { Controls }
 import ./views/greens { Course }
+import ./views/scorecard { Scorecard }
 
 view Page() {
   <main class="dark" on.keydown={keys.press(event)}>
     <h1>"One Putt, Five Greens"</h1>
     if game.current is some(session) {
       <Course session={session}/>
-      <div class="deck">
-        <section class="panel" aria-label="Play"><Controls/></section>
-      </div>
+      <Deck session={session}/>
     } else {
       <p role="status">"The builder is playing these greens through…"</p>
     }
   </main>
+}
+
+view Deck(session: Session) {
+  live round = session.shown()
+
+  <div class="deck">
+    <section class="panel" aria-label="Play">
+      <p class="news" role="status">{commentary.on_latest_stroke(@round)}</p>
+      <Controls/>
+    </section>
+    <Scorecard round={@round} par={session.offer.par()}/>
+  </div>
 }

@@ -41,3 +41,5 @@ pub fn balls(tab: BrowserTab) -> List<Text> {
     "{tab.attribute(ball, "cx") else ""} {tab.attribute(ball, "cy") else ""}"
   })
 }
+
+pub fn totals(tab: BrowserTab) -> Text { tab.texts(css(".totals")).join("") }
