@@ -10,7 +10,7 @@
   --panel: #1b3a40;
 
   /* The greens shrink on a short screen, so that the controls stay in sight. */
-  --page-width: min(100vw - 32px, max(960px, (100dvh - 465px) * 3.6), 1700px);
+  --page-width: min(100vw - 32px, max(1000px, (100dvh - 268px) * 2.25), 1700px);
 }
 
 body, main.dark { background: var(--ground) }
@@ -22,6 +22,22 @@ main { min-height: 100dvh; padding-bottom: 12px }
 .member-ola { --member: #c4a2ff; --homeland: #6b6a33 }
 .member-juno { --member: #62e0ee; --homeland: #234f7d }
 .member-rory { --member: #ff8657; --homeland: #7391ab }
+
+.sky { position: relative; overflow: hidden; background: linear-gradient(#1d1b45, #4d2f68 42%, #c9606a 64%, #f7a86b 76%) }
+
+.masthead {
+  position: absolute;
+  inset: 14px 0 auto;
+  display: flex;
+  justify-content: space-between;
+  align-items: start;
+  width: var(--page-width);
+  margin-inline: auto;
+}
+
+.masthead :is(h1, p) { margin: 0; color: var(--paper) }
+.masthead h1 { font: 700 2.1rem / 1 var(--font-heading) }
+.masthead h1 span { display: block; color: #9fe6b0 }
 
 .course, .deck { display: grid; gap: 12px; width: var(--page-width); margin-inline: auto }
 .course { grid-template-columns: repeat(5, minmax(0, 1fr)) }

@@ -2,13 +2,22 @@ import ./game
 import ./keys
 import ./rules/commentary
 import ./rules/session { Session }
+import ./views/clubhouse { Clubhouse }
 import ./views/controls { Controls }
 import ./views/greens { Course }
 import ./views/scorecard { Scorecard }
 
 view Page() {
   <main class="dark" on.keydown={keys.press(event)}>
-    <h1>"One Putt, Five Greens"</h1>
+    <header class="sky">
+      <div class="masthead">
+        <hgroup>
+          <h1>"One Putt, " <span>"Five Greens"</span></h1>
+          <p>"Get the band back together."</p>
+        </hgroup>
+      </div>
+      <Clubhouse present={game.present}/>
+    </header>
     if game.current is some(session) {
       <Course session={session}/>
       <Deck session={session}/>

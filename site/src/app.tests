@@ -1,4 +1,4 @@
-import test_tabs { css, open_tab, wait }
+import test_tabs { css, open_tab, role, wait }
 import ./player { aim, balls, finish_first_set, let_balls_stop, open_game, putt, shown_aim, tees }
 
 with test_tabs
@@ -64,4 +64,20 @@ test "the guides warn of a splash, and show who will drop" {
   expect tab.count(css(".will-drop")) == 0
   aim(tab, -27, 45)
   expect tab.count(css(".will-drop")) == 1 and tab.count(css(".member-dex .will-drop")) == 1
+}
+
+test "a bandmate takes the stage once their ball has dropped, and the last starts the party" {
+  tab = open_game()
+  aim(tab, -45, 70)
+  tab.click("Putt")
+  expect tab.is_visible(role(:img, "At the clubhouse: Nobody"))
+  let_balls_stop()
+  expect tab.is_visible(role(:img, "At the clubhouse: Ola"))
+  expect tab.texts(css(".absentee")) == ["Marge", "Dex", "Juno", "Rory"]
+  expect tab.count(css(".traveled")) == 1 and tab.count(css(".member-ola .traveled")) == 1
+  putt(tab, -63, 70)
+  putt(tab, 36, 38)
+  expect tab.count(css(".reunion")) == 0
+  putt(tab, -126, 53)
+  expect tab.count(css(".reunion .musician")) == 5
 }

@@ -2,6 +2,7 @@
 import worker
 import ./builder/builder
 import ./rules/rolling { ticks_a_second }
+import ./rules/scoring
 import ./rules/session { Session }
 import ./rules/stroke { Stroke }
 
@@ -18,6 +19,7 @@ pub var aim = opening_aim
 pub var tick = 0
 
 pub live can_putt = @current?.can_putt() else false
+pub live present = @current.map(playing => scoring.arrivals(playing.shown())) else []
 live is_rolling = @current?.shot is not none
 
 task build_set {
