@@ -52,6 +52,7 @@ main { min-height: 100dvh; padding-bottom: 12px }
   background: var(--panel);
 }
 
+.buttons { display: flex; flex-wrap: wrap; gap: 8px; margin-top: 4px }
 .news { margin: 0; color: var(--paper); font: italic 1.05rem / 1.3 var(--font-heading) }
 
 @media (prefers-reduced-motion: reduce) {

@@ -1,3 +1,4 @@
+import widgets/dialog
 import ./game
 import ./keys
 import ./rules/commentary
@@ -5,6 +6,7 @@ import ./rules/session { Session }
 import ./views/clubhouse { Clubhouse }
 import ./views/controls { Controls }
 import ./views/greens { Course }
+import ./views/result { Result }
 import ./views/scorecard { Scorecard }
 
 view Page() {
@@ -24,6 +26,7 @@ view Page() {
     } else {
       <p role="status">"The builder is playing these greens through…"</p>
     }
+    <dialog.ConfirmDialog/>
   </main>
 }
 
@@ -33,7 +36,11 @@ view Deck(session: Session) {
   <div class="deck">
     <section class="panel" aria-label="Play">
       <p class="news" role="status">{commentary.on_latest_stroke(@round)}</p>
-      <Controls/>
+      if @round.is_finished() {
+        <Result offer={session.offer} strokes={@round.card.size}/>
+      } else {
+        <Controls has_begun={not session.round.card.is_empty()}/>
+      }
     </section>
     <Scorecard round={@round} par={session.offer.par()}/>
   </div>

@@ -24,13 +24,23 @@ live is_rolling = @current?.shot is not none
 
 task build_set {
   offer = await worker.run(() => builder.build(1)) else return
-  @current = offer.map(found => Session(found))
+  begin(offer.map(found => Session(found)))
 }
 
 pub fn aim_at(stroke: Stroke) { @aim = stroke }
 
 pub fn putt() {
   if edit @current is some(playing) { playing.putt(@aim) }
+}
+
+pub fn start_over() {
+  if @current is some(playing) { begin(Session(playing.offer)) }
+}
+
+fn begin(next: Session?) {
+  @current = next
+  @aim = opening_aim
+  @tick = 0
 }
 
 task show_shot {

@@ -79,6 +79,18 @@ pub fn Round.paths(self, stroke: Stroke) -> List<Path?> {
   })
 }
 
+// The way that one ball has come, with a path for each stroke that it was given.
+pub fn Round.journey(self, index: Int) -> List<Path> {
+  var earlier = Round(@greens)
+  var legs = List<Path>()
+  for stroke in @card {
+    if earlier.paths(stroke)[index] is some(leg) { legs.push(leg) }
+    earlier.play(stroke)
+  }
+
+  legs
+}
+
 // Plays the strokes from the tees. Any that come after the reunion are left off the card.
 pub fn replay(greens: [Green; ball_count], strokes: [Stroke]) -> Round {
   claim result.greens == greens

@@ -6,5 +6,4 @@ label span { flex: 0 0 4em }
 label input { flex: 1; min-width: 0 }
 label b { flex: 0 0 6.8em; white-space: nowrap; font-variant-numeric: tabular-nums; text-align: right }
 
-.buttons { display: flex; flex-wrap: wrap; gap: 8px; margin-top: 4px }
 .primary { flex: 1; font-weight: 700 }

@@ -1,9 +1,10 @@
 // The panel where the stroke is set and played.
+import widgets/dialog
 import ./dial { Dial }
 import ../game
 import ../rules/stroke { Stroke }
 
-pub view Controls() {
+pub view Controls(has_begun: Bool) {
   <div class="controls">
     <Dial/>
     <div class="sliders">
@@ -37,7 +38,20 @@ pub view Controls() {
         <button id="putt" class="primary" aria-disabled={not game.can_putt} on.click={game.putt()}>
           "Putt"
         </button>
+        <button disabled={not has_begun} on.click={offer_to_start_over()}>"Start over"</button>
       </div>
     </div>
   </div>
+}
+
+action offer_to_start_over() {
+  skip if running
+
+  is_sure = await dialog.confirm(
+    "Start a new round?",
+    detail: "All five balls go back to their tees.",
+    accept: "Tear up the card",
+    decline: "Keep playing",
+  )
+  if is_sure { game.start_over() }
 }

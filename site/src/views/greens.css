@@ -30,22 +30,25 @@ figcaption {
 
 figcaption strong { font: 700 1.05rem / 1.4 var(--font-heading) }
 
-svg { display: block; width: 100%; transition: opacity 0.4s }
+svg { display: block; width: 100% }
 
-.arrived svg { opacity: 0.3 }
+.terrain { transition: opacity 0.4s }
+.arrived { background: color-mix(in srgb, var(--homeland) 35%, var(--ground)) }
+.arrived .terrain { opacity: 0.35 }
+.trail { fill: none; stroke: var(--member); stroke-linecap: round; stroke-linejoin: round; stroke-width: 8 }
 
 .stamp {
   position: absolute;
-  inset: 45% 12% auto;
+  inset: auto 10% 5%;
   margin: 0;
   padding: 0.4em;
   border: 2px solid;
   border-radius: 10px;
   background: var(--ink);
   color: var(--member);
-  font: 700 clamp(0.8rem, 1.4vw, 1.15rem) / 1.2 var(--font-heading);
+  font: 700 clamp(0.8rem, 1.2vw, 1.1rem) / 1.2 var(--font-heading);
   text-align: center;
-  rotate: -6deg;
+  rotate: -4deg;
   animation: stamp 0.25s ease-in;
 }
 

@@ -1,5 +1,6 @@
 // The five greens, each with its bandmate's ball.
 import ./balls { BallAt, GuideLine, RollingBall }
+import ./outlines
 import ./terrain { Terrain }
 import ../game
 import ../pulling { Pull }
@@ -37,11 +38,13 @@ view GreenCard(session: Session, member: Member) {
   live green = session.offer.greens[Int(member)]
   live cup = @green.cup.center()
   live ball = session.shown().balls[Int(member)]
+  live journey = if @ball is :arrived(_) { session.shown().journey(Int(member)) } else { [] }
 
   <figure class="green member-{member.name}" class.arrived={@ball is :arrived(_)}>
     <figcaption><strong>{member.title}</strong><span>{member.home}</span></figcaption>
     <svg viewBox="-28 -28 556 760" role="img" aria-label="{member.title}'s green">
-      <Terrain green={@green} member={member}/>
+      <g class="terrain"><Terrain green={@green} member={member}/></g>
+      for i, leg in @journey key i { <path class="trail" d={outlines.line(leg.points)}/> }
       if session.shot is some(shot) and shot.paths[Int(member)] is some(path) {
         <RollingBall path={path} tick={game.tick} cup={@cup}/>
       } else if @ball is :in_play(spot) {

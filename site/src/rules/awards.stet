@@ -1,0 +1,19 @@
+// What a finished round earns.
+import ./offer { Offer }
+
+pub table Award | title: Str {
+  vinyl         | "Vinyl record"
+  gold          | "Gold record"
+  platinum      | "Platinum record"
+}
+
+// Gold is for making par, and platinum for doing as well as the builder.
+pub fn earned(offer: Offer, strokes: Int) -> Award {
+  if strokes <= offer.route.size { return :platinum }
+  if strokes <= offer.par() { :gold } else { :vinyl }
+}
+
+pub fn against_par(strokes: Int, par: Int) -> Text {
+  if strokes == par { return "right on par" }
+  "{(strokes - par).abs()} {if strokes < par { "under" } else { "over" }} par"
+}

@@ -1,0 +1,38 @@
+// What takes the place of the controls once everyone has arrived.
+import ../game
+import ../rules/awards { Award }
+import ../rules/offer { Offer }
+
+pub view Result(offer: Offer, strokes: Int) {
+  live award = awards.earned(offer, strokes)
+
+  <div class="result">
+    <Disc award={@award} size={116}/>
+    <div>
+      <h2>"{@award.title}!"</h2>
+      <p class="verdict">
+        "Together in {strokes.with_noun("stroke")}, {awards.against_par(strokes, offer.par())}. "
+        "The builder took {offer.route.size}."
+      </p>
+      <div class="buttons">
+        <button on.click={game.start_over()}>"Play again"</button>
+      </div>
+    </div>
+  </div>
+}
+
+pub view Disc(award: Award, size: Int) {
+  <svg
+    class="disc disc-{award.name}"
+    viewBox="-50 -50 100 100"
+    width={size}
+    role="img"
+    aria-label={award.title}
+  >
+    <circle class="wax" r="49"/>
+    for radius in [25, 31, 37, 43] { <circle class="groove" r={radius}/> }
+    <path class="shine" d="M0 0L17-46A49 49 0 0 1 40-28L-40 28A49 49 0 0 0-17 46Z"/>
+    <circle r="17" fill="#d6393f"/>
+    <circle r="3" fill="#fdf4df"/>
+  </svg>
+}
