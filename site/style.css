@@ -25,20 +25,6 @@ main { min-height: 100dvh; padding-bottom: 12px }
 
 .sky { position: relative; overflow: hidden; background: linear-gradient(#1d1b45, #4d2f68 42%, #c9606a 64%, #f7a86b 76%) }
 
-.masthead {
-  position: absolute;
-  inset: 14px 0 auto;
-  display: flex;
-  justify-content: space-between;
-  align-items: start;
-  width: var(--page-width);
-  margin-inline: auto;
-}
-
-.masthead :is(h1, p) { margin: 0; color: var(--paper) }
-.masthead h1 { font: 700 2.1rem / 1 var(--font-heading) }
-.masthead h1 span { display: block; color: #9fe6b0 }
-
 .course, .deck { display: grid; gap: 12px; width: var(--page-width); margin-inline: auto }
 .course { grid-template-columns: repeat(5, minmax(0, 1fr)) }
 .deck { grid-template-columns: repeat(2, minmax(0, 1fr)); margin-top: 12px }
@@ -52,8 +38,12 @@ main { min-height: 100dvh; padding-bottom: 12px }
   background: var(--panel);
 }
 
+dialog { background: var(--panel) }
+dialog h2 { font: 700 1.4rem var(--font-heading) }
+
 .buttons { display: flex; flex-wrap: wrap; gap: 8px; margin-top: 4px }
 .news { margin: 0; color: var(--paper); font: italic 1.05rem / 1.3 var(--font-heading) }
+.interval { padding: 20vh 16px; font-size: 1.4rem; text-align: center }
 
 @media (prefers-reduced-motion: reduce) {
   * { animation-duration: 0s !important; transition: none !important }

@@ -6,25 +6,23 @@ import ./rules/session { Session }
 import ./views/clubhouse { Clubhouse }
 import ./views/controls { Controls }
 import ./views/greens { Course }
+import ./views/masthead { Masthead }
 import ./views/result { Result }
 import ./views/scorecard { Scorecard }
 
 view Page() {
   <main class="dark" on.keydown={keys.press(event)}>
     <header class="sky">
-      <div class="masthead">
-        <hgroup>
-          <h1>"One Putt, " <span>"Five Greens"</span></h1>
-          <p>"Get the band back together."</p>
-        </hgroup>
-      </div>
+      <Masthead/>
       <Clubhouse present={game.present}/>
     </header>
     if game.current is some(session) {
       <Course session={session}/>
       <Deck session={session}/>
+    } else if game.has_failed {
+      <p class="news interval" role="alert">"This set couldn't be built. Please choose another."</p>
     } else {
-      <p role="status">"The builder is playing these greens through…"</p>
+      <p class="news interval" role="status">"The builder is playing these greens through…"</p>
     }
     <dialog.ConfirmDialog/>
   </main>

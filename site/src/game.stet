@@ -1,18 +1,23 @@
 // The state of the page: the set that's on offer, the round on it, and the stroke being aimed.
+import router
 import worker
 import ./builder/builder
 import ./rules/rolling { ticks_a_second }
 import ./rules/scoring
 import ./rules/session { Session }
 import ./rules/stroke { Stroke }
+import ./rules/tour { SetNumber }
 
 const opening_aim = Stroke { angle: 0, strength: 25 }
 
 // After the last ball stops, there's a moment to see it drop or splash.
 const closing_ticks = 40
 
+pub live set_number: SetNumber = tour.parse(router.query("set") else "") else 1
+
 // It's none until the builder has a set to offer.
 pub var current: Session? = none
+pub var has_failed = false
 pub var aim = opening_aim
 
 // How much of the shot has been shown.
@@ -23,9 +28,24 @@ pub live present = @current.map(playing => scoring.arrivals(playing.shown())) el
 live is_rolling = @current?.shot is not none
 
 task build_set {
-  offer = await worker.run(() => builder.build(1)) else return
+  restart on @set_number
+
+  number = @set_number
+  begin(none)
+  @has_failed = false
+
+  // If no worker can be started, the page stands still for a moment and builds the set itself.
+  offer = await worker.run(() => builder.build(number)) else builder.build(number)
+  @has_failed = offer is none
   begin(offer.map(found => Session(found)))
 }
+
+pub fn open_set(number: SetNumber) {
+  if number != @set_number { router.push("?set={number}") }
+}
+
+// These numbers are past the tour, and too small to be dates.
+pub fn random_set() -> SetNumber { 1000 + Random.below(999_000) }
 
 pub fn aim_at(stroke: Stroke) { @aim = stroke }
 

@@ -7,9 +7,7 @@ import ../rules/band { Member }
 import ../rules/green { Green }
 import ../rules/offer { Offer }
 import ../rules/round { ball_count }
-
-// There's room for a date, such as 20270108.
-pub type SetNumber = Int where 1 <= it <= 99_999_999
+import ../rules/tour { SetNumber }
 
 const most_drafts = 20
 

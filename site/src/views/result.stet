@@ -2,6 +2,7 @@
 import ../game
 import ../rules/awards { Award }
 import ../rules/offer { Offer }
+import ../rules/tour
 
 pub view Result(offer: Offer, strokes: Int) {
   live award = awards.earned(offer, strokes)
@@ -15,6 +16,12 @@ pub view Result(offer: Offer, strokes: Int) {
         "The builder took {offer.route.size}."
       </p>
       <div class="buttons">
+        <button
+          class="primary"
+          on.click={game.open_set(tour.after(game.set_number) else game.random_set())}
+        >
+          "Next set"
+        </button>
         <button on.click={game.start_over()}>"Play again"</button>
       </div>
     </div>

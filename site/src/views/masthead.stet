@@ -1,0 +1,20 @@
+// The title, the name of the set, and the buttons that aren't about this round.
+import icons { Icon }
+import ./set_list { SetList }
+import ../game
+import ../rules/tour
+
+pub view Masthead() {
+  var shows_sets = false
+
+  <div class="masthead">
+    <hgroup>
+      <h1>"One Putt, " <span>"Five Greens"</span></h1>
+      <p>{tour.title(game.set_number)}</p>
+    </hgroup>
+    <div class="buttons">
+      <button on.click={@shows_sets = true}><Icon name={icons.list_music}/>"Sets"</button>
+    </div>
+  </div>
+  if @shows_sets { <SetList on.close={@shows_sets = false}/> }
+}

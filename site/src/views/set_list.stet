@@ -1,0 +1,41 @@
+// The dialog in which a set of greens is chosen.
+import locale
+import widgets/dialog
+import ../game
+import ../rules/tour { SetNumber }
+
+pub view SetList(on.close) {
+  fn choose(number: SetNumber) {
+    game.open_set(number)
+    on.close()
+  }
+
+  fn choose_today() {
+    if locale.local_date(Clock.now()) is some(today) { choose(tour.of_day(today)) }
+  }
+
+  <dialog.Dialog aria-label="Set list" on.close={on.close()}>
+    <h2>"Set list"</h2>
+    <p class="muted">"The builder plays each set to the end before it's offered to you."</p>
+    <ol>
+      for i, title in tour.titles key i {
+        <li>
+          <button
+            class="ghost"
+            aria-label={tour.title(i + 1)}
+            aria-current={game.set_number == i + 1}
+            on.click={choose(i + 1)}
+          >
+            <span class="track">"{i + 1}"</span>
+            <span class="title">{title}</span>
+          </button>
+        </li>
+      }
+    </ol>
+    <div class="buttons">
+      <button on.click={choose_today()}>"Today's set"</button>
+      <button on.click={choose(game.random_set())}>"Surprise me"</button>
+      <button class="ghost end" on.click={on.close()}>"Close"</button>
+    </div>
+  </dialog.Dialog>
+}

@@ -1,0 +1,51 @@
+import test_tabs { css, open_tab, wait }
+import time
+import ../player { balls, finish_first_set, let_balls_stop, open_game, tees, totals }
+
+with test_tabs
+
+test "a chosen set has its own address, which gives a friend the same greens" {
+  tab = open_game()
+  tab.click("Sets")
+  tab.click("Set 2: Garage Days")
+  wait(100ms)
+  expect tab.address() == "/?set=2"
+  expect totals(tab) == "0 strokes · par 7 · total wait 0"
+  friend = open_tab("/?set=2", browser: "phone")
+  wait(100ms)
+  expect balls(friend) == balls(tab) and balls(tab) != tees
+  tab.back()
+  wait(100ms)
+  expect tab.is_visible("Set 1: Sound Check") and balls(tab) == tees
+}
+
+test "a stroke that's still rolling isn't carried into another set" {
+  tab = open_game()
+  tab.click("Putt")
+  tab.click("Sets")
+  tab.click("Set 2: Garage Days")
+  expect tab.count(css(".green")) == 0
+  let_balls_stop()
+  expect totals(tab) == "0 strokes · par 7 · total wait 0"
+}
+
+test "today's set is named for today" {
+  tab = open_game()
+  tab.click("Sets")
+  tab.click("Today's set")
+  wait(100ms)
+  expect tab.is_visible("The set for {time.date(Clock.now())}")
+  expect tab.count(css(".ball")) == 5
+}
+
+test "an address that names no set opens the first" {
+  expect open_game("/?set=banjo").is_visible("Set 1: Sound Check")
+}
+
+test "a finished set leads to the next" {
+  tab = open_game()
+  finish_first_set(tab)
+  tab.click("Next set")
+  wait(100ms)
+  expect tab.is_visible("Set 2: Garage Days") and tab.count(css(".musician")) == 0
+}
