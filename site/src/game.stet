@@ -7,13 +7,14 @@ import ./rules/scoring
 import ./rules/session { Session }
 import ./rules/stroke { Stroke }
 import ./rules/tour { SetNumber }
+import ./saved
 
 const opening_aim = Stroke { angle: 0, strength: 25 }
 
 // After the last ball stops, there's a moment to see it drop or splash.
 const closing_ticks = 40
 
-pub live set_number: SetNumber = tour.parse(router.query("set") else "") else 1
+pub live set_number: SetNumber = tour.parse(router.query("set") else "") else saved.opening_set
 
 // It's none until the builder has a set to offer.
 pub var current: Session? = none
@@ -37,7 +38,7 @@ task build_set {
   // If no worker can be started, the page stands still for a moment and builds the set itself.
   offer = await worker.run(() => builder.build(number)) else builder.build(number)
   @has_failed = offer is none
-  begin(offer.map(found => Session(found)))
+  begin(offer.map(found => Session(found, card: saved.card(number))))
 }
 
 pub fn open_set(number: SetNumber) {
@@ -50,11 +51,18 @@ pub fn random_set() -> SetNumber { 1000 + Random.below(999_000) }
 pub fn aim_at(stroke: Stroke) { @aim = stroke }
 
 pub fn putt() {
+  if not @can_putt { return }
   if edit @current is some(playing) { playing.putt(@aim) }
+  save()
 }
 
 pub fn start_over() {
   if @current is some(playing) { begin(Session(playing.offer)) }
+  save()
+}
+
+fn save() {
+  if @current is some(playing) { saved.record(@set_number, playing) }
 }
 
 fn begin(next: Session?) {

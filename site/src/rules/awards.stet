@@ -1,4 +1,5 @@
 // What a finished round earns.
+import json { Json }
 import ./offer { Offer }
 
 pub table Award | title: Str {
@@ -6,6 +7,8 @@ pub table Award | title: Str {
   gold          | "Gold record"
   platinum      | "Platinum record"
 }
+
+pub Award is Json
 
 // Gold is for making par, and platinum for doing as well as the builder.
 pub fn earned(offer: Offer, strokes: Int) -> Award {

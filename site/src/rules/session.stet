@@ -2,7 +2,7 @@
 // page keeps showing the round as it was until the balls have stopped.
 import ./offer { Offer }
 import ./rolling { Path }
-import ./round { Round }
+import ./round { Round, replay }
 import ./stroke { Stroke }
 
 // A stroke whose balls are still rolling. A ball that had already arrived has no path.
@@ -18,7 +18,10 @@ pub type Session {
   // Nobody plays on any greens but those that were offered.
   claim @round.greens == @offer.greens
 
-pub fn Session.new(offer: Offer) -> Session { Session { offer, round: Round(offer.greens) } }
+// To carry on with an earlier round, pass its card.
+pub fn Session.new(offer: Offer, card: [Stroke] = []) -> Session {
+  Session { offer, round: replay(offer.greens, card) }
+}
 
 pub fn Session.shown(self) -> Round { @shot?.before else @round }
 

@@ -1,4 +1,5 @@
 // A stroke is the one angle and the one strength that every ball is given.
+import json { Json }
 import ./vector { Vector }
 
 // In degrees to the right of straight up the screen.
@@ -8,6 +9,7 @@ pub type Angle = Int where -179 <= it <= 180
 pub type Strength = Int where 1 <= it <= 100
 
 pub data Stroke { angle: Angle, strength: Strength }
+pub Stroke is Json
 
 // The direction of the stroke, with a length of 1.
 pub fn Stroke.heading(self) -> Vector {

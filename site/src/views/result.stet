@@ -3,6 +3,7 @@ import ../game
 import ../rules/awards { Award }
 import ../rules/offer { Offer }
 import ../rules/tour
+import ../saved
 
 pub view Result(offer: Offer, strokes: Int) {
   live award = awards.earned(offer, strokes)
@@ -14,6 +15,9 @@ pub view Result(offer: Offer, strokes: Int) {
       <p class="verdict">
         "Together in {strokes.with_noun("stroke")}, {awards.against_par(strokes, offer.par())}. "
         "The builder took {offer.route.size}."
+        if saved.bests.get(game.set_number) is some(best) and best.strokes < strokes {
+          " Your best is {best.strokes}."
+        }
       </p>
       <div class="buttons">
         <button

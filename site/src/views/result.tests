@@ -39,3 +39,14 @@ test "starting over while the balls roll leaves nothing of that stroke" {
   let_balls_stop()
   expect balls(tab) == tees and totals(tab) == "0 strokes · par 6 · total wait 0"
 }
+
+test "a slower round is told of the best one" {
+  tab = open_game()
+  finish_first_set(tab)
+  tab.click("Play again")
+  for angle in [180, 0] { putt(tab, angle, 9) }
+  finish_first_set(tab)
+  expect tab.is_visible("Gold record!")
+  expect tab.texts(css(".verdict"))
+    == ["Together in 6 strokes, right on par. The builder took 4. Your best is 4."]
+}

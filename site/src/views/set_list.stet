@@ -1,8 +1,10 @@
 // The dialog in which a set of greens is chosen.
 import locale
 import widgets/dialog
+import ./result { Disc }
 import ../game
 import ../rules/tour { SetNumber }
+import ../saved
 
 pub view SetList(on.close) {
   fn choose(number: SetNumber) {
@@ -28,6 +30,10 @@ pub view SetList(on.close) {
           >
             <span class="track">"{i + 1}"</span>
             <span class="title">{title}</span>
+            if saved.bests.get(i + 1) is some(best) {
+              <small class="best">"{best.strokes.with_noun("stroke")}, wait {best.wait}"</small>
+              <Disc award={best.award} size={26}/>
+            }
           </button>
         </li>
       }

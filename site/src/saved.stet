@@ -1,0 +1,19 @@
+// The player's progress, as this browser keeps it.
+import storage
+import ./rules/progress { Progress }
+import ./rules/session { Session }
+import ./rules/stroke { Stroke }
+import ./rules/tour { SetNumber }
+
+live slot = storage.slot("progress", Progress {})
+
+pub live bests = @slot.value.bests
+
+// This is read once, so that another tab's play can't change the set in this one.
+pub var opening_set = @slot.value.last_set
+
+pub fn card(number: SetNumber) -> List<Stroke> { @slot.value.cards.get(number) else [] }
+
+pub fn record(number: SetNumber, session: Session) {
+  @slot.change(it => it.record(number, session))
+}

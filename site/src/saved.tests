@@ -1,0 +1,55 @@
+import test_tabs { css, wait }
+import ./player { aim, balls, finish_first_set, open_game, putt, tees, totals }
+
+with test_tabs
+
+test "a reload doesn't take back a stroke, even one that's still rolling" {
+  tab = open_game()
+  aim(tab, -27, 45)
+  tab.click("Putt")
+  tab.reload()
+  wait(100ms)
+  expect totals(tab) == "1 stroke · par 6 · total wait 0"
+  expect tab.texts(css(".member-dex .stamp")) == ["Arrived on stroke 1"]
+}
+
+test "a fresh start is saved too, and keeps the best score" {
+  tab = open_game()
+  finish_first_set(tab)
+  tab.click("Play again")
+  tab.reload()
+  wait(100ms)
+  expect balls(tab) == tees
+  tab.click("Sets")
+  expect tab.texts(css(".best")) == ["4 strokes, wait 7"]
+  expect tab.count(css("li:first-child .disc-platinum")) == 1
+}
+
+test "two tabs keep each other's rounds, and the page opens at the set that was played last" {
+  first = open_game()
+  second = open_game("/?set=2")
+  aim(first, 180, 9)
+  first.click("Putt")
+  putt(second, 180, 1)
+  putt(second, 180, 1)
+  expect first.is_visible("Set 1: Sound Check")
+  expect totals(open_game()) == "2 strokes · par 7 · total wait 0"
+  expect balls(open_game("/?set=1"))[0] == "250 651"
+}
+
+test "a saved stroke that's impossible is ignored" {
+  tab = open_game()
+  putt(tab, 180, 9)
+  text = tab.stored(:local, "progress") else panic("nothing was saved")
+  tab.store(:local, "progress", text.replace(`"strength":9`, `"strength":900`))
+  tab.reload()
+  wait(100ms)
+  expect balls(tab) == tees
+}
+
+test "the game goes on when nothing can be saved" {
+  tab = open_game()
+  tab.set_storage_full(true)
+  finish_first_set(tab)
+  expect tab.is_visible("Platinum record!")
+}
