@@ -5,6 +5,7 @@ import ./rules/commentary
 import ./rules/session { Session }
 import ./views/clubhouse { Clubhouse }
 import ./views/controls { Controls }
+import ./views/demonstration { Demonstration }
 import ./views/greens { Course }
 import ./views/masthead { Masthead }
 import ./views/result { Result }
@@ -30,16 +31,23 @@ view Page() {
 
 view Deck(session: Session) {
   live round = session.shown()
+  live is_builders = session.demonstration is not none
 
   <div class="deck">
     <section class="panel" aria-label="Play">
       <p class="news" role="status">{commentary.on_latest_stroke(@round)}</p>
-      if @round.is_finished() {
+      if @is_builders {
+        <Demonstration route={session.offer.route} played={@round.card.size}/>
+      } else if @round.is_finished() {
         <Result offer={session.offer} strokes={@round.card.size}/>
       } else {
         <Controls has_begun={not session.round.card.is_empty()}/>
       }
     </section>
-    <Scorecard round={@round} par={session.offer.par()}/>
+    <Scorecard
+      title={if @is_builders { "The builder's card" } else { "Scorecard" }}
+      round={@round}
+      par={session.offer.par()}
+    />
   </div>
 }

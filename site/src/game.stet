@@ -14,18 +14,24 @@ const opening_aim = Stroke { angle: 0, strength: 25 }
 // After the last ball stops, there's a moment to see it drop or splash.
 const closing_ticks = 40
 
+// The builder shows its guides for this long before each stroke.
+const time_to_line_up = 1400ms
+
 pub live set_number: SetNumber = tour.parse(router.query("set") else "") else saved.opening_set
 
 // It's none until the builder has a set to offer.
 pub var current: Session? = none
 pub var has_failed = false
-pub var aim = opening_aim
+
+var own_aim = opening_aim
+pub live aim = @current?.builders_stroke() else @own_aim
 
 // How much of the shot has been shown.
 pub var tick = 0
 
 pub live can_putt = @current?.can_putt() else false
 pub live present = @current.map(playing => scoring.arrivals(playing.shown())) else []
+live is_watching = @current?.demonstration is not none
 live is_rolling = @current?.shot is not none
 
 task build_set {
@@ -48,11 +54,14 @@ pub fn open_set(number: SetNumber) {
 // These numbers are past the tour, and too small to be dates.
 pub fn random_set() -> SetNumber { 1000 + Random.below(999_000) }
 
-pub fn aim_at(stroke: Stroke) { @aim = stroke }
+pub fn aim_at(stroke: Stroke) {
+  if not @is_watching { @own_aim = stroke }
+}
 
 pub fn putt() {
   if not @can_putt { return }
-  if edit @current is some(playing) { playing.putt(@aim) }
+  @tick = 0
+  if edit @current is some(playing) { playing.putt(@own_aim) }
   save()
 }
 
@@ -67,8 +76,23 @@ fn save() {
 
 fn begin(next: Session?) {
   @current = next
-  @aim = opening_aim
+  @own_aim = opening_aim
+}
+
+pub fn start_watching() {
+  if edit @current is some(playing) { playing.start_watching() }
+}
+
+pub fn stop_watching() {
+  if edit @current is some(playing) { playing.stop_watching() }
+}
+
+task play_for_builder {
+  run while @is_watching and not @is_rolling
+
+  await sleep(time_to_line_up)
   @tick = 0
+  if edit @current is some(playing) { playing.let_builder_putt() }
 }
 
 task show_shot {
@@ -86,6 +110,5 @@ task show_shot {
     @tick = (seconds * F64(ticks_a_second)).to_int_clamped()
   }
 
-  @tick = 0
   if edit @current is some(playing) { playing.settle() }
 }

@@ -13,6 +13,8 @@ pub fn Shot.ticks(self) -> Int { @paths.map(path => path?.points.size else 0).ma
 pub type Session {
   pub readonly offer: Offer,
   pub readonly round: Round,
+  // The builder's own round, while the player is watching it.
+  pub readonly demonstration: Round? = none,
   pub readonly shot: Shot? = none,
 }
   // Nobody plays on any greens but those that were offered.
@@ -23,15 +25,17 @@ pub fn Session.new(offer: Offer, card: [Stroke] = []) -> Session {
   Session { offer, round: replay(offer.greens, card) }
 }
 
-pub fn Session.shown(self) -> Round { @shot?.before else @round }
+pub fn Session.shown(self) -> Round { @shot?.before else @demonstration else @round }
 
-pub fn Session.can_putt(self) -> Bool { @shot is none and not @round.is_finished() }
+pub fn Session.can_putt(self) -> Bool {
+  @shot is none and @demonstration is none and not @round.is_finished()
+}
 
 pub fn Session.putt(edit self, stroke: Stroke) {
   claim if old @can_putt() { @round.card == old @round.card + [stroke] }
 
-  // A second press, while the balls are rolling, costs the player nothing.
-  claim if old @shot is not none { @round == old @round }
+  // A press while the balls are rolling, or the builder is playing, costs the player nothing.
+  claim if old @shot is not none or old @demonstration is not none { @round == old @round }
 
   if @can_putt() { @shot = strike(edit @round, stroke) }
 }
@@ -41,6 +45,32 @@ pub fn Session.settle(edit self) {
   claim @round == old @round
 
   @shot = none
+}
+
+pub fn Session.start_watching(edit self) {
+  claim @round == old @round
+
+  @demonstration = Round(@offer.greens)
+  @shot = none
+}
+
+pub fn Session.stop_watching(edit self) {
+  claim @round == old @round
+
+  @demonstration = none
+  @shot = none
+}
+
+// The stroke that the builder is lining up or has just struck, if it's being watched.
+pub fn Session.builders_stroke(self) -> Stroke? {
+  if @demonstration is none { none } else { @offer.route.get(@shown().card.size) }
+}
+
+pub fn Session.let_builder_putt(edit self) {
+  claim @round == old @round
+
+  stroke = @builders_stroke() else return
+  if @shot is none and edit @demonstration is some(theirs) { @shot = strike(edit theirs, stroke) }
 }
 
 fn strike(edit round: Round, stroke: Stroke) -> Shot {

@@ -39,6 +39,7 @@ pub view Controls(has_begun: Bool) {
           "Putt"
         </button>
         <button disabled={not has_begun} on.click={offer_to_start_over()}>"Start over"</button>
+        <button on.click={game.start_watching()}>"Watch the builder"</button>
       </div>
     </div>
   </div>

@@ -27,6 +27,7 @@ pub view Result(offer: Offer, strokes: Int) {
           "Next set"
         </button>
         <button on.click={game.start_over()}>"Play again"</button>
+        <button on.click={game.start_watching()}>"Watch the builder"</button>
       </div>
     </div>
   </div>

@@ -4,7 +4,7 @@ import ../rules/commentary
 import ../rules/round { Round }
 import ../rules/scoring { Line }
 
-pub view Scorecard(round: Round, par: Int) {
+pub view Scorecard(title: Str, round: Round, par: Int) {
   live columns = [
     column("member", "Bandmate", sortable: false),
     column("journey", "Journey", sortable: false, has_data: false),
@@ -15,13 +15,13 @@ pub view Scorecard(round: Round, par: Int) {
 
   <section class="scorecard light">
     <header>
-      <h2>"Scorecard"</h2>
+      <h2>{title}</h2>
       <p class="totals">
         <b>{round.card.size.with_noun("stroke")}</b>
         " · par {par} · total wait {scoring.total_wait(round)}"
       </p>
     </header>
-    <data_table.Table table={@table} label="Scorecard" cards={false}>
+    <data_table.Table table={@table} label={title} cards={false}>
       view cell(line, field) {
         match field {
           "member" => <b>{line.member.title}</b> <small>" {line.member.instrument}"</small>

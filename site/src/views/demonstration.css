@@ -1,0 +1,5 @@
+.demonstration { display: flex; align-items: center; gap: 18px }
+
+ol { display: flex; flex-flow: row wrap; gap: 5px; margin: 0 0 10px; padding: 0; list-style: none }
+li { margin: 0; padding: 1px 9px; border-radius: 1em; background: #fff2; font-size: 0.8rem }
+li[aria-current="true"] { background: var(--paper); color: var(--ink) }
