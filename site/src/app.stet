@@ -35,7 +35,7 @@ view Deck(session: Session) {
 
   <div class="deck">
     <section class="panel" aria-label="Play">
-      <p class="news" role="status">{commentary.on_latest_stroke(@round)}</p>
+      <p class="news" role="status">{commentary.headline(session)}</p>
       if @is_builders {
         <Demonstration route={session.offer.route} played={@round.card.size}/>
       } else if @round.is_finished() {

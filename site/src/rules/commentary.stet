@@ -1,13 +1,17 @@
 // Puts the latest stroke into words.
 import ./band { Member, names }
 import ./round { Round, replay }
+import ./session { Session }
 
-pub fn on_latest_stroke(round: Round) -> Text {
+pub fn headline(session: Session) -> Text {
+  round = session.shown()
+  if not round.card.is_empty() { return on_latest_stroke(round) }
+  if session.demonstration is not none { return "Here's how the builder did it. Your own round will keep." }
+  "Pull back on any green and let go. All five balls get the same stroke."
+}
+
+fn on_latest_stroke(round: Round) -> Text {
   number = round.card.size
-  if number == 0 {
-    return "Pull back on any green and let go. All five balls get the same stroke."
-  }
-
   arrived = Member.all.filter(member => round.balls[Int(member)] == :arrived(number))
   out = Member.all.filter(member => round.balls[Int(member)] is :in_play(_))
   soaked = splashed(round)

@@ -9,6 +9,7 @@ test "the builder plays its route to the end, on a card of its own" {
   expect tab.texts(css(".demonstration li"))
     == ["45° left, 70%", "63° left, 70%", "36° right, 38%", "126° left, 53%"]
   expect tab.attribute(css(".panel .arrow"), "transform") == "rotate(-45)"
+  expect tab.is_visible("Here's how the builder did it. Your own round will keep.")
   wait(25s)
   expect tab.is_visible("The builder's card") and tab.count(css(".musician")) == 5
   expect totals(tab) == "4 strokes · par 6 · total wait 7"
