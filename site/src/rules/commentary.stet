@@ -6,7 +6,10 @@ import ./session { Session }
 pub fn headline(session: Session) -> Text {
   round = session.shown()
   if not round.card.is_empty() { return on_latest_stroke(round) }
-  if session.demonstration is not none { return "Here's how the builder did it. Your own round will keep." }
+  if session.demonstration is not none {
+    return "Here's how the builder did it. Your own round will keep."
+  }
+
   "Pull back on any green and let go. All five balls get the same stroke."
 }
 

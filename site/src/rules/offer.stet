@@ -3,9 +3,6 @@ import ./green { Green }
 import ./round { ball_count, played_alone, replay }
 import ./stroke { Stroke }
 
-// The builder tries hundreds of strokes for each one that it plays, so par allows a person more.
-const par_allowance = 2
-
 pub type Offer { pub readonly greens: [Green; ball_count], pub readonly route: List<Stroke> }
   // The route brings every ball from its tee to the clubhouse.
   claim every i in 0..ball_count { played_alone(@greens[i], @route) is :arrived(_) }
@@ -20,9 +17,11 @@ pub fn check(greens: [Green; ball_count], strokes: [Stroke]) -> Offer? {
   Offer { greens: round.greens, route: round.card }
 }
 
+// The builder tries hundreds of strokes for each one that it plays, so par allows a person half as
+// many again, and at least two more.
 pub fn Offer.par(self) -> Int {
   // Nobody is asked for a score that can't be made.
   claim result >= @route.size
 
-  @route.size + par_allowance
+  @route.size + max(@route.size / 2, 2)
 }

@@ -9,3 +9,8 @@ test "an offer keeps just the strokes that it took, and par is two more" {
   expect offer.route == [nudge; 4]
   expect offer.par() == 6
 }
+
+test "par is more forgiving for a long route" {
+  sideways = [nudge.adjusted(turn: -90, harder: -8), nudge.adjusted(turn: 90, harder: -8)]
+  expect check(ladders, sideways[..] + sideways + [nudge; 4])?.par() == 12
+}
