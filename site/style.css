@@ -38,7 +38,9 @@ main { min-height: 100dvh; padding-bottom: 12px }
   background: var(--panel);
 }
 
-dialog { background: var(--panel) }
+dialog { --border: #fff2; background: var(--panel) }
+.buttons > button:not(.primary, .ghost) { background: #ffffff1c; color: var(--paper) }
+.buttons > button:not(.primary, .ghost):enabled:hover { background: #fff3 }
 dialog h2 { font: 700 1.4rem var(--font-heading) }
 
 .buttons { display: flex; flex-wrap: wrap; gap: 8px; margin-top: 4px }

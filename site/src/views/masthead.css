@@ -12,6 +12,3 @@
 h1 { font: 700 2.1rem / 1 var(--font-heading) }
 h1 span { display: block; color: #9fe6b0 }
 p { margin-top: 6px; font: italic 1.15rem var(--font-heading) }
-
-button { border-color: #fff4; background: #fff1; color: var(--paper) }
-button:hover { background: #fff3 }

@@ -1,11 +1,13 @@
 // The title, the name of the set, and the buttons that aren't about this round.
 import icons { Icon }
+import ./help { Help }
 import ./set_list { SetList }
 import ../game
 import ../rules/tour
 
 pub view Masthead() {
   var shows_sets = false
+  var shows_help = false
 
   <div class="masthead">
     <hgroup>
@@ -14,7 +16,9 @@ pub view Masthead() {
     </hgroup>
     <div class="buttons">
       <button on.click={@shows_sets = true}><Icon name={icons.list_music}/>"Sets"</button>
+      <button on.click={@shows_help = true}>"How to play"</button>
     </div>
   </div>
   if @shows_sets { <SetList on.close={@shows_sets = false}/> }
+  if @shows_help { <Help on.close={@shows_help = false}/> }
 }

@@ -1,0 +1,15 @@
+import test_tabs { css }
+import ../player { balls, let_balls_stop, open_game, shown_aim, tees }
+
+with test_tabs
+
+test "keys don't reach the game while the help is open" {
+  tab = open_game()
+  tab.click("How to play")
+  expect tab.has_text(css("dl.shortcuts"), "Turn left")
+  tab.press("left")
+  tab.press("space")
+  tab.click("Let's play")
+  let_balls_stop()
+  expect balls(tab) == tees and shown_aim(tab) == "straight up 25%"
+}
