@@ -2,12 +2,14 @@
 import router
 import worker
 import ./builder/builder
+import ./rules/music
 import ./rules/rolling { ticks_a_second }
 import ./rules/scoring
 import ./rules/session { Session }
 import ./rules/stroke { Stroke }
 import ./rules/tour { SetNumber }
 import ./saved
+import ./speaker
 
 const opening_aim = Stroke { angle: 0, strength: 25 }
 
@@ -75,15 +77,18 @@ fn save() {
 }
 
 fn begin(next: Session?) {
+  speaker.hush()
   @current = next
   @own_aim = opening_aim
 }
 
 pub fn start_watching() {
+  speaker.hush()
   if edit @current is some(playing) { playing.start_watching() }
 }
 
 pub fn stop_watching() {
+  speaker.hush()
   if edit @current is some(playing) { playing.stop_watching() }
 }
 
@@ -98,10 +103,11 @@ task play_for_builder {
 task show_shot {
   run while @is_rolling
 
-  length = @current?.shot?.ticks() else return
+  shot = @current?.shot else return
+  speaker.play(music.of_shot(shot))
   var last_frame = await Window.next_frame()
   var seconds = 0.0
-  while @tick < length + closing_ticks {
+  while @tick < shot.ticks() + closing_ticks {
     now = await Window.next_frame()
 
     // A hidden tab gets no frames, so a long gap counts as a short one.
@@ -111,4 +117,5 @@ task show_shot {
   }
 
   if edit @current is some(playing) { playing.settle() }
+  if @present != scoring.arrivals(shot.before) { speaker.play(music.tune(@present)) }
 }

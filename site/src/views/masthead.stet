@@ -4,6 +4,7 @@ import ./help { Help }
 import ./set_list { SetList }
 import ../game
 import ../rules/tour
+import ../speaker
 
 pub view Masthead() {
   var shows_sets = false
@@ -17,6 +18,14 @@ pub view Masthead() {
     <div class="buttons">
       <button on.click={@shows_sets = true}><Icon name={icons.list_music}/>"Sets"</button>
       <button on.click={@shows_help = true}>"How to play"</button>
+      <button
+        class="icon"
+        aria-label="Sound"
+        aria-pressed={speaker.is_on}
+        on.click={speaker.toggle()}
+      >
+        <Icon name={if speaker.is_on { icons.volume_2 } else { icons.volume_x }}/>
+      </button>
     </div>
   </div>
   if @shows_sets { <SetList on.close={@shows_sets = false}/> }
