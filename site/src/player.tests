@@ -1,11 +1,14 @@
 // What a player does with the page, and what they can read from it, for the other page tests.
-import test_tabs { BrowserTab, css, open_tab, wait }
+import test_tabs { BrowserTab, css, open_blank_tab, wait }
 
 // Where the balls start in the first set.
 pub const tees: List<Text> = ["250 550", "350 550", "250 550", "250 550", "250 550"]
 
+// The sound is off, which lets a test stay in the simulated browser.
 pub fn open_game(address: Str = "/") -> BrowserTab {
-  tab = open_tab(address)
+  tab = open_blank_tab()
+  tab.store(:local, "sound", "false")
+  tab.visit(address)
   tab.set_frame_rate(10)
   wait(100ms)
   tab
