@@ -47,6 +47,19 @@ dialog h2 { font: 700 1.4rem var(--font-heading) }
 .news { margin: 0; color: var(--paper); font: italic 1.05rem / 1.3 var(--font-heading) }
 .interval { padding: 20vh 16px; font-size: 1.4rem; text-align: center }
 
+@media (width < 1000px) {
+  .deck { grid-template-columns: minmax(0, 1fr) }
+}
+
+/* On a phone the greens take two rows, and the dial fills the sixth place. */
+@media (width < 600px) {
+  :root { --page-width: calc(100vw - 16px) }
+  .course { grid-template-columns: repeat(3, minmax(0, 1fr)); gap: 6px }
+  .deck { gap: 8px; margin-top: 8px }
+  .panel { padding: 10px }
+  .news { min-height: 2.6em; font-size: 0.95rem }
+}
+
 @media (prefers-reduced-motion: reduce) {
   * { animation-duration: 0s !important; transition: none !important }
 }

@@ -10,7 +10,7 @@ test "the arrow keys aim, and Space putts" {
   }
 
   expect shown_aim(tab) == "19° left 16%"
-  expect tab.attribute(css(".arrow"), "transform") == "rotate(-19)"
+  expect tab.attribute(css(".panel .arrow"), "transform") == "rotate(-19)"
   tab.press("space")
   let_balls_stop()
   expect balls(tab) != tees

@@ -76,10 +76,10 @@ test "if Space plays the stroke in the middle of a pull, letting go doesn't play
 
 test "the dial aims at the pointer while it's held, and doesn't putt" {
   tab = open_game()
-  tab.point_at(css(".dial"), 105.0, 0.0)
+  tab.point_at(css(".panel .dial"), 105.0, 0.0)
   tab.pointer_down()
   tab.pointer_up()
-  tab.point_at(css(".dial"), 40.0, 40.0)
+  tab.point_at(css(".panel .dial"), 40.0, 40.0)
   let_balls_stop()
   expect balls(tab) == tees and shown_aim(tab) == "90° right 100%"
 }

@@ -35,3 +35,9 @@ text { text-anchor: middle }
 @keyframes walk-on { from { scale: 0 } }
 @keyframes sway { to { rotate: 5deg; translate: 0 -5px } }
 @keyframes float { 20% { opacity: 1 } to { translate: 6px -22px } }
+
+/* The picture is cropped to the building, and the roads go, as they'd no longer meet their greens. */
+@media (width < 600px) {
+  .clubhouse { aspect-ratio: 2.4; margin-bottom: -24px }
+  .road { display: none }
+}

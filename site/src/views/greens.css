@@ -53,3 +53,12 @@ svg { display: block; width: 100% }
 }
 
 @keyframes stamp { from { opacity: 0; scale: 1.8 } }
+
+.sixth-place { display: none; place-items: center }
+
+@media (width < 600px) {
+  .sixth-place { display: grid }
+  .green { border-radius: 10px }
+  figcaption { padding: 0 6px; font-size: 0.65rem }
+  figcaption strong { font-size: 0.9rem }
+}

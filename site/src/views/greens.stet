@@ -1,5 +1,6 @@
 // The five greens, each with its bandmate's ball.
 import ./balls { BallAt, GuideLine, RollingBall }
+import ./dial { Dial }
 import ./outlines
 import ./terrain { Terrain }
 import ../game
@@ -20,6 +21,7 @@ pub view Course(session: Session) {
     on.contextmenu={pulling.cancel()}
   >
     for member in Member.all { <GreenCard session={session} member={member}/> }
+    <div class="sixth-place" on.pointerdown={event.stop_propagation()}><Dial/></div>
   </div>
   if pulling.pull is some(pull) { <Elastic pull={pull}/> }
 }

@@ -16,8 +16,12 @@ pub view Masthead() {
       <p>{tour.title(game.set_number)}</p>
     </hgroup>
     <div class="buttons">
-      <button on.click={@shows_sets = true}><Icon name={icons.list_music}/>"Sets"</button>
-      <button on.click={@shows_help = true}>"How to play"</button>
+      <button aria-label="Sets" on.click={@shows_sets = true}>
+        <Icon name={icons.list_music}/><span class="words">"Sets"</span>
+      </button>
+      <button aria-label="How to play" on.click={@shows_help = true}>
+        <Icon name={icons.info}/><span class="words">"How to play"</span>
+      </button>
       <button
         class="icon"
         aria-label="Sound"

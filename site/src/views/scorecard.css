@@ -18,3 +18,10 @@ small { color: #6b5f58; font-style: italic }
 .journey i { flex: 0 1 18px; height: 7px; background: linear-gradient(to right, var(--member) 85%, #0000 0) }
 .journey .arriving { flex: none; width: 16px; height: 16px; margin-right: 2px; border: 2px solid; border-radius: 50%; background: var(--member) }
 .journey .waiting { background: radial-gradient(circle, #8d8074 2px, #0000 2.5px) }
+
+@media (width < 600px) {
+  .scorecard { padding-inline: 12px }
+  small { display: none }
+  .scorecard :global(th:nth-child(3)) { width: 24% }
+  .scorecard :global(th:nth-child(4)) { width: 18% }
+}
