@@ -102,3 +102,8 @@ test "on a phone, dragging on the dial among the greens aims without putting" {
   let_balls_stop()
   expect balls(tab) == tees and shown_aim(tab) == "90° left 100%"
 }
+
+test "random clicks and keys don't break the page" {
+  set_time_limit(120s)
+  open_game().run_random_steps(60)
+}

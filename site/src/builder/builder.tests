@@ -1,4 +1,7 @@
+import ../rules/green { Spot }
+import ../rules/rolling
 import ../rules/round { replay }
+import ../rules/stroke { Stroke }
 
 expect (shapes.gentle + shapes.winding + shapes.tangled).all(shape => shape.is_connected())
 
@@ -28,4 +31,32 @@ test "a set is built, and its route finishes it" {
 test "a number always gives the same set, and the next gives another" {
   expect build(1) == build(1)
   expect build(1) != build(2)
+}
+
+// Tries strokes from one spot in each small square that the ball can get to.
+fn can_be_holed(course: Green, start: Spot) -> Bool {
+  var spots: List<Spot> = [start]
+  var squares = Set<(Int, Int)>()
+  while spots.pop() is some(spot) {
+    if squares.has((spot.x / 25, spot.y / 25)) { continue }
+    squares.add((spot.x / 25, spot.y / 25))
+    for angle in -165..=180 by 15 {
+      for strength in [10, 40, 100] {
+        end = rolling.ending(course, spot, Stroke { angle, strength })
+        if end is :drops { return true }
+        if end is :rests(next) { spots.push(next) }
+      }
+    }
+  }
+
+  false
+}
+
+test "no ball is stranded, however badly it's played" (number: SetNumber, strokes: [Stroke; 6]) {
+  set_time_limit(120s)
+  var rng = random.new(number)
+  played = replay(draft(number, edit rng), strokes)
+  for i, ball in played.balls {
+    if ball is :in_play(spot) { expect can_be_holed(played.greens[i], spot) }
+  }
 }
