@@ -82,6 +82,15 @@ fn begin(next: Session?) {
   @own_aim = opening_aim
 }
 
+// Two tabs on one set share its round. Otherwise each would save its card over the other's.
+task follow_other_tabs {
+  restart on saved.changes_by_other_tabs
+
+  playing = @current else return
+  card = saved.card(@set_number)
+  if card != playing.round.card { begin(Session(playing.offer, card: card)) }
+}
+
 pub fn start_watching() {
   speaker.hush()
   if edit @current is some(playing) { playing.start_watching() }

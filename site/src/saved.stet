@@ -5,7 +5,9 @@ import ./rules/session { Session }
 import ./rules/stroke { Stroke }
 import ./rules/tour { SetNumber }
 
-live slot = storage.slot("progress", Progress {})
+pub var changes_by_other_tabs = 0
+
+live slot = storage.slot("progress", Progress {}, on.outside_change: @changes_by_other_tabs += 1)
 
 pub live bests = @slot.value.bests
 

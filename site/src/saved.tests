@@ -53,3 +53,13 @@ test "the game goes on when nothing can be saved" {
   finish_first_set(tab)
   expect tab.is_visible("Platinum record!")
 }
+
+test "two tabs on one set share a round, so the idle one can't undo an arrival" {
+  first = open_game()
+  second = open_game()
+  putt(first, -27, 45)
+  putt(second, 180, 1)
+  for tab in [first, second, open_game()] {
+    expect totals(tab) == "2 strokes · par 6 · total wait 1"
+  }
+}

@@ -1,4 +1,4 @@
-import test_tabs { css }
+import test_tabs { css, wait }
 import ../player { balls, finish_first_set, let_balls_stop, open_game, putt, tees, totals }
 
 with test_tabs
@@ -49,4 +49,18 @@ test "a slower round is told of the best one" {
   expect tab.is_visible("Gold record!")
   expect tab.texts(css(".verdict"))
     == ["Together in 6 strokes, right on par. The builder took 4. Your best is 4."]
+}
+
+test "a question about one set can't tear up the card of another" {
+  tab = open_game()
+  putt(tab, 180, 9)
+  tab.click("Sets")
+  tab.click("Set 2: Garage Days")
+  wait(100ms)
+  putt(tab, 180, 1)
+  tab.click("Start over")
+  tab.back()
+  wait(100ms)
+  expect not tab.is_visible("Tear up the card")
+  expect balls(tab)[0] == "250 651"
 }
