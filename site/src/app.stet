@@ -1,4 +1,5 @@
 import widgets/dialog
+import widgets/toasts
 import ./game
 import ./keys
 import ./rules/commentary
@@ -26,6 +27,7 @@ view Page() {
       <p class="news interval" role="status">"The builder is playing these greens through…"</p>
     }
     <dialog.ConfirmDialog/>
+    <toasts.ToastList/>
   </main>
 }
 
@@ -39,7 +41,7 @@ view Deck(session: Session) {
       if @is_builders {
         <Demonstration route={session.offer.route} played={@round.card.size}/>
       } else if @round.is_finished() {
-        <Result offer={session.offer} strokes={@round.card.size}/>
+        <Result offer={session.offer} round={@round}/>
       } else {
         <Controls has_begun={not session.round.card.is_empty()}/>
       }

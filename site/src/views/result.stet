@@ -1,17 +1,22 @@
 // What takes the place of the controls once everyone has arrived.
+import browser
+import widgets/toasts
 import ../game
 import ../rules/awards { Award }
 import ../rules/offer { Offer }
+import ../rules/round { Round }
+import ../rules/sharing
 import ../rules/tour
 import ../saved
 
-pub view Result(offer: Offer, strokes: Int) {
-  live award = awards.earned(offer, strokes)
+pub view Result(offer: Offer, round: Round) {
+  strokes = round.card.size
+  award = awards.earned(offer, strokes)
 
   <div class="result">
-    <Disc award={@award} size={116}/>
+    <Disc award={award} size={116}/>
     <div>
-      <h2>"{@award.title}!"</h2>
+      <h2>"{award.title}!"</h2>
       <p class="verdict">
         "Together in {strokes.with_noun("stroke")}, {awards.against_par(strokes, offer.par())}. "
         "The builder took {offer.route.size}."
@@ -28,9 +33,21 @@ pub view Result(offer: Offer, strokes: Int) {
         </button>
         <button on.click={game.start_over()}>"Play again"</button>
         <button on.click={game.start_watching()}>"Watch the builder"</button>
+        <button on.click={copy_card(round, offer.par())}>"Share"</button>
       </div>
     </div>
   </div>
+}
+
+action copy_card(round: Round, par: Int) {
+  skip if running
+
+  link = "{window.location.origin}{window.location.pathname}?set={game.set_number}"
+  if await Clipboard.write(sharing.card_as_text(game.set_number, round, par) + link) {
+    toasts.show("Your card and a link are copied, ready to paste.", kind: :success)
+  } else {
+    toasts.show("This browser wouldn't copy the card.", kind: :error)
+  }
 }
 
 pub view Disc(award: Award, size: Int) {

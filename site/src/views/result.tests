@@ -64,3 +64,15 @@ test "a question about one set can't tear up the card of another" {
   expect not tab.is_visible("Tear up the card")
   expect balls(tab)[0] == "250 651"
 }
+
+test "Share copies the card, with a link to the set" {
+  tab = open_game()
+  finish_first_set(tab)
+  tab.click("Share")
+  lines = (tab.copied() else "").lines()
+  expect lines[1..8] == [
+    "Set 1: Sound Check", "4 strokes, par 6",
+    "🟩🟩🎤☕ Marge", "🟩🟩🟩🥁 Dex", "🎸☕☕☕ Ola", "🟩🟩🎹☕ Juno", "🟩🎸☕☕ Rory",
+  ]
+  expect lines[8].starts_with("http") and lines[8].ends_with("/?set=1")
+}
