@@ -1,6 +1,8 @@
-.result { display: flex; align-items: center; gap: 20px; padding-bottom: 6px }
+.result { display: grid; grid-template-columns: auto 1fr; align-items: center; gap: 8px 18px }
+.buttons { grid-column: 1 / -1 }
+button { flex: auto }
 h2 { margin: 0; color: #ffd477; font: 700 1.7rem / 1.2 var(--font-heading) }
-.verdict { margin: 2px 0 12px }
+.verdict { margin: 2px 0 0 }
 
 .disc { flex: none }
 .result .disc { animation: spin 4s linear infinite }

@@ -14,7 +14,7 @@ pub view Result(offer: Offer, round: Round) {
   award = awards.earned(offer, strokes)
 
   <div class="result">
-    <Disc award={award} size={116}/>
+    <Disc award={award} size={92}/>
     <div>
       <h2>"{award.title}!"</h2>
       <p class="verdict">
@@ -24,17 +24,17 @@ pub view Result(offer: Offer, round: Round) {
           " Your best is {best.strokes}."
         }
       </p>
-      <div class="buttons">
-        <button
-          class="primary"
-          on.click={game.open_set(tour.after(game.set_number) else game.random_set())}
-        >
-          "Next set"
-        </button>
-        <button on.click={game.start_over()}>"Play again"</button>
-        <button on.click={game.start_watching()}>"Watch the builder"</button>
-        <button on.click={copy_card(round, offer.par())}>"Share"</button>
-      </div>
+    </div>
+    <div class="buttons">
+      <button
+        class="primary"
+        on.click={game.open_set(tour.after(game.set_number) else game.random_set())}
+      >
+        "Next set"
+      </button>
+      <button on.click={game.start_over()}>"Play again"</button>
+      <button on.click={game.start_watching()}>"Watch the builder"</button>
+      <button on.click={copy_card(round, offer.par())}>"Share"</button>
     </div>
   </div>
 }
