@@ -33,6 +33,12 @@ test "a number always gives the same set, and the next gives another" {
   expect build(1) != build(2)
 }
 
+// Links and saved rounds name a set by its number, so a change to what's built would spoil them.
+test "the tour's pars haven't changed" {
+  set_time_limit(120s)
+  for i, par in [6, 7, 7, 12, 10, 12, 12, 12, 12] { expect build(i + 1)?.par() == par }
+}
+
 // Tries strokes from one spot in each small square that the ball can get to.
 fn can_be_holed(course: Green, start: Spot) -> Bool {
   var spots: List<Spot> = [start]

@@ -94,6 +94,8 @@ pub fn Round.journey(self, index: Int) -> List<Path> {
 // Plays the strokes from the tees. Any that come after the reunion are left off the card.
 pub fn replay(greens: [Green; ball_count], strokes: [Stroke]) -> Round {
   claim result.greens == greens
+  claim result.card.size <= strokes.size and result.card == strokes[..result.card.size]
+  claim result.is_finished() or result.card == strokes
 
   var round = Round(greens)
   for stroke in strokes { round.play(stroke) }
