@@ -33,6 +33,16 @@ test "the balls are seen to roll, and Putt does nothing until they stop" {
   expect not tab.is_disabled("Putt")
 }
 
+test "a second stroke is shown from its start too" {
+  tab = open_game()
+  putt(tab, 180, 9)
+  aim(tab, 0, 9)
+  tab.click("Putt")
+  expect balls(tab)[0] == "250 651"
+  wait(300ms)
+  expect "250 560" < balls(tab)[0] < "250 645"
+}
+
 test "an arrived ball leaves its green, and doesn't come back" {
   tab = open_game()
   putt(tab, -27, 45)

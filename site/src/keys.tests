@@ -11,6 +11,7 @@ test "the arrow keys aim, and Space putts" {
 
   expect shown_aim(tab) == "19° left 16%"
   expect tab.attribute(css(".panel .arrow"), "transform") == "rotate(-19)"
+  expect tab.attribute(css(".panel .arrow"), "d")?.starts_with("M0 0V-16") == true
   tab.press("space")
   let_balls_stop()
   expect balls(tab) != tees

@@ -29,6 +29,7 @@ test "a finished card has every arrival and every wait" {
   expect tab.texts(css(".arrival")) == ["Stroke 3", "Stroke 4", "Stroke 1", "Stroke 3", "Stroke 2"]
   expect tab.texts(css(".wait")) == ["1", "0", "3", "1", "2"]
   expect totals(tab) == "4 strokes · par 6 · total wait 7"
+  expect tab.is_visible("knitted a scarf") and tab.is_visible("tuned up")
   expect tab.count(css(".journey.member-rory .arriving:nth-child(2)")) == 1
   expect tab.count(css(".journey.member-ola .waiting")) == 3
 }
