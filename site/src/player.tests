@@ -5,9 +5,10 @@ import test_tabs { BrowserTab, css, open_blank_tab, wait }
 pub const tees: List<Text> = ["250 550", "350 550", "250 550", "250 550", "250 550"]
 
 // The sound is off, which lets a test stay in the simulated browser.
-pub fn open_game(address: Str = "/") -> BrowserTab {
+pub fn open_game(address: Str = "/", progress: Str? = none) -> BrowserTab {
   tab = open_blank_tab()
   tab.store(:local, "sound", "false")
+  if progress is some(text) { tab.store(:local, "progress", text) }
   tab.visit(address)
   tab.set_frame_rate(10)
   wait(100ms)

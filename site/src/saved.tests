@@ -63,3 +63,20 @@ test "two tabs on one set share a round, so the idle one can't undo an arrival" 
     expect totals(tab) == "2 strokes · par 6 · total wait 1"
   }
 }
+
+// This is how the first release saved a finished daily set, and five strokes of a random one.
+const from_first_release = `{"last_set":20270108,"cards":[[20270108,[`
+  + `{"angle":-36,"strength":70},{"angle":-36,"strength":53},{"angle":27,"strength":53},`
+  + `{"angle":108,"strength":53},{"angle":135,"strength":70},{"angle":-45,"strength":70},`
+  + `{"angle":9,"strength":38}]],[482913,[`
+  + `{"angle":-36,"strength":70},{"angle":117,"strength":53},{"angle":36,"strength":70},`
+  + `{"angle":135,"strength":70},{"angle":-90,"strength":53}]]],`
+  + `"bests":[[20270108,{"strokes":7,"wait":9,"award":"platinum"}]]}`
+
+test "rounds that the first release saved still have the same arrivals" {
+  tab = open_game(progress: from_first_release)
+  expect tab.is_visible("The set for 2027-01-08") and tab.is_visible("Platinum record!")
+  expect tab.texts(css(".arrival")) == ["Stroke 5", "Stroke 7", "Stroke 3", "Stroke 6", "Stroke 5"]
+  expect open_game("/?set=482913").texts(css(".arrival"))
+    == ["Not yet", "Stroke 2", "Stroke 5", "Not yet", "Not yet"]
+}

@@ -23,7 +23,7 @@ pub fn build(number: SetNumber) -> Offer? {
   none
 }
 
-fn draft(number: SetNumber, edit rng: Rng) -> [Green; ball_count] {
+pub fn draft(number: SetNumber, edit rng: Rng) -> [Green; ball_count] {
   outlines = rng.sample(shapes_for(number), ball_count)
   var greens = [outlines[0]; ball_count]
   for i, member in Member.all {
