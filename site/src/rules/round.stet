@@ -20,6 +20,10 @@ pub type Round {
   claim every i in 0..ball_count {
     if @balls[i] is :arrived(number) { 1 <= number <= @card.size }
   }
+  // The card ends with the stroke that brought the last ball in.
+  claim any i in 0..ball_count {
+    @balls[i] is :in_play(_) or @balls[i] == :arrived(@card.size)
+  }
 
 // What becomes of a ball that starts on the tee and is given these strokes until it drops.
 pub spec fn played_alone(green: Green, strokes: [Stroke]) -> Ball {
@@ -96,6 +100,7 @@ pub fn replay(greens: [Green; ball_count], strokes: [Stroke]) -> Round {
   claim result.greens == greens
   claim result.card.size <= strokes.size and result.card == strokes[..result.card.size]
   claim result.is_finished() or result.card == strokes
+  claim every i in 0..ball_count { result.balls[i] == played_alone(greens[i], strokes) }
 
   var round = Round(greens)
   for stroke in strokes { round.play(stroke) }
