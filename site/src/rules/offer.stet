@@ -6,6 +6,8 @@ import ./stroke { Stroke }
 pub type Offer { pub readonly greens: [Green; ball_count], pub readonly route: List<Stroke> }
   // The route brings every ball from its tee to the clubhouse.
   claim every i in 0..ball_count { played_alone(@greens[i], @route) is :arrived(_) }
+  // It has no strokes to spare at its end.
+  claim any i in 0..ball_count { played_alone(@greens[i], @route) == :arrived(@route.size) }
 
 // Replays the strokes from the tees, and offers the greens only if all five balls arrive.
 pub fn check(greens: [Green; ball_count], strokes: [Stroke]) -> Offer? {

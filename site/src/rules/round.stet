@@ -37,6 +37,13 @@ pub spec fn played_alone(green: Green, strokes: [Stroke]) -> Ball {
   }
 }
 
+pub proof fn stays_arrived(green: Green, strokes: [Stroke], count: Int) {
+  require 0 <= count <= strokes.size and played_alone(green, strokes[..count]) is :arrived(_)
+  claim played_alone(green, strokes) == played_alone(green, strokes[..count])
+
+  if count < strokes.size { stays_arrived(green, strokes[..strokes.size - 1], count) }
+}
+
 pub fn Round.new(greens: [Green; ball_count]) -> Round {
   claim result.greens == greens and result.card.is_empty()
 
@@ -77,6 +84,14 @@ pub fn Round.play(edit self, stroke: Stroke) {
 
 // The way that each ball would roll, or none for one that has arrived.
 pub fn Round.paths(self, stroke: Stroke) -> List<Path?> {
+  claim result.size == ball_count
+  claim every i in 0..ball_count {
+    match @balls[i] {
+      :in_play(spot) => identical(result[i], some(rolling.path(@greens[i], spot, stroke)))
+      :arrived(_) => result[i] is none
+    }
+  }
+
   List.filled_by(ball_count, i => match @balls[i] {
     :in_play(spot) => some(rolling.path(@greens[i], spot, stroke))
     :arrived(_) => none

@@ -2,7 +2,7 @@
 // page keeps showing the round as it was until the balls have stopped.
 import ./offer { Offer }
 import ./rolling { Path }
-import ./round { Round, ball_count, played_alone, replay }
+import ./round { Round, ball_count, played_alone, replay, stays_arrived }
 import ./stroke { Stroke }
 
 // A stroke whose balls are still rolling. A ball that had already arrived has no path.
@@ -19,6 +19,13 @@ pub type Session {
 }
   // Nobody plays on any greens but those that were offered.
   claim @round.greens == @offer.greens
+  // The builder plays its own route, in order, on those same greens.
+  claim if @demonstration is some(theirs) {
+    theirs.greens == @offer.greens
+      and theirs.card.size <= @offer.route.size
+      and theirs.card == @offer.route[..theirs.card.size]
+  }
+  claim if @shot is some(shot) { is_latest_stroke(shot, @demonstration else @round) }
   claim every method { @offer == old @offer }
   // Only a putt changes the player's round, and not even that brings an arrived ball back.
   claim every method except [putt] { @round == old @round }
@@ -27,6 +34,14 @@ pub type Session {
       if old @round.balls[i] is :arrived(_) { @round.balls[i] == old @round.balls[i] }
     }
   }
+
+// Whether the shot shows the last stroke on this round's card, given to each ball that was in play.
+spec fn is_latest_stroke(shot: Shot, counted: Round) -> Bool {
+  stroke = counted.card.last() else return false
+  shot.before.greens == counted.greens
+    and counted.card == shot.before.card + [stroke]
+    and identical(shot.paths, shot.before.paths(stroke))
+}
 
 // To carry on with an earlier round, pass its card.
 pub fn Session.new(offer: Offer, card: [Stroke] = []) -> Session {
@@ -45,7 +60,13 @@ pub proof fn card_restores_round(earlier: Session) {
   claim Session(earlier.offer, card: earlier.round.card).round == earlier.round
 }
 
-pub fn Session.shown(self) -> Round { @shot?.before else @demonstration else @round }
+pub fn Session.shown(self) -> Round {
+  spec counted = @demonstration else @round
+  claim result.greens == @offer.greens
+  claim result.card == counted.card[..counted.card.size - if @shot is none { 0 } else { 1 }]
+
+  @shot?.before else @demonstration else @round
+}
 
 pub fn Session.can_putt(self) -> Bool {
   spec is_anyone_out = any i in 0..ball_count { @round.balls[i] is :in_play(_) }
@@ -56,6 +77,7 @@ pub fn Session.can_putt(self) -> Bool {
 
 pub fn Session.putt(edit self, stroke: Stroke) {
   claim if old @can_putt() { @round.card == old @round.card + [stroke] }
+  claim if old @can_putt() { @shot is not none and @demonstration is none }
 
   // A press does nothing while the balls are rolling or the builder is playing, or after the
   // reunion.
@@ -68,20 +90,20 @@ pub fn Session.putt(edit self, stroke: Stroke) {
 
 // Ends the shot, once the page has shown all of it.
 pub fn Session.settle(edit self) {
-  claim @round == old @round
+  claim @shot is none and @demonstration == old @demonstration
 
   @shot = none
 }
 
 pub fn Session.start_watching(edit self) {
-  claim @round == old @round
+  claim @demonstration is some(theirs) and theirs.card.is_empty()
 
   @demonstration = Round(@offer.greens)
   @shot = none
 }
 
 pub fn Session.stop_watching(edit self) {
-  claim @round == old @round
+  claim @demonstration is none and @shot is none
 
   @demonstration = none
   @shot = none
@@ -89,14 +111,38 @@ pub fn Session.stop_watching(edit self) {
 
 // The stroke that the builder is lining up or has just struck, if it's being watched.
 pub fn Session.builders_stroke(self) -> Stroke? {
+  claim match (@demonstration, @shot) {
+    (none, _) => result is none
+    (some(theirs), none) => result == @offer.route.get(theirs.card.size)
+    (some(theirs), some(_)) => result == theirs.card.last()
+  }
+
   if @demonstration is none { none } else { @offer.route.get(@shown().card.size) }
 }
 
 pub fn Session.let_builder_putt(edit self) {
-  claim @round == old @round
+  // Once the balls have stopped, the builder plays one more stroke, until all five have arrived.
+  claim if old @shot is none and old @demonstration is some(earlier) and not earlier.is_finished() {
+    @shot is not none and @demonstration?.card.size == earlier.card.size + 1
+  } else {
+    identical(self, old self)
+  }
 
   stroke = @builders_stroke() else return
-  if @shot is none and edit @demonstration is some(theirs) { @shot = strike(edit theirs, stroke) }
+  if @shot is none and edit @demonstration is some(theirs) {
+    // The route has a stroke left, so someone must still be out.
+    prove every i in 0..ball_count {
+      if theirs.balls[i] is :arrived(_) {
+        played_alone(@offer.greens[i], @offer.route) == theirs.balls[i]
+      }
+    } by {
+      if theirs.balls[i] is :arrived(_) {
+        stays_arrived(@offer.greens[i], @offer.route, theirs.card.size)
+      }
+    }
+
+    @shot = strike(edit theirs, stroke)
+  }
 }
 
 fn strike(edit round: Round, stroke: Stroke) -> Shot {
