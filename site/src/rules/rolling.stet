@@ -30,7 +30,7 @@ const most_ticks = 8 * ticks_a_second
 // A ball that ends in the water is put back where it was struck.
 pub type Ending = rests(Spot) | drops | splashes
 
-type Motion { position: Vector, velocity: Vector }
+type Motion { position: Vector, velocity: Vector, slow_ticks: Int = 0 }
 
 // The speed that a ball loses in a tick.
 table friction(tile: Tile) -> F64 {
@@ -48,31 +48,64 @@ pub fn ending(green: Green, from: Spot, stroke: Stroke) -> Ending {
 pub data Path { points: List<Vector>, ending: Ending }
 
 pub fn path(green: Green, from: Spot, stroke: Stroke) -> Path {
+  // The roll that's shown starts at the ball, and ends as the one that's counted does.
+  claim result.points.size >= 1 and identical(result.points[0], from.vector())
+  claim result.ending == ending(green, from, stroke)
+
   var points: List<Vector> = [from.vector()]
   end = roll(green, from, stroke, point => points.push(point))
   Path { points, ending: end }
 }
 
 fn roll(green: Green, from: Spot, stroke: Stroke, visit: fn(Vector)) -> Ending {
-  speed = top_speed * (F64(stroke.strength) / 100.0).sqrt()
-  cup = green.cup.center().vector()
-  var ball = Motion { position: from.vector(), velocity: stroke.heading() * speed }
-  var slow_ticks = 0
-  for _ in 0..most_ticks {
-    before = ball.position
-    ball.position += ball.velocity
-    ball.bounce_around(green)
-    visit(ball.position)
+  // It ends in the same way, whatever `visit` does.
+  spec fate = ending_within(most_ticks, green, Motion.struck(from, stroke))
+  claim result == fate
 
-    tile = green.tile(cell_at(ball.position))
-    if tile is :water { return :splashes }
-    if ball.drops_into(cup) { return :drops }
-    slow_ticks = if (ball.position - before).length() < crawl_speed { slow_ticks + 1 } else { 0 }
-    if slow_ticks == ticks_to_settle { break }
-    ball.run_over(tile)
+  cup = green.cup.center().vector()
+  var ball = Motion.struck(from, stroke)
+  for tick in 0..most_ticks {
+    invariant ending_within(most_ticks - tick, green, ball) == fate
+
+    outcome = ball.advance(green, cup)
+    visit(ball.position)
+    if outcome is some(end) { return end }
   }
 
   :rests(spot_near(ball.position))
+}
+
+spec fn ending_within(ticks: Int, green: Green, ball: Motion) -> Ending {
+  if ticks <= 0 { return :rests(spot_near(ball.position)) }
+  (next, outcome) = ball.advanced(green)
+  outcome else ending_within(ticks - 1, green, next)
+}
+
+// This is for `ending_within`, since a spec function can't assume that an editing call returns.
+fn Motion.advanced(self, green: Green) -> (Motion, Ending?) {
+  var next = self
+  outcome = next.advance(green, green.cup.center().vector())
+  (next, outcome)
+}
+
+fn Motion.struck(from: Spot, stroke: Stroke) -> Motion {
+  speed = top_speed * (F64(stroke.strength) / 100.0).sqrt()
+  Motion { position: from.vector(), velocity: stroke.heading() * speed }
+}
+
+// Moves on by one tick, and returns none if the ball is still rolling.
+fn Motion.advance(edit self, green: Green, cup: Vector) -> Ending? {
+  before = @position
+  @position += @velocity
+  @bounce_around(green)
+
+  tile = green.tile(cell_at(@position))
+  if tile is :water { return :splashes }
+  if @drops_into(cup) { return :drops }
+  @slow_ticks = if (@position - before).length() < crawl_speed { @slow_ticks + 1 } else { 0 }
+  if @slow_ticks == ticks_to_settle { return :rests(spot_near(@position)) }
+  @run_over(tile)
+  none
 }
 
 fn Motion.drops_into(self, cup: Vector) -> Bool {
