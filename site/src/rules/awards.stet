@@ -12,6 +12,9 @@ pub Award is Json
 
 // Gold is for making par, and platinum for doing as well as the builder.
 pub fn earned(offer: Offer, strokes: Int) -> Award {
+  claim (result == :platinum) == (strokes <= offer.route.size)
+  claim (result == :vinyl) == (strokes > offer.par())
+
   if strokes <= offer.route.size { return :platinum }
   if strokes <= offer.par() { :gold } else { :vinyl }
 }

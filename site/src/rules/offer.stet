@@ -24,6 +24,7 @@ pub fn check(greens: [Green; ball_count], strokes: [Stroke]) -> Offer? {
 pub fn Offer.par(self) -> Int {
   // Nobody is asked for a score that can't be made.
   claim result >= @route.size
+  claim result == max(3 * @route.size / 2, @route.size + 2)
 
   @route.size + max(@route.size / 2, 2)
 }

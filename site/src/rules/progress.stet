@@ -22,13 +22,35 @@ pub data Progress {
 pub Progress is Json
 
 pub fn Progress.record(edit self, number: SetNumber, session: Session) {
-  // No best score is ever lost, or replaced by one with more strokes.
+  // No best score is ever lost, or replaced by one with more strokes, or as many and more waiting.
   claim every set, best in old @bests {
-    @bests.get(set) is some(now) and now.strokes <= best.strokes
+    @bests.get(set) is some(now)
+      and now.strokes <= best.strokes
+      and (now.strokes < best.strokes or now.wait < best.wait or now == best)
   }
 
   // A round that's given up can't be a best.
   claim if not session.round.is_finished() { @bests == old @bests }
+
+  // A finished one becomes the best, unless there was one that's at least as good.
+  claim if session.round.is_finished() {
+    (taken, waited) = (session.round.card.size, scoring.total_wait(session.round))
+    if (old @bests).get(number) is some(best)
+        and (best.strokes < taken or (best.strokes == taken and best.wait <= waited)) {
+      @bests.get(number) == best
+    } else {
+      @bests.get(number)
+        == Score { strokes: taken, wait: waited, award: awards.earned(session.offer, taken) }
+    }
+  }
+
+  // This set's card is kept whole, and no other set's card or best is touched.
+  claim @last_set == number and @cards.get(number) == session.round.card
+  claim every set: Int {
+    if set != number {
+      @cards.get(set) == (old @cards).get(set) and @bests.get(set) == (old @bests).get(set)
+    }
+  }
 
   @last_set = number
   @cards[number] = session.round.card

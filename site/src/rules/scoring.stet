@@ -25,12 +25,22 @@ pub fn line(round: Round, member: Member) -> Line {
 
 pub fn lines(round: Round) -> List<Line> {
   claim result.size == ball_count
+  claim every member: Member { result[Int(member)] == line(round, member) }
 
   Member.all.map(member => line(round, member))
 }
 
-pub fn total_wait(round: Round) -> Int { lines(round).sum(entry => entry.waited) }
+pub fn total_wait(round: Round) -> Int {
+  claim result
+    == round.balls.sum(ball => if ball is :arrived(number) { round.card.size - number } else { 0 })
+
+  lines(round).sum(entry => entry.waited)
+}
 
 pub fn arrivals(round: Round) -> List<Member> {
+  claim every member: Member {
+    result.has(member) == (round.balls[Int(member)] is :arrived(_))
+  }
+
   Member.all.filter(member => round.balls[Int(member)] is :arrived(_))
 }
