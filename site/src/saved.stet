@@ -7,7 +7,12 @@ import ./rules/tour { SetNumber }
 
 pub var changes_by_other_tabs = 0
 
-live slot = storage.slot("progress", Progress {}, on.outside_change: @changes_by_other_tabs += 1)
+live slot = storage.slot(
+  "progress",
+  Progress {},
+  from_text: progress.from_text,
+  on.outside_change: @changes_by_other_tabs += 1,
+)
 
 pub live bests = @slot.value.bests
 

@@ -47,6 +47,34 @@ test "a saved stroke that's impossible is ignored" {
   expect balls(tab) == tees
 }
 
+test "an impossible stroke costs no other set's card, no best and no earlier arrival" {
+  tab = open_game()
+  finish_first_set(tab)
+  tab.click("Next set")
+  wait(100ms)
+  for (angle, strength) in [(-63, 70), (36, 53)] { putt(tab, angle, strength) }
+  (before, arrivals) = (balls(tab), tab.texts(css(".arrival")))
+  expect before.has("gone")
+  putt(tab, 180, 9)
+  text = tab.stored(:local, "progress") else panic("nothing was saved")
+  tab.store(:local, "progress", text.replace(`"strength":9`, `"strength":900`))
+  if each(true, false) { tab.reload() }
+  wait(100ms)
+  expect balls(tab) == before and tab.texts(css(".arrival")) == arrivals
+  putt(tab, 180, 9)
+  expect tab.stored(:local, "progress") == text
+  tab.click("Sets")
+  expect tab.texts(css(".best")) == ["4 strokes, wait 7"]
+  expect open_game("/?set=1").is_visible("Platinum record!")
+}
+
+test "saved text that isn't JSON is set aside, and not erased" {
+  tab = open_game(progress: `{"last_set":2,"cards":[[1,[`)
+  putt(tab, 180, 9)
+  expect totals(open_game()) == "1 stroke · par 6 · total wait 0"
+  expect tab.stored(:local, "progress.unread") == `{"last_set":2,"cards":[[1,[`
+}
+
 test "the game goes on when nothing can be saved" {
   tab = open_game()
   tab.set_storage_full(true)

@@ -65,3 +65,34 @@ pub fn Progress.record(edit self, number: SetNumber, session: Session) {
   if @bests.get(number) is some(best) and not score.beats(best) { return }
   @bests[number] = score
 }
+
+// Reads all that it can of saved text, since the next save replaces whatever is left unread.
+pub fn from_text(text: Str) -> Progress? { json.try_decode<Progress>(text) else salvage(text) }
+
+pub proof fn reads_back(progress: Progress) { claim from_text(json.encode(progress)) == progress }
+
+// A Map is saved as a list of [key, value] pairs, and each of those is read by itself.
+fn salvage(text: Str) -> Progress? {
+  saved = json.parse(text) catch _ { return none }
+  var progress = Progress { last_set: part<SetNumber>(saved.at("last_set")) else 1 }
+  for pair in saved.at("cards").as_list() else json.no_items {
+    number = part<Int>(pair.item(0)) else continue
+    progress.cards[number] = salvage_card(pair.item(1))
+  }
+
+  for pair in saved.at("bests").as_list() else json.no_items {
+    number = part<Int>(pair.item(0)) else continue
+    progress.bests[number] = part<Score>(pair.item(1)) else continue
+  }
+
+  progress
+}
+
+// The strokes after an impossible one go too, since they'd be played from the wrong places.
+fn salvage_card(saved: json.Node) -> List<Stroke> {
+  var card = List<Stroke>()
+  for item in saved.as_list() else json.no_items { card.push(part<Stroke>(item) else break) }
+  card
+}
+
+fn part<T: Json + Owned>(saved: json.Node) -> T? { json.try_decode<T>(saved.json()) }

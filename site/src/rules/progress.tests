@@ -17,3 +17,48 @@ test "the best round has the fewest strokes, and then the least waiting" {
   progress.record(3, after([nudge]))
   expect progress.bests.get(3) == Score { strokes: 4, wait: 8, award: :platinum }
 }
+
+const three_strokes: List<Stroke> = [nudge, Stroke { angle: 77, strength: 55 }, nudge]
+
+fn two_sets() -> Progress {
+  var progress = Progress { last_set: 8 }
+  progress.cards[3] = three_strokes
+  progress.cards[8] = [nudge]
+  progress.bests[3] = Score { strokes: 6, wait: 2, award: :gold }
+  progress.bests[8] = Score { strokes: 4, wait: 7, award: :platinum }
+  progress
+}
+
+fn damaged(sound: Str, spoiled: Str) -> Progress? {
+  from_text(json.encode(two_sets()).replace(sound, spoiled))
+}
+
+test "an impossible stroke cuts its own card short, and costs nothing else" {
+  var rest = two_sets()
+  rest.cards[3] = [nudge]
+  expect damaged(each("77", "55"), each("900", "-180", "1.5", "1e999", "null", `"x"`, "[]")) == rest
+}
+
+test "a best that can't be read costs nothing else" {
+  var rest = two_sets()
+  _ = rest.bests.swap_remove(3)
+  expect damaged("gold", "tin") == rest
+}
+
+test "a set's number that can't be read costs only that set" {
+  var rest = two_sets()
+  _ = rest.cards.swap_remove(3)
+  _ = rest.bests.swap_remove(3)
+  expect damaged("[3,", each(`["three",`, "[null,", "[")) == rest
+}
+
+test "a field that can't be read costs no other" {
+  expect damaged(`"last_set":8`, `"last_set":0`) == Progress { ..two_sets(), last_set: 1 }
+  expect damaged(`"cards":`, `"cards":7,"x":`) == Progress { ..two_sets(), cards: Map() }
+  expect damaged(`"bests":`, `"bests":7,"x":`) == Progress { ..two_sets(), bests: Map() }
+}
+
+// This fails if Progress gains a field that `salvage` doesn't read.
+test "salvaging sound progress loses none of it" (progress: Progress) {
+  expect salvage(json.encode(progress)) == progress
+}
