@@ -1,9 +1,13 @@
 import widgets/dialog
 import widgets/toasts
+import ./current
 import ./game
 import ./keys
+import ./pulling
 import ./rules/commentary
 import ./rules/session { Session }
+import ./saved
+import ./speaker
 import ./views/clubhouse { Clubhouse }
 import ./views/controls { Controls }
 import ./views/demonstration { Demonstration }
@@ -12,13 +16,31 @@ import ./views/masthead { Masthead }
 import ./views/result { Result }
 import ./views/scorecard { Scorecard }
 
+// A round is replaced only when a set is opened, another tab saves, or the player starts over.
+claim never uses current.clear except [game.build_set]
+claim never uses current.resume except [game.build_set, game.follow_other_tabs]
+claim never uses current.start_over except [game.start_over]
+
+// A card that isn't finished is torn up only after the player has said yes.
+claim before game.start_over() {
+  dialog.confirm returned true or game.is_finished returned true
+}
+
+// Every stroke goes through `game.putt`, and comes from the controls, a key or a pull.
+claim never uses current.putt except [game.putt]
+claim never uses game.putt except [Controls, keys.press, pulling.release]
+
+// Only a stroke or a fresh start changes the saved progress.
+claim never uses saved.record except [game.putt, game.start_over]
+claim never uses Storage.set except [saved.record, speaker.toggle]
+
 view Page() {
   <main class="dark" on.keydown={keys.press(event)}>
     <header class="sky">
       <Masthead/>
       <Clubhouse present={game.present}/>
     </header>
-    if game.current is some(session) {
+    if current.playing is some(session) {
       <Course session={session}/>
       <Deck session={session}/>
     } else if game.has_failed {

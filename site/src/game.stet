@@ -2,10 +2,10 @@
 import router
 import worker
 import ./builder/builder
+import ./current
 import ./rules/music
 import ./rules/rolling { ticks_a_second }
 import ./rules/scoring
-import ./rules/session { Session }
 import ./rules/stroke { Stroke }
 import ./rules/tour { SetNumber }
 import ./saved
@@ -21,32 +21,31 @@ const time_to_line_up = 1400ms
 
 pub live set_number: SetNumber = tour.parse(router.query("set") else "") else saved.opening_set
 
-// It's none until the builder has a set to offer.
-pub var current: Session? = none
 pub var has_failed = false
 
 var own_aim = opening_aim
-pub live aim = @current?.builders_stroke() else @own_aim
+pub live aim = current.playing?.builders_stroke() else @own_aim
 
 // How much of the shot has been shown.
 pub var tick = 0
 
-pub live can_putt = @current?.can_putt() else false
-pub live present = @current.map(playing => scoring.arrivals(playing.shown())) else []
-live is_watching = @current?.demonstration is not none
-live is_rolling = @current?.shot is not none
+pub live can_putt = current.playing?.can_putt() else false
+pub live present = current.playing.map(playing => scoring.arrivals(playing.shown())) else []
+live is_watching = current.playing?.demonstration is not none
+live is_rolling = current.playing?.shot is not none
 
 task build_set {
   restart on @set_number
 
   number = @set_number
-  begin(none)
+  leave_round()
+  current.clear()
   @has_failed = false
 
   // If no worker can be started, the page stands still for a moment and builds the set itself.
   offer = await worker.run(() => builder.build(number)) else builder.build(number)
   @has_failed = offer is none
-  begin(offer.map(found => Session(found, card: saved.card(number))))
+  if offer is some(found) { current.resume(number, found) }
 }
 
 pub fn open_set(number: SetNumber) {
@@ -63,22 +62,28 @@ pub fn aim_at(stroke: Stroke) {
 pub fn putt() {
   if not @can_putt { return }
   @tick = 0
-  if edit @current is some(playing) { playing.putt(@own_aim) }
+  current.putt(@own_aim)
   save()
 }
 
 pub fn start_over() {
-  if @current is some(playing) { begin(Session(playing.offer)) }
+  leave_round()
+  current.start_over()
   save()
 }
 
-fn save() {
-  if @current is some(playing) { saved.record(@set_number, playing) }
+pub fn play_again() {
+  if is_finished() { start_over() }
 }
 
-fn begin(next: Session?) {
+fn is_finished() -> Bool { current.playing?.round.is_finished() else false }
+
+fn save() {
+  if current.playing is some(playing) { saved.record(@set_number, playing) }
+}
+
+fn leave_round() {
   speaker.hush()
-  @current = next
   @own_aim = opening_aim
 }
 
@@ -86,19 +91,20 @@ fn begin(next: Session?) {
 task follow_other_tabs {
   restart on saved.changes_by_other_tabs
 
-  playing = @current else return
-  card = saved.card(@set_number)
-  if card != playing.round.card { begin(Session(playing.offer, card: card)) }
+  playing = current.playing else return
+  if saved.card(@set_number) == playing.round.card { return }
+  leave_round()
+  current.resume(@set_number, playing.offer)
 }
 
 pub fn start_watching() {
   speaker.hush()
-  if edit @current is some(playing) { playing.start_watching() }
+  current.cue(:start_watching)
 }
 
 pub fn stop_watching() {
   speaker.hush()
-  if edit @current is some(playing) { playing.stop_watching() }
+  current.cue(:stop_watching)
 }
 
 task play_for_builder {
@@ -106,13 +112,13 @@ task play_for_builder {
 
   await sleep(time_to_line_up)
   @tick = 0
-  if edit @current is some(playing) { playing.let_builder_putt() }
+  current.cue(:let_builder_putt)
 }
 
 task show_shot {
   run while @is_rolling
 
-  shot = @current?.shot else return
+  shot = current.playing?.shot else return
   speaker.play(music.of_shot(shot))
   var last_frame = await Window.next_frame()
   var seconds = 0.0
@@ -125,6 +131,6 @@ task show_shot {
     @tick = (seconds * F64(ticks_a_second)).to_int_clamped()
   }
 
-  if edit @current is some(playing) { playing.settle() }
+  current.cue(:settle)
   if @present != scoring.arrivals(shot.before) { speaker.play(music.tune(@present)) }
 }

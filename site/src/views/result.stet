@@ -32,7 +32,7 @@ pub view Result(offer: Offer, round: Round) {
       >
         "Next set"
       </button>
-      <button on.click={game.start_over()}>"Play again"</button>
+      <button on.click={game.play_again()}>"Play again"</button>
       <button on.click={game.start_watching()}>"Watch the builder"</button>
       <button on.click={copy_card(round, offer.par())}>"Share"</button>
     </div>
