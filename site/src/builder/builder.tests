@@ -1,6 +1,7 @@
-import ../rules/green { Spot }
+import ../rules/green { Spot, all_cells }
 import ../rules/rolling
-import ../rules/round { replay }
+import ../rules/round { Round, replay }
+import ../rules/samples { is_in_solid }
 import ../rules/stroke { Stroke }
 
 expect (shapes.gentle + shapes.winding + shapes.tangled).all(shape => shape.is_connected())
@@ -64,5 +65,34 @@ test "no ball is stranded, however badly it's played" (number: SetNumber, stroke
   played = replay(draft(number, edit rng), strokes)
   for i, ball in played.balls {
     if ball is :in_play(spot) { expect can_be_holed(played.greens[i], spot) }
+  }
+}
+
+// A bank has only a face, so nothing but these walls keeps a ball from rolling in behind it.
+test "every bank has walls at its back" (number: SetNumber) {
+  var rng = random.new(number)
+  for course in draft(number, edit rng) {
+    for cell in all_cells {
+      :bank(corner) = course.tile(cell) else continue
+      expect course.tile(cell.moved(corner.across, 0)) == :wall
+      expect course.tile(cell.moved(0, corner.down)) == :wall
+    }
+  }
+}
+
+test "on the builder's greens, no ball gets into a wall or a drum, or behind a bank" (
+  number: SetNumber,
+  strokes: [Stroke; 12],
+) {
+  var rng = random.new(number)
+  var played = Round(draft(number, edit rng))
+  for stroke in strokes {
+    for i, path in played.paths(stroke) {
+      if path is some(trip) {
+        expect trip.points.all(point => not is_in_solid(played.greens[i], point))
+      }
+    }
+
+    played.play(stroke)
   }
 }

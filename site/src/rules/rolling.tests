@@ -1,4 +1,5 @@
-import ./green { all_cells, from_plan }
+import ./green { Corner, all_cells, from_plan }
+import ./samples { is_in_solid }
 import ./stroke { Angle, Strength }
 
 const lawn = from_plan("O.... ..... ..... ..... ..... ..... ..T..")
@@ -79,7 +80,7 @@ expect putt(from_plan("O.... ..... ..... ..w.. ..... ..... ..T.."), 0, 100) == :
 
 type Place = Int where 0 <= it < 35
 
-test "no ball enters a wall or rests in water, and its path ends as the roll does" (
+test "no ball enters a wall or a drum or rests in water, and its path ends as the roll does" (
   changes: List<(Place, Tile)>,
   strokes: List<Stroke>,
 ) {
@@ -92,8 +93,46 @@ test "no ball enters a wall or rests in water, and its path ends as the roll doe
   for stroke in strokes {
     trip = path(course, spot, stroke)
     expect trip.points.all(point => course.tile(cell_at(point)) != :wall)
+    expect not trip.points.any(
+      point => course.tile(cell_at(point)) == :drum and is_in_solid(course, point)
+    )
     expect trip.ending == ending(course, spot, stroke)
     if trip.ending is :rests(next) { spot = next }
     expect course.tile(cell_at(spot.vector())) != :water
+  }
+}
+
+// It has a bank in each corner, and drums that are beside a wall, a bank and each other.
+fn cramped() -> Green {
+  var course = from_plan(".d... ..... ...dd ..T.. ..... v...i v<#Oi")
+  for (place, corner) in [
+    (0, Corner.north_west),
+    (4, :north_east),
+    (30, :south_west),
+    (34, :south_east),
+  ] {
+    course.lay(all_cells[place], :bank(corner))
+  }
+
+  course
+}
+
+test "the solid parts of a green are told from the open ones" {
+  for (x, y) in [(40, 40), (460, 40), (40, 660), (460, 660), (150, 81), (250, 601), (-1, 350)] {
+    expect is_in_solid(cramped(), Spot { x, y }.vector())
+  }
+
+  for (x, y) in [(60, 60), (440, 60), (60, 640), (440, 640), (150, 83), (250, 599), (1, 350)] {
+    expect not is_in_solid(cramped(), Spot { x, y }.vector())
+  }
+}
+
+test "at no angle does a ball get behind a bank, or get squeezed into a drum" {
+  course = cramped()
+  strength = each(30, 100)
+  from = all_cells[each(2, 6, 9, 17, 26)].center()
+  for angle in -179..=180 {
+    trip = path(course, from, Stroke { angle, strength })
+    expect trip.points.all(point => not is_in_solid(course, point))
   }
 }
