@@ -1,5 +1,5 @@
-// Greens that are simple enough to work out by hand, and a judge of where a ball may be, for the other
-// tests.
+// Greens that are simple enough to work out by hand, and a judge of where a ball may be, for the
+// other tests.
 import ./green { Green, from_plan }
 import ./stroke { Stroke }
 import ./vector { Vector }
@@ -16,8 +16,8 @@ pub const ladders: [Green; 5] = [
   from_plan("..... ..... ..... O.... ..... ..... T...."),
 ]
 
-// Whether a ball's center is in a wall, behind a bank's face or inside a drum. It shares no geometry
-// with the physics that it judges.
+// Whether a ball's center is in a wall, behind a bank's face or inside a drum. It shares no
+// geometry with the physics that it judges.
 pub fn is_in_solid(course: Green, point: Vector) -> Bool {
   if not (0.0 <= point.x < 500.0 and 0.0 <= point.y < 700.0) { return true }
   (column, row) = (point.x.to_int_clamped() / 100, point.y.to_int_clamped() / 100)

@@ -1,0 +1,106 @@
+// Two tabs are used at once, and compared with a plain list of strokes for each set.
+import json
+import random
+import test_tabs { BrowserTab, wait }
+import ./builder/builder
+import ./player { aim, balls, let_balls_stop, open_game, totals }
+import ./rules/offer { Offer }
+import ./rules/progress { Progress }
+import ./rules/round { replay }
+import ./rules/stroke { Stroke }
+
+with test_tabs
+
+type Move = putt | reload | change_set | start_over | watch
+type Doing = aiming | rolling | watching
+
+const moves: List<Move> = [
+  :putt, :putt, :putt, :putt, :putt, :reload, :change_set, :start_over, :watch,
+]
+
+// `set` is an index into the model's offers and cards.
+data Seat { tab: BrowserTab, set: Int = 0, doing: Doing = :aiming }
+data Model { offers: List<Offer>, cards: List<List<Stroke>>, seats: List<Seat> }
+
+// A card that changes interrupts whatever was being shown of its set.
+fn Model.write(edit self, set: Int, card: List<Stroke>) {
+  @cards[set] = card
+  for edit seat in @seats {
+    if seat.set == set { seat.doing = :aiming }
+  }
+}
+
+// Makes the move in both the tab and the model, unless the page has no control for it just now.
+fn Model.make(edit self, who: Int, move: Move) {
+  Seat { tab, set, doing } = copy @seats[who]
+  (offer, card) = (copy @offers[set], copy @cards[set])
+  shows_result = doing == :aiming and card == offer.route
+  match move {
+    :putt => if doing != :watching and not shows_result {
+      stroke = offer.route[card.size % offer.route.size]
+      aim(tab, stroke.angle, stroke.strength)
+      tab.press("space")
+      if doing == :aiming { @write(set, card + [stroke]) }
+      @seats[who].doing = :rolling
+    }
+    :start_over => if doing != :watching and not card.is_empty() {
+      tab.click(if shows_result { "Play again" } else { "Start over" })
+      if not shows_result { tab.click("Tear up the card") }
+      @write(set, [])
+    }
+    :watch => {
+      tab.click(if doing == :watching { "Back to my round" } else { "Watch the builder" })
+      @seats[who].doing = if doing == :watching { :aiming } else { :watching }
+    }
+    :reload => {
+      tab.reload()
+      wait(100ms)
+      @seats[who].doing = :aiming
+    }
+    :change_set => {
+      tab.click("Sets")
+      tab.click(["Set 2: Garage Days", "Set 1: Sound Check"][set])
+      wait(100ms)
+      @seats[who] = Seat { tab, set: 1 - set }
+    }
+  }
+}
+
+fn Model.balls(self, set: Int) -> List<Text> {
+  replay(@offers[set].greens, @cards[set]).balls.map(ball => {
+    if ball is :in_play(spot) { "{spot.x} {spot.y}" } else { "gone" }
+  })
+}
+
+test "however two tabs' moves overlap, each shows and saves just the strokes that counted" {
+  set_time_limit(240s)
+  var rng = random.new(each(1, 2, 3))
+  var model = Model {
+    offers: [1, 2].map(number => builder.build(number) else panic("nothing was built")),
+    cards: [[], []],
+    seats: [Seat { tab: open_game("/?set=1") }, Seat { tab: open_game("/?set=1") }],
+  }
+
+  var reunions = 0
+  for _ in 0..16 {
+    // These take less time than any roll.
+    for _ in 0..4 { model.make(rng.below(2), moves[rng.below(moves.size)]) }
+    let_balls_stop()
+    for edit seat in model.seats {
+      if seat.doing == :rolling { seat.doing = :aiming }
+    }
+
+    stored = json.decode<Progress>(model.seats[0].tab.stored(:local, "progress") else `{}`)
+    for set, card in model.cards { expect (stored.cards.get(set + 1) else []) == card }
+    for seat in model.seats {
+      expect seat.tab.is_visible("The builder's card") == (seat.doing == :watching)
+      if seat.doing == :watching { continue }
+      expect balls(seat.tab) == model.balls(seat.set)
+      expect totals(seat.tab).starts_with("{model.cards[seat.set].size} stroke")
+      if seat.tab.is_visible("Platinum record!") { reunions += 1 }
+    }
+  }
+
+  // Otherwise these moves are too few to try a finished round.
+  expect reunions > 0
+}
