@@ -76,7 +76,11 @@ pub fn play_again() {
   if is_finished() { start_over() }
 }
 
-fn is_finished() -> Bool { current.playing?.round.is_finished() else false }
+fn is_finished() -> Bool {
+  claim result == (current.playing is some(playing) and playing.round.is_finished())
+
+  current.playing?.round.is_finished() else false
+}
 
 fn save() {
   if current.playing is some(playing) { saved.record(@set_number, playing) }
