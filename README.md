@@ -32,27 +32,52 @@ site/src/rules.
 
 - **Every ball in play gets the identical stroke.** Each ball is always just where it would be if it
   had played the strokes on the card alone (round.stet).
-- **A stroke counts once.** None is counted while the balls are rolling, while the builder is being
-  watched, or after everyone has arrived (round.stet, session.stet).
-- **An arrived ball stays arrived** for the rest of the round, on the same stroke (round.stet).
-- **Greens are offered only after a replay has finished all five.** The replay is done each time a
-  set is built. What's proved is that every offer has such a route, no longer than par, and that the
-  player's round is always on an offer's greens (offer.stet, session.stet).
+- **A stroke counts once.** A putt does nothing while the balls are rolling, while the builder is being
+  watched, or after everyone has arrived. At any other time, it adds its one stroke to the card
+  (round.stet, session.stet).
+- **An arrived ball stays arrived** for the rest of the round, on the same stroke. A round that's
+  rebuilt from its card, as in a reload or a second tab, is the same round (round.stet, session.stet).
+- **Greens are offered only after a replay has finished all five.** The replay is a check that's run
+  each time a set is built. What's proved is that every offer has such a route, no longer than par, and
+  that the player's round is always on an offer's greens (offer.stet, session.stet).
+- The builder's demonstration plays the offer's route, in order, on the offer's greens, and doesn't
+  change your round (session.stet).
+- The paths of rolling balls are those of the stroke that was just counted. Each starts at its ball,
+  and comes to the same rest, drop or splash as the counted roll (session.stet, round.stet,
+  rolling.stet).
 - Each line of the card has its ball's stroke of arrival, and a wait that runs from then to the
-  latest stroke (scoring.stet).
-- Watching the builder doesn't change your round (session.stet).
-- Recording a round never drops a best score or replaces it by one with more strokes, and an
-  unfinished round is never a best (progress.stet).
+  latest stroke. The total wait is their sum (scoring.stet).
+- Par and the awards are as this page gives them (offer.stet, awards.stet).
+- Recording a round keeps its whole card, and touches no other set's card or best. A finished round
+  becomes the best unless there's one at least as good, and an unfinished one never does. Progress
+  that's written as text reads back the same (progress.stet).
+
+These are proved of all the page's handlers and tasks, in site/src/app.stet and current.stet. They
+assume that the page behaves as Stet's experimental model of one says, and they rely on current.stet
+gaining no other code that changes its var.
+
+- A round is replaced only by opening a set or following another tab, which both begin from a saved
+  card, or by starting over. Starting over needs your yes, unless the round is finished.
+- Your strokes come only from the controls, a key or a pull.
+- Only a putt, a fresh start and the sound button write to storage.
 
 ## What's only tested
 
 - **How a ball rolls.** The proofs use the same physics as the game, and don't say that it's right.
-  Tests compare it with distances worked out by hand. On generated greens, they check that no ball
-  enters a wall, rests in water or gets stranded, and that the path that's drawn ends as the roll does.
-- **That the builder finds a set.** It gives up after 20 drafts, and the page then says so. The tests
-  build the tour and two other sets. In a run by hand, it built every set from 1 to 2,000.
-- **The page:** the drawing, the totals, the awards, dragging, touch, keys, saving, two tabs at once,
-  and the fit on four sizes of screen. The sound is run in a test, but nobody has listened to it.
+  Tests compare it with distances worked out by hand. On generated greens, they check that no ball's
+  center gets into a wall or a drum or behind a bank, and that none rests in water or gets stranded.
+  A bank is solid only from the front, so they also check that the builder puts walls at its back.
+- **That the builder finds a set.** It gives up after 20 drafts, and the page then says so, which no
+  test sees. The tests build 18 sets. In a run by hand, it built every set from 1 to 2,000.
+- **That old links and saved rounds keep their meaning.** For those 18, which are the tour and some
+  daily and random sets, builder/pinned.tests pins the greens, the route and six rolls from each open
+  square. It pins 300 first drafts too, and a page test opens progress as the first release saved it.
+- **What joins the page to the rules:** that one press makes one putt, with the stroke that was aimed;
+  that each is saved as it's struck; that a round is saved and opened under its own set's number; that
+  a tab follows another; and what's kept of damaged progress. Two tabs that are used at once are
+  compared with a plain model.
+- **What the page shows:** the drawing, the trails, the figures, dragging, touch, keys, and the fit on
+  four sizes of screen. The sound is run in a test, but nobody has listened to it.
 
 ## Where the brief was silent
 
@@ -61,7 +86,11 @@ site/src/rules.
 - A ball that's going too fast skips over the cup.
 - Par is the builder's strokes and half as many again, rounded down, but at least two more.
 - A stroke is saved as it's struck, so a reload doesn't take it back. Start over begins a new round.
-  Two tabs on the same set share one round.
+  Two tabs on the same set share one round. A browser has no lock on its storage, so if both putt
+  before either hears of the other, the later card wins.
+- An impossible stroke in saved progress cuts its own card short there. A card or a best that can't be
+  read costs no other. Text that isn't JSON at all is set aside under `progress.unread`, and the game
+  starts afresh. A best that can be read is taken on trust.
 - A round still counts for a record if you've watched the builder first.
 - A set is rebuilt from its number, and a saved round from its strokes. So a change to the builder or
   the physics changes what old links and saved rounds mean.
@@ -69,7 +98,8 @@ site/src/rules.
 ## The code
 
 In site/src, rules/ has the game as plain values and functions, and builder/ drafts greens and
-searches for routes. game.stet and the files beside it hold the page's state, and views/ draws it.
+searches for routes. current.stet holds the session, game.stet and the files beside it hold the rest of
+the page's state, and views/ draws it.
 
 The page uses Stet's look, data table, dialogs, toasts, shortcuts and icons. It leaves out extra/undo,
 since taking a stroke back would let an arrived ball leave, and extra/gestures, which is for panning
