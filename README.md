@@ -47,7 +47,8 @@ site/src/rules.
   rolling.stet).
 - Each line of the card has its ball's stroke of arrival, and a wait that runs from then to the
   latest stroke. The total wait is their sum (scoring.stet).
-- Par and the awards are as this page gives them (offer.stet, awards.stet).
+- Par follows the rule below. Matching the builder earns platinum, and otherwise making par earns gold
+  (offer.stet, awards.stet).
 - Recording a round keeps its whole card, and touches no other set's card or best. A finished round
   becomes the best unless there's one at least as good, and an unfinished one never does. Progress
   that's written as text reads back the same (progress.stet).
