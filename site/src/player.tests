@@ -1,5 +1,8 @@
 // What a player does with the page, and what they can read from it, for the other page tests.
+import json
 import test_tabs { BrowserTab, css, open_blank_tab, wait }
+import ./rules/progress { Progress }
+import ./rules/stroke { Stroke }
 
 // Where the balls start in the first set.
 pub const tees: List<Text> = ["250 550", "350 550", "250 550", "250 550", "250 550"]
@@ -29,10 +32,28 @@ pub fn putt(tab: BrowserTab, angle: Int, strength: Int) {
   let_balls_stop()
 }
 
+// The builder's route through the first set. Someone arrives on each of its strokes.
+pub const first_route: List<Stroke> = [
+  Stroke { angle: -45, strength: 70 },
+  Stroke { angle: -63, strength: 70 },
+  Stroke { angle: 36, strength: 38 },
+  Stroke { angle: -126, strength: 53 },
+]
+
 pub fn finish_first_set(tab: BrowserTab) {
-  for (angle, strength) in [(-45, 70), (-63, 70), (36, 38), (-126, 53)] {
-    putt(tab, angle, strength)
-  }
+  for stroke in first_route { putt(tab, stroke.angle, stroke.strength) }
+}
+
+// Saved progress that has only this card, for the first set.
+pub fn progress_with(card: [Stroke]) -> Text {
+  var progress = Progress {}
+  progress.cards[1] = card
+  json.encode(progress)
+}
+
+// The card that's saved for the first set.
+pub fn saved_card(tab: BrowserTab) -> List<Stroke> {
+  json.decode<Progress>(tab.stored(:local, "progress") else `{}`).cards.get(1) else []
 }
 
 pub fn shown_aim(tab: BrowserTab) -> Text { tab.texts(css(".sliders b")).join(" ") }

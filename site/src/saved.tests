@@ -1,5 +1,8 @@
 import test_tabs { css, wait }
-import ./player { aim, balls, finish_first_set, open_game, putt, tees, totals }
+import ./player {
+  aim, balls, finish_first_set, first_route, open_game, progress_with, putt, saved_card, tees,
+  totals,
+}
 
 with test_tabs
 
@@ -90,6 +93,22 @@ test "two tabs on one set share a round, so the idle one can't undo an arrival" 
   for tab in [first, second, open_game()] {
     expect totals(tab) == "2 strokes · par 6 · total wait 1"
   }
+}
+
+test "a putt in a tab that missed a save doesn't bring arrived balls back" {
+  tab = open_game()
+  tab.store(:local, "progress", progress_with(first_route[..3]), is_heard: false)
+  putt(tab, 180, 1)
+  expect saved_card(tab) == first_route[..3]
+  expect tab.texts(css(".arrival")) == ["Stroke 3", "Not yet", "Stroke 1", "Stroke 3", "Stroke 2"]
+}
+
+test "Play again in a tab that missed a save doesn't tear up the next round" {
+  tab = open_game(progress: progress_with(first_route))
+  tab.store(:local, "progress", progress_with(first_route[..2]), is_heard: false)
+  tab.click("Play again")
+  expect saved_card(tab) == first_route[..2]
+  expect totals(tab) == "2 strokes · par 6 · total wait 1"
 }
 
 // This is how the first release saved a finished daily set, and five strokes of a random one.
