@@ -30,9 +30,10 @@ claim before game.start_over() {
 claim never uses current.putt except [game.putt]
 claim never uses game.putt except [Controls, keys.press, pulling.release]
 
-// Only a stroke or a fresh start changes the saved progress.
-claim never uses saved.record except [game.putt, game.start_over]
-claim never uses Storage.set except [saved.record, speaker.toggle]
+// Only a stroke or a fresh start changes the saved progress, and only a fresh start empties a card.
+claim never uses saved.record except [game.putt]
+claim never uses saved.tear_up except [game.start_over]
+claim never uses Storage.set except [saved.record, saved.tear_up, speaker.toggle]
 
 view Page() {
   <main class="dark" on.keydown={keys.press(event)}>

@@ -63,13 +63,14 @@ pub fn putt() {
   if not @can_putt { return }
   @tick = 0
   current.putt(@own_aim)
-  save()
+  if current.playing is some(playing) { saved.record(@set_number, playing) }
 }
 
 pub fn start_over() {
+  playing = current.playing else return
+  saved.tear_up(@set_number, playing)
   leave_round()
   current.start_over()
-  save()
 }
 
 pub fn play_again() {
@@ -80,10 +81,6 @@ fn is_finished() -> Bool {
   claim result == (current.playing is some(playing) and playing.round.is_finished())
 
   current.playing?.round.is_finished() else false
-}
-
-fn save() {
-  if current.playing is some(playing) { saved.record(@set_number, playing) }
 }
 
 fn leave_round() {

@@ -19,8 +19,12 @@ pub live bests = @slot.value.bests
 // This is read once, so that another tab's play can't change the set in this one.
 pub var opening_set = @slot.value.last_set
 
-pub fn card(number: SetNumber) -> List<Stroke> { @slot.value.cards.get(number) else [] }
+pub fn card(number: SetNumber) -> List<Stroke> { @slot.value.card(number) }
 
 pub fn record(number: SetNumber, session: Session) {
   @slot.change(it => it.record(number, session))
+}
+
+pub fn tear_up(number: SetNumber, session: Session) {
+  @slot.change(it => it.tear_up(number, session))
 }

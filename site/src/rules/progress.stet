@@ -2,6 +2,7 @@
 // tees when it's opened, so nothing in storage can put a ball where it didn't roll.
 import json { Json }
 import ./awards { Award }
+import ./round { replay }
 import ./scoring
 import ./session { Session }
 import ./stroke { Stroke }
@@ -21,7 +22,12 @@ pub data Progress {
 
 pub Progress is Json
 
+pub fn Progress.card(self, number: SetNumber) -> List<Stroke> { @cards.get(number) else [] }
+
 pub fn Progress.record(edit self, number: SetNumber, session: Session) {
+  // No saved stroke is ever lost, whichever tab played it. So a ball that's arrived stays arrived.
+  claim every set, card in old @cards { @cards.get(set) is some(now) and now.starts_with(card) }
+
   // No best score is ever lost, or replaced by one with more strokes, or as many and more waiting.
   claim every set, best in old @bests {
     @bests.get(set) is some(now)
@@ -64,6 +70,20 @@ pub fn Progress.record(edit self, number: SetNumber, session: Session) {
 
   if @bests.get(number) is some(best) and not score.beats(best) { return }
   @bests[number] = score
+}
+
+// Empties the card of the session that the player is giving up.
+pub fn Progress.tear_up(edit self, number: SetNumber, session: Session) {
+  // Nobody tears up a stroke that counted, unless it's on the card in front of them.
+  claim every set, card in old @cards {
+    @cards.get(set) == card
+      or (set == number and session.round.card.starts_with(replay(session.offer.greens, card).card))
+  }
+
+  claim @bests == old @bests
+
+  @last_set = number
+  @cards[number] = []
 }
 
 // Reads all that it can of saved text, since the next save replaces whatever is left unread.
