@@ -49,9 +49,12 @@ site/src/rules.
   latest stroke. The total wait is their sum (scoring.stet).
 - Par follows the rule below. Matching the builder earns platinum, and otherwise making par earns gold
   (offer.stet, awards.stet).
-- Recording a round keeps its whole card, and touches no other set's card or best. A finished round
-  becomes the best unless there's one at least as good, and an unfinished one never does. Progress
-  that's written as text reads back the same (progress.stet).
+- Recording a round never loses a saved stroke. It's refused just when the saved card isn't the start
+  of the round's. Otherwise it keeps the whole card, and touches no other set's card or best. A finished
+  round becomes the best unless there's one at least as good, and an unfinished one never does
+  (progress.stet).
+- Starting over empties a saved card only if it's that of the round that's being given up, and keeps
+  every best. Progress that's written as text reads back the same (progress.stet).
 
 These are proved of all the page's handlers and tasks, in site/src/app.stet and current.stet. They
 assume that the page behaves as Stet's experimental model of one says, and they rely on current.stet
@@ -87,8 +90,9 @@ gaining no other code that changes its var.
 - A ball that's going too fast skips over the cup.
 - Par is the builder's strokes and half as many again, rounded down, but at least two more.
 - A stroke is saved as it's struck, so a reload doesn't take it back. Start over begins a new round.
-  Two tabs on the same set share one round. A browser has no lock on its storage, so if both putt
-  before either hears of the other, the later card wins.
+  Two tabs on the same set share one round. If one has missed the other's strokes, its putt or fresh
+  start doesn't count: it says so, and catches up. A browser has no lock on its storage, so if two tabs
+  save within a few milliseconds, one of the saves may be lost.
 - An impossible stroke in saved progress cuts its own card short there. A card or a best that can't be
   read costs no other. Text that isn't JSON at all is set aside under `progress.unread`, and the game
   starts afresh. A best that can be read is taken on trust.

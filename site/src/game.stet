@@ -1,6 +1,7 @@
 // The state of the page: the set that's on offer, the round on it, and the stroke being aimed.
 import router
 import worker
+import widgets/toasts
 import ./builder/builder
 import ./current
 import ./rules/music
@@ -63,14 +64,24 @@ pub fn putt() {
   if not @can_putt { return }
   @tick = 0
   current.putt(@own_aim)
-  if current.playing is some(playing) { saved.record(@set_number, playing) }
+  if current.playing is some(playing) and not saved.record(@set_number, playing) {
+    explain_refusal()
+  }
 }
 
 pub fn start_over() {
   playing = current.playing else return
-  saved.tear_up(@set_number, playing)
-  leave_round()
-  current.start_over()
+  if saved.tear_up(@set_number, playing) {
+    leave_round()
+    current.start_over()
+  } else {
+    explain_refusal()
+  }
+}
+
+// A save that's refused has read the newer card, so `follow_other_tabs` is about to show that.
+fn explain_refusal() {
+  toasts.show("That didn't count, because this round has moved on in another tab.", kind: :warning)
 }
 
 pub fn play_again() {

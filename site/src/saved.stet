@@ -21,10 +21,11 @@ pub var opening_set = @slot.value.last_set
 
 pub fn card(number: SetNumber) -> List<Stroke> { @slot.value.card(number) }
 
-pub fn record(number: SetNumber, session: Session) {
+// These two return false if they would undo a save that this tab hasn't heard of.
+pub fn record(number: SetNumber, session: Session) -> Bool {
   @slot.change(it => it.record(number, session))
 }
 
-pub fn tear_up(number: SetNumber, session: Session) {
+pub fn tear_up(number: SetNumber, session: Session) -> Bool {
   @slot.change(it => it.tear_up(number, session))
 }

@@ -83,6 +83,19 @@ test "the game goes on when nothing can be saved" {
   tab.set_storage_full(true)
   finish_first_set(tab)
   expect tab.is_visible("Platinum record!")
+  tab.click("Play again")
+  putt(tab, 180, 9)
+  expect totals(tab) == "1 stroke · par 6 · total wait 0"
+}
+
+test "a tab that couldn't save keeps its own round, and doesn't save it over another tab's" {
+  tab = open_game()
+  tab.set_storage_full(true)
+  putt(tab, -27, 45)
+  tab.set_storage_full(false)
+  tab.store(:local, "progress", progress_with(first_route[..3]))
+  putt(tab, 180, 1)
+  expect totals(tab) == "2 strokes · par 6 · total wait 1" and saved_card(tab) == first_route[..3]
 }
 
 test "two tabs on one set share a round, so the idle one can't undo an arrival" {
@@ -95,12 +108,17 @@ test "two tabs on one set share a round, so the idle one can't undo an arrival" 
   }
 }
 
+const refusal = "That didn't count, because this round has moved on in another tab."
+
 test "a putt in a tab that missed a save doesn't bring arrived balls back" {
   tab = open_game()
   tab.store(:local, "progress", progress_with(first_route[..3]), is_heard: false)
-  putt(tab, 180, 1)
+  tab.click("Putt")
   expect saved_card(tab) == first_route[..3]
   expect tab.texts(css(".arrival")) == ["Stroke 3", "Not yet", "Stroke 1", "Stroke 3", "Stroke 2"]
+  expect tab.is_visible(refusal)
+  putt(tab, -126, 53)
+  expect saved_card(tab) == first_route
 }
 
 test "Play again in a tab that missed a save doesn't tear up the next round" {
@@ -108,7 +126,29 @@ test "Play again in a tab that missed a save doesn't tear up the next round" {
   tab.store(:local, "progress", progress_with(first_route[..2]), is_heard: false)
   tab.click("Play again")
   expect saved_card(tab) == first_route[..2]
-  expect totals(tab) == "2 strokes · par 6 · total wait 1"
+  expect totals(tab) == "2 strokes · par 6 · total wait 1" and tab.is_visible(refusal)
+}
+
+test "a tab can start over after its progress is erased or spoiled without its hearing" {
+  tab = open_game(progress: progress_with(first_route))
+  tab.store(:local, "progress", each(none, "banjo", `{}`), is_heard: false)
+  tab.click("Play again")
+  expect balls(tab) == tees
+}
+
+test "a tab that missed a save catches up even if nothing more can be saved" {
+  tab = open_game()
+  tab.store(:local, "progress", progress_with(first_route[..3]), is_heard: false)
+  tab.set_storage_full(true)
+  putt(tab, 180, 1)
+  putt(tab, -126, 53)
+  expect totals(tab) == "4 strokes · par 6 · total wait 7"
+}
+
+test "a saved card that runs on past the reunion can still be played again" {
+  tab = open_game(progress: progress_with(first_route + first_route))
+  tab.click("Play again")
+  expect balls(tab) == tees and saved_card(tab).is_empty()
 }
 
 // This is how the first release saved a finished daily set, and five strokes of a random one.

@@ -24,7 +24,11 @@ pub Progress is Json
 
 pub fn Progress.card(self, number: SetNumber) -> List<Stroke> { @cards.get(number) else [] }
 
-pub fn Progress.record(edit self, number: SetNumber, session: Session) {
+// Returns false, and changes nothing, if the saved card has strokes that the session doesn't.
+pub fn Progress.record(edit self, number: SetNumber, session: Session) -> Bool {
+  claim result == session.round.card.starts_with((old @cards).get(number) else [])
+  claim if not result { identical(self, old self) }
+
   // No saved stroke is ever lost, whichever tab played it. So a ball that's arrived stays arrived.
   claim every set, card in old @cards { @cards.get(set) is some(now) and now.starts_with(card) }
 
@@ -39,7 +43,7 @@ pub fn Progress.record(edit self, number: SetNumber, session: Session) {
   claim if not session.round.is_finished() { @bests == old @bests }
 
   // A finished one becomes the best, unless there was one that's at least as good.
-  claim if session.round.is_finished() {
+  claim if result and session.round.is_finished() {
     (taken, waited) = (session.round.card.size, scoring.total_wait(session.round))
     if (old @bests).get(number) is some(best)
         and (best.strokes < taken or (best.strokes == taken and best.wait <= waited)) {
@@ -51,16 +55,20 @@ pub fn Progress.record(edit self, number: SetNumber, session: Session) {
   }
 
   // This set's card is kept whole, and no other set's card or best is touched.
-  claim @last_set == number and @cards.get(number) == session.round.card
+  claim if result {
+    @last_set == number and @cards.get(number) == session.round.card
+  }
+
   claim every set: Int {
     if set != number {
       @cards.get(set) == (old @cards).get(set) and @bests.get(set) == (old @bests).get(set)
     }
   }
 
+  if not session.round.card.starts_with(@card(number)) { return false }
   @last_set = number
   @cards[number] = session.round.card
-  if not session.round.is_finished() { return }
+  if not session.round.is_finished() { return true }
   strokes = session.round.card.size
   score = Score {
     strokes,
@@ -68,22 +76,35 @@ pub fn Progress.record(edit self, number: SetNumber, session: Session) {
     award: awards.earned(session.offer, strokes),
   }
 
-  if @bests.get(number) is some(best) and not score.beats(best) { return }
+  if @bests.get(number) is some(best) and not score.beats(best) { return true }
   @bests[number] = score
+  true
 }
 
-// Empties the card of the session that the player is giving up.
-pub fn Progress.tear_up(edit self, number: SetNumber, session: Session) {
-  // Nobody tears up a stroke that counted, unless it's on the card in front of them.
+// Empties the card of the session that the player is giving up. Returns false, and changes nothing,
+// if the saved round is a different one.
+pub fn Progress.tear_up(edit self, number: SetNumber, session: Session) -> Bool {
+  spec saved = replay(session.offer.greens, (old @cards).get(number) else [])
+  claim result == (saved == session.round)
+  claim if result {
+    @last_set == number and @cards.get(number)?.size == 0
+  } else {
+    identical(self, old self)
+  }
+
+  // Nobody tears up any round but the one that's in front of them.
   claim every set, card in old @cards {
     @cards.get(set) == card
-      or (set == number and session.round.card.starts_with(replay(session.offer.greens, card).card))
+      or (set == number and replay(session.offer.greens, card) == session.round)
   }
 
   claim @bests == old @bests
 
+  // Any strokes after the reunion are on no session's card, and mustn't block a fresh start.
+  if replay(session.offer.greens, @card(number)) != session.round { return false }
   @last_set = number
   @cards[number] = []
+  true
 }
 
 // Reads all that it can of saved text, since the next save replaces whatever is left unread.
