@@ -19,6 +19,19 @@ test "a chosen set has its own address, which gives a friend the same greens" {
   expect tab.is_visible("Set 1: Sound Check") and balls(tab) == tees
 }
 
+test "a set that's opened because it was played last has its own address too" {
+  tab = open_game(progress: `{"last_set":2}`)
+  expect tab.is_visible("Set 2: Garage Days")
+  expect open_tab(tab.address(), browser: "phone").is_visible("Set 2: Garage Days")
+}
+
+test "a reload stays on its set, though another tab has played another" {
+  tab = open_game()
+  open_game("/?set=2").click("Putt")
+  tab.reload()
+  expect tab.is_visible("Set 1: Sound Check")
+}
+
 test "a stroke that's still rolling isn't carried into another set" {
   tab = open_game()
   tab.click("Putt")
