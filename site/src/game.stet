@@ -22,6 +22,9 @@ const time_to_line_up = 1400ms
 
 pub live set_number: SetNumber = tour.parse(router.query("set") else "") else saved.opening_set
 
+// Whenever there are greens to play, the address would give anyone else the same ones.
+tested claim if current.playing is not none { router.query("set")?.to_int() == @set_number }
+
 pub var has_failed = false
 
 var own_aim = opening_aim
