@@ -21,7 +21,7 @@ been tried in Chromium.
 - **The dotted lines** show the first six and a half squares of each roll. So a gentle stroke is
   usually shown to its end, and a hard one is partly a gamble.
 - **Sets** has a tour of nine, a set for each day, and random ones. The address names the set, so a
-  link gives a friend the same greens.
+  link gives a friend the same greens. An address with no set leads to the one that you played last.
 - **Make par** for a gold record, or match the builder for platinum. If you're stuck, **Watch the
   builder** plays its route, and then gives you your own round back.
 
@@ -78,8 +78,8 @@ gaining no other code that changes its var.
   square. It pins 300 first drafts too, and a page test opens progress as the first release saved it.
 - **What joins the page to the rules:** that one press makes one putt, with the stroke that was aimed;
   that each is saved as it's struck; that a round is saved and opened under its own set's number; that
-  a tab follows another; and what's kept of damaged progress. Two tabs that are used at once are
-  compared with a plain model.
+  a tab follows another; that the address names the set; and what's kept of damaged progress. Two tabs
+  that are used at once are compared with a plain model.
 - **What the page shows:** the drawing, the trails, the figures, dragging, touch, keys, and the fit on
   four sizes of screen. The sound is run in a test, but nobody has listened to it.
 

@@ -20,7 +20,8 @@ const closing_ticks = 40
 // The builder shows its guides for this long before each stroke.
 const time_to_line_up = 1400ms
 
-pub live set_number: SetNumber = tour.parse(router.query("set") else "") else saved.opening_set
+live set_in_address = tour.parse(router.query("set") else "")
+pub live set_number: SetNumber = @set_in_address else saved.opening_set
 
 // Whenever there are greens to play, the address would give anyone else the same ones.
 tested claim if current.playing is not none { router.query("set")?.to_int() == @set_number }
@@ -37,6 +38,12 @@ pub live can_putt = current.playing?.can_putt() else false
 pub live present = current.playing.map(playing => scoring.arrivals(playing.shown())) else []
 live is_watching = current.playing?.demonstration is not none
 live is_rolling = current.playing?.shot is not none
+
+task name_set_in_address {
+  run while @set_in_address is none
+
+  router.replace(router.with_current_query("?set={@set_number}"))
+}
 
 task build_set {
   restart on @set_number

@@ -52,7 +52,8 @@ test "today's set is named for today" {
 }
 
 test "an address that names no set opens the first" {
-  expect open_game("/?set=banjo").is_visible("Set 1: Sound Check")
+  tab = open_game("/?set=banjo&from=dex")
+  expect tab.is_visible("Set 1: Sound Check") and tab.address() == "/?set=1&from=dex"
 }
 
 test "a finished set leads to the next" {
