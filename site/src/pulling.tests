@@ -1,5 +1,7 @@
 import test_tabs { BrowserTab, css }
-import ./player { balls, let_balls_stop, open_game, shown_aim, tees }
+import ./player {
+  balls, first_route, let_balls_stop, open_game, progress_with, saved_card, shown_aim, tees,
+}
 
 with test_tabs
 
@@ -82,4 +84,12 @@ test "the dial aims at the pointer while it's held, and doesn't putt" {
   tab.point_at(css(".panel .dial"), 40.0, 40.0)
   let_balls_stop()
   expect balls(tab) == tees and shown_aim(tab) == "90° right 100%"
+}
+
+test "if another tab's stroke comes in the middle of a pull, letting go plays nothing" {
+  tab = open_game()
+  pull_back(tab, 0.0, -28.0)
+  tab.store(:local, "progress", progress_with(first_route[..1]))
+  tab.pointer_up()
+  expect saved_card(tab) == first_route[..1]
 }
