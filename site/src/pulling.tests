@@ -2,6 +2,7 @@ import test_tabs { BrowserTab, css }
 import ./player {
   balls, first_route, let_balls_stop, open_game, progress_with, saved_card, shown_aim, tees,
 }
+import ./rules/stroke { Stroke }
 
 with test_tabs
 
@@ -92,4 +93,48 @@ test "if another tab's stroke comes in the middle of a pull, letting go plays no
   tab.store(:local, "progress", progress_with(first_route[..1]))
   tab.pointer_up()
   expect saved_card(tab) == first_route[..1]
+}
+
+table Interruption     | ends_pull: Bool {
+  sound                | false
+  save_of_same_card    | false
+  other_card           | true
+  erased_progress      | true
+  declined_fresh_start | false
+  fresh_start          | true
+  look_at_builder      | true
+}
+
+fn interrupt(tab: BrowserTab, interruption: Interruption) {
+  match interruption {
+    :sound => tab.press_in("Sound", "enter")
+    :save_of_same_card => tab.store(
+      :local,
+      "progress",
+      progress_with(saved_card(tab)).replace(`"last_set":1`, `"last_set":2`),
+    )
+    :other_card => tab.store(:local, "progress", progress_with(first_route[1..2]))
+    :erased_progress => tab.store(:local, "progress", none)
+    :declined_fresh_start => for button in ["Start over", "Keep playing"] {
+      tab.press_in(button, "enter")
+    }
+    :fresh_start => for button in ["Start over", "Tear up the card"] {
+      tab.press_in(button, "enter")
+    }
+    :look_at_builder => for button in ["Watch the builder", "Back to my round"] {
+      tab.press_in(button, "enter")
+    }
+  }
+}
+
+test "a pull plays its own stroke if the balls have stayed put, and otherwise none" {
+  set_time_limit(120s)
+  interruption = each(Interruption.all)
+  tab = open_game(progress: progress_with(first_route[..1]))
+  pull_back(tab, 0.0, -28.0)
+  interrupt(tab, interruption)
+  var card = saved_card(tab)
+  tab.pointer_up()
+  if not interruption.ends_pull { card.push(Stroke { angle: 180, strength: 9 }) }
+  expect saved_card(tab) == card
 }
