@@ -1,4 +1,5 @@
 // Aiming by dragging: the player pulls back, as on a catapult, and lets go to putt.
+import ./current
 import ./game
 import ./rules/stroke { Stroke }
 import ./rules/vector { Vector }
@@ -44,9 +45,10 @@ pub fn cancel() {
   if @pull.take() is some(held) { game.aim_at(held.aim_before) }
 }
 
-// If a key plays the stroke, or the set changes, then letting go mustn't play another.
+// A pull is for the balls as they lay when it began. If anything has moved them since, such as a
+// key or another tab, then letting go mustn't play a stroke.
 task drop_stale_pull {
-  restart on game.can_putt
+  restart on game.can_putt, current.playing?.round.card
 
   @pull = none
 }
