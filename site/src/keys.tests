@@ -1,5 +1,5 @@
 import test_tabs { css }
-import ./player { aim, balls, let_balls_stop, open_game, shown_aim, tees }
+import ./player { aim, balls, let_balls_stop, open_game, saved_card, shown_aim, tees }
 
 with test_tabs
 
@@ -32,4 +32,13 @@ test "an arrow key on the Strength slider doesn't turn the stroke" {
   tab = open_game()
   tab.press_in("Strength", "right")
   expect shown_aim(tab) == "straight up 26%"
+}
+
+test "Space plays a stroke that was aimed while the balls were rolling" {
+  tab = open_game()
+  for button in ["Putt", "How to play", "Let's play"] { tab.click(button) }
+  tab.press("left")
+  let_balls_stop()
+  tab.press("space")
+  expect saved_card(tab).map(stroke => stroke.angle) == [0, -1]
 }
