@@ -1,5 +1,7 @@
-import test_tabs { css }
-import ./player { aim, balls, let_balls_stop, open_game, saved_card, shown_aim, tees }
+import test_tabs { css, wait }
+import ./player {
+  aim, balls, first_route, let_balls_stop, open_game, progress_with, saved_card, shown_aim, tees,
+}
 
 with test_tabs
 
@@ -41,4 +43,26 @@ test "Space plays a stroke that was aimed while the balls were rolling" {
   let_balls_stop()
   tab.press("space")
   expect saved_card(tab).map(stroke => stroke.angle) == [0, -1]
+}
+
+test "an arrow key takes the focus to Putt from any button, even during a roll" {
+  tab = open_game()
+  tab.click("Putt")
+  wait(each(0s, 9s))
+  for button in ["Sets", "How to play", "Sound", "Start over", "Watch the builder"] {
+    for key in ["left", "shift+up"] {
+      tab.press_in(button, key)
+      expect tab.is_focused("Putt")
+    }
+  }
+
+  expect shown_aim(tab) == "5° left 75%"
+}
+
+test "an arrow key leaves the focus alone when there's no Putt button" {
+  tab = open_game(progress: progress_with(first_route))
+  tab.press_in("Watch the builder", "left")
+  tab.press("space")
+  tab.press("left")
+  expect tab.is_focused("Back to my round")
 }
