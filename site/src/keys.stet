@@ -40,5 +40,5 @@ fn belongs_to_a_control(event: KeyEvent) -> Bool {
 // The focus moves too, so that Space then putts, and doesn't press whatever was last clicked.
 fn adjust(turn: Int = 0, harder: Int = 0) {
   game.aim_at(game.aim.adjusted(turn: turn, harder: harder))
-  if game.can_putt { Window.focus("putt") }
+  if page.exists("#putt") { Window.focus("putt") }
 }
