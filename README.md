@@ -14,6 +14,17 @@ been tried in Chromium.
     stet test           # runs the tests, some of them in Chromium
     stet release        # writes the site to site/dist
 
+## Questions for the owner
+
+- **Should an open round outlive its saved card?** If the saved progress is erased or spoiled during a
+  round, the tab follows it without asking, and arrived balls go back. It could save its own round
+  again, but then clearing the site's data wouldn't clear that round.
+- **Is it worth saving each set under its own key?** A browser has no lock on its storage. If two tabs
+  save within a few milliseconds, even on different sets, one of the strokes may be taken back. A key
+  for each set would limit that to tabs on the same set, but everyone's progress would have to be moved.
+- **Should a best be checked?** It's taken on trust, so one that's edited by hand to -5 strokes is shown,
+  and can't be beaten. It could be saved with its strokes and replayed, but existing bests have none.
+
 ## How to play
 
 - **Pull back on any green and let go.** For a finer aim, use the dial, the sliders or the arrow
@@ -34,9 +45,10 @@ site/src/rules.
   had played the strokes on the card alone (round.stet).
 - **A stroke counts once.** A putt does nothing while the balls are rolling, while the builder is being
   watched, or after everyone has arrived. At any other time, it adds its one stroke to the card
-  (round.stet, session.stet).
+  (round.stet, session.stet). If another tab has already played on, its card then takes over.
 - **An arrived ball stays arrived** for the rest of the round, on the same stroke. A round that's
   rebuilt from its card, as in a reload or a second tab, is the same round (round.stet, session.stet).
+  No proof says that the browser keeps that card.
 - **Greens are offered only after a replay has finished all five.** The replay is a check that's run
   each time a set is built. What's proved is that every offer has such a route, no longer than par, and
   that the player's round is always on an offer's greens (offer.stet, session.stet).
@@ -78,8 +90,8 @@ gaining no other code that changes its var.
   square. It pins 300 first drafts too, and a page test opens progress as the first release saved it.
 - **What joins the page to the rules:** that one press makes one putt, with the stroke that was aimed;
   that each is saved as it's struck; that a round is saved and opened under its own set's number; that
-  a tab follows another; that the address names the set; and what's kept of damaged progress. Two tabs
-  that are used at once are compared with a plain model.
+  a tab follows another, and catches up when its save is refused; that the address names the set; and
+  what's kept of damaged progress. Two tabs that are used at once are compared with a plain model.
 - **What the page shows:** the drawing, the trails, the figures, dragging, touch, keys, and the fit on
   four sizes of screen. The sound is run in a test, but nobody has listened to it.
 
@@ -91,11 +103,10 @@ gaining no other code that changes its var.
 - Par is the builder's strokes and half as many again, rounded down, but at least two more.
 - A stroke is saved as it's struck, so a reload doesn't take it back. Start over begins a new round.
   Two tabs on the same set share one round. If one has missed the other's strokes, its putt or fresh
-  start doesn't count: it says so, and catches up. A browser has no lock on its storage, so if two tabs
-  save within a few milliseconds, one of the saves may be lost.
+  start doesn't count: it says so, and catches up.
 - An impossible stroke in saved progress cuts its own card short there. A card or a best that can't be
   read costs no other. Text that isn't JSON at all is set aside under `progress.unread`, and the game
-  starts afresh. A best that can be read is taken on trust.
+  starts afresh.
 - A round still counts for a record if you've watched the builder first.
 - A set is rebuilt from its number, and a saved round from its strokes. So a change to the builder or
   the physics changes what old links and saved rounds mean.
