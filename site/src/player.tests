@@ -68,3 +68,5 @@ pub fn balls(tab: BrowserTab) -> List<Text> {
 }
 
 pub fn totals(tab: BrowserTab) -> Text { tab.texts(css(".totals")).join("") }
+
+pub const refusal = "That didn't count, because this round has moved on in another tab."

@@ -1,7 +1,7 @@
 import test_tabs { css, wait }
 import ./player {
-  aim, balls, finish_first_set, first_route, open_game, progress_with, putt, saved_card, tees,
-  totals,
+  aim, balls, finish_first_set, first_route, open_game, progress_with, putt, refusal, saved_card,
+  tees, totals,
 }
 
 with test_tabs
@@ -107,8 +107,6 @@ test "two tabs on one set share a round, so the idle one can't undo an arrival" 
     expect totals(tab) == "2 strokes · par 6 · total wait 1"
   }
 }
-
-const refusal = "That didn't count, because this round has moved on in another tab."
 
 test "a putt in a tab that missed a save doesn't bring arrived balls back" {
   tab = open_game()
