@@ -1,4 +1,4 @@
-// Two tabs are used at once, and compared with a plain list of strokes for each set.
+// Two tabs are used at once, and compared with a plain list of strokes for each tab and each set.
 import json
 import random
 import test_tabs { BrowserTab, wait }
@@ -11,29 +11,29 @@ import ./rules/stroke { Stroke }
 
 with test_tabs
 
-type Move = putt | reload | change_set | start_over | watch
+type Move = putt | reload | change_set | start_over | watch | erase | spoil
 type Doing = aiming | rolling | watching
 
-const moves: List<Move> = [
+const players_moves: List<Move> = [
   :putt, :putt, :putt, :putt, :putt, :reload, :change_set, :start_over, :watch,
 ]
 
-// `set` is an index into the model's offers and cards.
-data Seat { tab: BrowserTab, set: Int = 0, doing: Doing = :aiming }
+// `set` is an index into the model's offers and saved cards.
+data Seat { tab: BrowserTab, set: Int = 0, card: List<Stroke> = [], doing: Doing = :aiming }
 data Model { offers: List<Offer>, cards: List<List<Stroke>>, seats: List<Seat> }
 
 // A card that changes interrupts whatever was being shown of its set.
 fn Model.write(edit self, set: Int, card: List<Stroke>) {
   @cards[set] = card
   for edit seat in @seats {
-    if seat.set == set { seat.doing = :aiming }
+    if seat.set == set and seat.card != card { seat = Seat { ..seat, card, doing: :aiming } }
   }
 }
 
 // Makes the move in both the tab and the model, unless the page has no control for it just now.
 fn Model.make(edit self, who: Int, move: Move) {
-  Seat { tab, set, doing } = copy @seats[who]
-  (offer, card) = (copy @offers[set], copy @cards[set])
+  Seat { tab, set, card, doing } = copy @seats[who]
+  offer = copy @offers[set]
   shows_result = doing == :aiming and card == offer.route
   match move {
     :putt => if doing != :watching and not shows_result {
@@ -55,26 +55,37 @@ fn Model.make(edit self, who: Int, move: Move) {
     :reload => {
       tab.reload()
       wait(100ms)
-      @seats[who].doing = :aiming
+      @seats[who] = Seat { tab, set, card: @cards[set] }
     }
     :change_set => {
       tab.click("Sets")
       tab.click(["Set 2: Garage Days", "Set 1: Sound Check"][set])
       wait(100ms)
-      @seats[who] = Seat { tab, set: 1 - set }
+      @seats[who] = Seat { tab, set: 1 - set, card: @cards[1 - set] }
+    }
+
+    // These two change what's saved, and no tab's round.
+    :erase => {
+      tab.store(:local, "progress", none)
+      @cards = [[], []]
+    }
+    :spoil => if @cards[set].last() is some(last) {
+      stroke = copy last
+      text = tab.stored(:local, "progress") else panic("nothing was saved")
+      tab.store(:local, "progress", text.replace(json.encode(stroke), "null"))
+      for edit saved in @cards { saved.truncate(saved.find(stroke) else continue) }
     }
   }
 }
 
-fn Model.balls(self, set: Int) -> List<Text> {
-  replay(@offers[set].greens, @cards[set]).balls.map(ball => {
+fn Model.balls(self, seat: Seat) -> List<Text> {
+  replay(@offers[seat.set].greens, seat.card).balls.map(ball => {
     if ball is :in_play(spot) { "{spot.x} {spot.y}" } else { "gone" }
   })
 }
 
-test "however two tabs' moves overlap, each shows and saves just the strokes that counted" {
-  set_time_limit(240s)
-  var rng = random.new(each(1, 2, 3))
+fn compare_with_model(moves: [Move], seed: Int) {
+  var rng = random.new(seed)
   var model = Model {
     offers: [1, 2].map(number => builder.build(number) else panic("nothing was built")),
     cards: [[], []],
@@ -90,17 +101,29 @@ test "however two tabs' moves overlap, each shows and saves just the strokes tha
       if seat.doing == :rolling { seat.doing = :aiming }
     }
 
-    stored = json.decode<Progress>(model.seats[0].tab.stored(:local, "progress") else `{}`)
+    text = model.seats[0].tab.stored(:local, "progress") else `{}`
+    expect moves.has(:spoil) or json.try_decode<Progress>(text) is not none
+    stored = progress.from_text(text) else panic("it isn't JSON")
     for set, card in model.cards { expect (stored.cards.get(set + 1) else []) == card }
     for seat in model.seats {
       expect seat.tab.is_visible("The builder's card") == (seat.doing == :watching)
       if seat.doing == :watching { continue }
-      expect balls(seat.tab) == model.balls(seat.set)
-      expect totals(seat.tab).starts_with("{model.cards[seat.set].size} stroke")
+      expect balls(seat.tab) == model.balls(seat)
+      expect totals(seat.tab).starts_with("{seat.card.size} stroke")
       if seat.tab.is_visible("Platinum record!") { reunions += 1 }
     }
   }
 
   // Otherwise these moves are too few to try a finished round.
   expect reunions > 0
+}
+
+test "however two tabs' moves overlap, each shows and saves just the strokes that counted" {
+  set_time_limit(240s)
+  compare_with_model(players_moves, each(1, 2, 3))
+}
+
+test "that holds too if their progress is erased or spoiled now and then" {
+  set_time_limit(240s)
+  compare_with_model(players_moves + [:putt, :putt, :erase, :spoil], each(1, 2, 3))
 }
