@@ -16,9 +16,6 @@ been tried in Chromium.
 
 ## Questions for the owner
 
-- **Should an open round outlive its saved card?** If the saved progress is erased or spoiled during a
-  round, the tab follows it without asking, and arrived balls go back. It could save its own round
-  again, but then clearing the site's data wouldn't clear that round.
 - **Is it worth saving each set under its own key?** A browser has no lock on its storage. If two tabs
   save within a few milliseconds, even on different sets, one of the strokes may be taken back. A key
   for each set would limit that to tabs on the same set, but everyone's progress would have to be moved.
@@ -65,15 +62,19 @@ site/src/rules.
   of the round's. Otherwise it keeps the whole card, and touches no other set's card or best. A finished
   round becomes the best unless there's one at least as good, and an unfinished one never does
   (progress.stet).
-- Starting over empties a saved card only if it's that of the round that's being given up, and keeps
-  every best. Progress that's written as text reads back the same (progress.stet).
+- A saved card counts as lost just when it's missing, or is marked as cut short and is a start of the
+  open round. A lost card never refuses a putt or a fresh start. Either one clears that set's mark, and
+  no other's (progress.stet).
+- Starting over empties a saved card only if it's that of the round that's being given up, or counts as
+  lost, and keeps every best. Progress that's written as text reads back the same (progress.stet).
 
-These are proved of all the page's handlers and tasks, in site/src/app.stet and current.stet. They
-assume that the page behaves as Stet's experimental model of one says, and they rely on current.stet
-gaining no other code that changes its var.
+These are proved of all the page's handlers and tasks, in site/src/app.stet, game.stet and
+current.stet. They assume that the page behaves as Stet's experimental model of one says, and they rely
+on current.stet gaining no other code that changes its var.
 
 - A round is replaced only by opening a set or following another tab, which both begin from a saved
   card, or by starting over. Starting over needs your yes, unless the round is finished.
+- A tab follows a save only after finding that the set's card isn't lost.
 - Your strokes come only from the controls, a key or a pull.
 - Only a putt, a fresh start and the sound button write to storage.
 
@@ -91,7 +92,8 @@ gaining no other code that changes its var.
 - **What joins the page to the rules:** that one press makes one putt, with the stroke that was aimed;
   that each is saved as it's struck; that a round is saved and opened under its own set's number; that
   a tab follows another, and catches up when its save is refused; that the address names the set; and
-  what's kept of damaged progress. Two tabs that are used at once are compared with a plain model.
+  what's kept of damaged progress, and which cards it marks as cut short. Two tabs that are used at
+  once are compared with a plain model, also while their progress is being erased and spoiled.
 - **What the page shows:** the drawing, the trails, the figures, dragging, touch, keys, and the fit on
   four sizes of screen. The sound is run in a test, but nobody has listened to it.
 
@@ -105,11 +107,21 @@ gaining no other code that changes its var.
   Two tabs on the same set share one round. If one has missed the other's strokes, its putt or fresh
   start doesn't count: it says so, and catches up.
 - An impossible stroke in saved progress cuts its own card short there. A card or a best that can't be
-  read costs no other. Text that isn't JSON at all is set aside under `progress.unread`, and the game
-  starts afresh.
+  read costs no other. Text that isn't JSON at all is set aside under `progress.unread`, and counts
+  as erased.
+- If a set's saved card goes missing, or damage cuts it to a shorter start of the open round, the tab
+  keeps its round. It saves nothing by itself, so a reload or a change of set leaves only what's saved.
+  The next putt saves the whole card, and Start over and Play again work as ever.
 - A round still counts for a record if you've watched the builder first.
 - A set is rebuilt from its number, and a saved round from its strokes. So a change to the builder or
   the physics changes what old links and saved rounds mean.
+
+## Limits
+
+- **A tab follows any saved card that isn't lost,** even if arrived balls then go back. So if another
+  tab begins a new round on the set after an erasure, or plays on from what damage has left, that
+  replaces the round that was kept. A card that's edited into other possible strokes, or fewer, can't be
+  told from another tab's, and is followed too.
 
 ## The code
 

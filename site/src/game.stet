@@ -113,10 +113,14 @@ fn leave_round() {
 task follow_other_tabs {
   restart on saved.changes_by_other_tabs
 
+  // An open round outlives its saved card.
+  claim before current.resume(set) { saved.has_lost(set) returned false }
+
+  number = @set_number
   playing = current.playing else return
-  if saved.card(@set_number) == playing.round.card { return }
+  if saved.card(number) == playing.round.card or saved.has_lost(number, playing) { return }
   leave_round()
-  current.resume(@set_number, playing.offer)
+  current.resume(number, playing.offer)
 }
 
 pub fn start_watching() {

@@ -99,7 +99,7 @@ table Interruption     | ends_pull: Bool {
   sound                | false
   save_of_same_card    | false
   other_card           | true
-  erased_progress      | true
+  erased_progress      | false
   declined_fresh_start | false
   fresh_start          | true
   look_at_builder      | true
@@ -133,7 +133,7 @@ test "a pull plays its own stroke if the balls have stayed put, and otherwise no
   tab = open_game(progress: progress_with(first_route[..1]))
   pull_back(tab, 0.0, -28.0)
   interrupt(tab, interruption)
-  var card = saved_card(tab)
+  var card = if interruption == :erased_progress { first_route[..1] } else { saved_card(tab) }
   tab.pointer_up()
   if not interruption.ends_pull { card.push(Stroke { angle: 180, strength: 9 }) }
   expect saved_card(tab) == card

@@ -21,6 +21,10 @@ pub var opening_set = @slot.value.last_set
 
 pub fn card(number: SetNumber) -> List<Stroke> { @slot.value.card(number) }
 
+pub fn has_lost(number: SetNumber, session: Session) -> Bool {
+  @slot.value.has_lost(number, session)
+}
+
 // These two return false if they would undo a save that this tab hasn't heard of.
 pub fn record(number: SetNumber, session: Session) -> Bool {
   @slot.change(it => it.record(number, session))

@@ -59,13 +59,22 @@ test "an impossible stroke costs no other set's card, no best and no earlier arr
   (before, arrivals) = (balls(tab), tab.texts(css(".arrival")))
   expect before.has("gone")
   putt(tab, 180, 9)
+  after = balls(tab)
   text = tab.stored(:local, "progress") else panic("nothing was saved")
   tab.store(:local, "progress", text.replace(`"strength":9`, `"strength":900`))
-  if each(true, false) { tab.reload() }
-  wait(100ms)
-  expect balls(tab) == before and tab.texts(css(".arrival")) == arrivals
-  putt(tab, 180, 9)
-  expect tab.stored(:local, "progress") == text
+
+  // Only a reload loses the spoiled stroke, which can then be played again.
+  if each(true, false) {
+    tab.reload()
+    wait(100ms)
+    expect balls(tab) == before and tab.texts(css(".arrival")) == arrivals
+    putt(tab, 180, 9)
+    expect tab.stored(:local, "progress") == text
+  }
+
+  expect balls(tab) == after
+  putt(tab, 180, 1)
+  expect tab.stored(:local, "progress") == text.replace(`:9}`, `:9},{"angle":180,"strength":1}`)
   tab.click("Sets")
   expect tab.texts(css(".best")) == ["4 strokes, wait 7"]
   expect open_game("/?set=1").is_visible("Platinum record!")

@@ -18,16 +18,37 @@ pub data Progress {
   last_set: SetNumber = 1,
   cards: Map<Int, List<Stroke>> = Map(),
   bests: Map<Int, Score> = Map(),
+  // The sets whose cards have lost strokes to damage. It's saved with them, since a save of another
+  // set would otherwise leave such a card looking like a new round.
+  cut_short: Set<Int> = Set(),
 }
 
 pub Progress is Json
 
 pub fn Progress.card(self, number: SetNumber) -> List<Stroke> { @cards.get(number) else [] }
 
+// Whether the session's saved card has gone missing, or been cut by damage to a start of its own.
+// A sound card is never lost, however short it is, since some tab has played it.
+pub fn Progress.has_lost(self, number: SetNumber, session: Session) -> Bool {
+  claim if not @cards.has(number) { result }
+  claim if @cards.has(number) and not @cut_short.has(number) { not result }
+
+  // What's left of a damaged card is passed over just when it has no stroke of another tab's.
+  claim if @cut_short.has(number) and @cards.get(number) is some(left) {
+    result == every i in 0..left.size { session.round.card.get(i) == left[i] }
+  }
+
+  card = @cards.get(number) else return true
+  @cut_short.has(number) and session.round.card.starts_with(card)
+}
+
 // Returns false, and changes nothing, if the saved card has strokes that the session doesn't.
 pub fn Progress.record(edit self, number: SetNumber, session: Session) -> Bool {
   claim result == session.round.card.starts_with((old @cards).get(number) else [])
   claim if not result { identical(self, old self) }
+
+  // A lost card never stops a putt from counting.
+  claim if (old self).has_lost(number, session) { result }
 
   // No saved stroke is ever lost, whichever tab played it. So a ball that's arrived stays arrived.
   claim every set, card in old @cards { @cards.get(set) is some(now) and now.starts_with(card) }
@@ -56,18 +77,19 @@ pub fn Progress.record(edit self, number: SetNumber, session: Session) -> Bool {
 
   // This set's card is kept whole, and no other set's card or best is touched.
   claim if result {
-    @last_set == number and @cards.get(number) == session.round.card
+    @last_set == number and @cards.get(number) == session.round.card and not @cut_short.has(number)
   }
 
   claim every set: Int {
     if set != number {
-      @cards.get(set) == (old @cards).get(set) and @bests.get(set) == (old @bests).get(set)
+      @cards.get(set) == (old @cards).get(set)
+        and @bests.get(set) == (old @bests).get(set)
+        and @cut_short.has(set) == (old @cut_short).has(set)
     }
   }
 
   if not session.round.card.starts_with(@card(number)) { return false }
-  @last_set = number
-  @cards[number] = session.round.card
+  @put_card(number, session.round.card)
   if not session.round.is_finished() { return true }
   strokes = session.round.card.size
   score = Score {
@@ -85,26 +107,37 @@ pub fn Progress.record(edit self, number: SetNumber, session: Session) -> Bool {
 // if the saved round is a different one.
 pub fn Progress.tear_up(edit self, number: SetNumber, session: Session) -> Bool {
   spec saved = replay(session.offer.greens, (old @cards).get(number) else [])
-  claim result == (saved == session.round)
+  claim result == (saved == session.round or (old self).has_lost(number, session))
   claim if result {
-    @last_set == number and @cards.get(number)?.size == 0
+    @last_set == number and @cards.get(number)?.size == 0 and not @cut_short.has(number)
   } else {
     identical(self, old self)
   }
 
-  // Nobody tears up any round but the one that's in front of them.
+  // Nobody tears up any round but the one that's in front of them, or what's left of it.
   claim every set, card in old @cards {
     @cards.get(set) == card
       or (set == number and replay(session.offer.greens, card) == session.round)
+      or (set == number and (old @cut_short).has(set) and session.round.card.starts_with(card))
+  }
+
+  claim every set: Int {
+    set == number or @cut_short.has(set) == (old @cut_short).has(set)
   }
 
   claim @bests == old @bests
 
   // Any strokes after the reunion are on no session's card, and mustn't block a fresh start.
-  if replay(session.offer.greens, @card(number)) != session.round { return false }
-  @last_set = number
-  @cards[number] = []
+  is_same_round = replay(session.offer.greens, @card(number)) == session.round
+  if not is_same_round and not @has_lost(number, session) { return false }
+  @put_card(number, [])
   true
+}
+
+fn Progress.put_card(edit self, number: SetNumber, card: [Stroke]) {
+  @last_set = number
+  @cards[number] = card
+  _ = @cut_short.swap_remove(number)
 }
 
 // Reads all that it can of saved text, since the next save replaces whatever is left unread.
@@ -115,10 +148,15 @@ pub proof fn reads_back(progress: Progress) { claim from_text(json.encode(progre
 // A Map is saved as a list of [key, value] pairs, and each of those is read by itself.
 fn salvage(text: Str) -> Progress? {
   saved = json.parse(text) catch _ { return none }
-  var progress = Progress { last_set: part<SetNumber>(saved.at("last_set")) else 1 }
+  var progress = Progress {
+    last_set: part<SetNumber>(saved.at("last_set")) else 1,
+    cut_short: part<Set<Int>>(saved.at("cut_short")) else Set(),
+  }
+
   for pair in saved.at("cards").as_list() else json.no_items {
     number = part<Int>(pair.item(0)) else continue
     progress.cards[number] = salvage_card(pair.item(1))
+    if part<List<Stroke>>(pair.item(1)) is none { progress.cut_short.add(number) }
   }
 
   for pair in saved.at("bests").as_list() else json.no_items {

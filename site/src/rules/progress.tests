@@ -41,7 +41,15 @@ fn damaged(sound: Str, spoiled: Str) -> Progress? {
 test "an impossible stroke cuts its own card short, and costs nothing else" {
   var rest = two_sets()
   rest.cards[3] = [nudge]
+  rest.cut_short.add(3)
   expect damaged(each("77", "55"), each("900", "-180", "1.5", "1e999", "null", `"x"`, "[]")) == rest
+}
+
+test "a card that isn't a list is marked as cut short, and so isn't taken for a fresh start" {
+  var rest = two_sets()
+  rest.cards[3] = []
+  rest.cut_short.add(3)
+  expect damaged(",{json.encode(three_strokes)}", each("", ",null", ",7", `,{}`, ",[7]")) == rest
 }
 
 test "a best that can't be read costs nothing else" {
@@ -61,6 +69,7 @@ test "a field that can't be read costs no other" {
   expect damaged(`"last_set":8`, `"last_set":0`) == Progress { ..two_sets(), last_set: 1 }
   expect damaged(`"cards":`, `"cards":7,"x":`) == Progress { ..two_sets(), cards: Map() }
   expect damaged(`"bests":`, `"bests":7,"x":`) == Progress { ..two_sets(), bests: Map() }
+  expect damaged(`"cut_short":`, `"cut_short":7,"x":`) == two_sets()
 }
 
 // This fails if Progress gains a field that `salvage` doesn't read.
