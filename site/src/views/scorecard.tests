@@ -16,8 +16,9 @@ test "a double click counts once, and an early arrival waits a stroke more each 
   tab.double_click("Putt")
   let_balls_stop()
   expect totals(tab) == "1 stroke · par 6 · total wait 0"
-  expect tab.is_visible("Stroke 1. Dex reached the clubhouse! 4 are still on the road.")
+  expect tab.is_visible("Stroke 1. Dex reached the clubhouse! Four are still on the road.")
   putt(tab, 180, 1)
+  expect tab.is_visible("Stroke 2. Four are still on the road.")
   putt(tab, 180, 1)
   expect tab.texts(css(".arrival")) == ["Not yet", "Stroke 1", "Not yet", "Not yet", "Not yet"]
   expect tab.texts(css(".wait")) == ["–", "2", "–", "–", "–"]
