@@ -25,7 +25,7 @@ fn on_latest_stroke(round: Round) -> Text {
   news.push(match out.size {
     0 => "Everyone's here."
     1..=2 => "They're waiting for {names(out)}."
-    else => "{out.size} are still on the road."
+    else => "{["Three", "Four", "Five"][out.size - 3]} are still on the road."
   })
 
   news.join(" ")

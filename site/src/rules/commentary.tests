@@ -9,6 +9,8 @@ test "the news is of the latest stroke alone" {
   expect after([nudge; 4]) == "Stroke 4. Ola reached the clubhouse! Everyone's here."
   expect after([nudge.adjusted(turn: 90)])
     == "Stroke 1. Juno splashed, and went back. Five are still on the road."
+  expect after([nudge.adjusted(turn: 90), nudge, nudge, nudge.adjusted(turn: -90)])
+    == "Stroke 4. Marge reached the clubhouse! Three are still on the road."
 }
 
 // A second figure could be read as part of the first, as in "Stroke 2. 4 are…".
