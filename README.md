@@ -84,8 +84,9 @@ on current.stet gaining no other code that changes its var.
   Tests compare it with distances worked out by hand. On generated greens, they check that no ball's
   center gets into a wall or a drum or behind a bank, and that none rests in water or gets stranded.
   A bank is solid only from the front, so they also check that the builder puts walls at its back.
-- **That the builder finds a set.** It gives up after 20 drafts, and the page then says so, which no
-  test sees. The tests build 18 sets. In a run by hand, it built every set from 1 to 2,000.
+- **That the builder finds a set.** It gives up after 20 drafts, and the page then says so, which a
+  test sees by allowing it none. The tests build 18 sets. In a run by hand, it built every set from 1 to
+  2,000.
 - **That old links and saved rounds keep their meaning.** For those 18, which are the tour and some
   daily and random sets, builder/pinned.tests pins the greens, the route and six rolls from each open
   square. It pins 300 first drafts too, and a page test opens progress as the first release saved it.

@@ -35,6 +35,8 @@ claim never uses saved.record except [game.putt]
 claim never uses saved.tear_up except [game.start_over]
 claim never uses Storage.set except [saved.record, saved.tear_up, speaker.toggle]
 
+with game.Patience = game.UsualPatience {}
+
 view Page() {
   <main class="dark" on.keydown={keys.press(event)}>
     <header class="sky">

@@ -45,6 +45,17 @@ task name_set_in_address {
   router.replace(router.with_current_query("?set={@set_number}"))
 }
 
+// No set is known to fail, so this is a port, by which a test can have the builder give up.
+pub port Patience {
+  drafts(number: SetNumber) pure -> Int
+}
+
+pub data UsualPatience {}
+
+pub UsualPatience is Patience {
+  fn drafts(self, _number: SetNumber) -> Int { builder.most_drafts }
+}
+
 task build_set {
   restart on @set_number
 
@@ -54,7 +65,9 @@ task build_set {
   @has_failed = false
 
   // If no worker can be started, the page stands still for a moment and builds the set itself.
-  offer = await worker.run(() => builder.build(number)) else builder.build(number)
+  drafts = Patience.drafts(number)
+  offer = await worker.run(() => builder.build(number, drafts: drafts))
+    else builder.build(number, drafts: drafts)
   @has_failed = offer is none
   if offer is some(found) { current.resume(number, found) }
 }

@@ -9,12 +9,12 @@ import ../rules/offer { Offer }
 import ../rules/round { ball_count }
 import ../rules/tour { SetNumber }
 
-const most_drafts = 20
+pub const most_drafts = 20
 
 // A draft is thrown away unless a route is found for it, and that route works when it's replayed.
-pub fn build(number: SetNumber) -> Offer? {
+pub fn build(number: SetNumber, drafts: Int = most_drafts) -> Offer? {
   var rng = random.new(number)
-  for _ in 0..most_drafts {
+  for _ in 0..drafts {
     greens = draft(number, edit rng)
     route = search.route(greens) else continue
     if offer.check(greens, route) is some(checked) { return checked }
