@@ -1,6 +1,7 @@
 // How the page fits a phone. These run in Chromium.
-import test_tabs { BrowserTab, css }
-import ./player { open_game, putt }
+import test_tabs { BrowserTab, css, wait }
+import ./player { aim, first_route, let_balls_stop, open_game, progress_with, putt }
+import ./rules/stroke { Stroke }
 
 with test_tabs
 
@@ -42,4 +43,107 @@ test "no heading of the scorecard runs into the next at 320 wide" {
   tab = open_game()
   tab.resize(320, 640)
   expect not tab.overflows_horizontally(css("th"))
+}
+
+// The fourth set has the longest title, and a touch screen gets larger buttons and text.
+test "they stay in sight while the balls roll, and however long the news is" {
+  set_time_limit(240s)
+  screen = each(small_phones)
+  tab = open_game("/?set=4", has_touch: each(true, false))
+  tab.resize(screen.width, screen.height)
+  for (angle, strength) in [(90, 70), (-18, 70), (-130, 100)] {
+    aim(tab, angle, strength)
+    tab.click("Putt")
+    expect_playable(tab, screen)
+    let_balls_stop()
+    expect_playable(tab, screen)
+  }
+
+  expect tab.has_text(css(".news"), "Rory reached the clubhouse! Juno splashed, and went back.")
+  expect is_in_sight(tab, screen, css(".news, .panel button, .dial"))
+  tab.click("Watch the builder")
+  expect is_in_sight(tab, screen, css(".green, button"))
+  tab.click("Back to my round")
+  expect_playable(tab, screen)
+}
+
+test "a warning hides none of them" {
+  set_time_limit(120s)
+  screen = each(small_phones)
+  tab = open_game(has_touch: true)
+  tab.resize(screen.width, screen.height)
+  is_refused = each(true, false)
+  if is_refused {
+    tab.store(:local, "progress", progress_with(first_route[..2]), is_heard: false)
+  } else {
+    tab.set_storage_full(true)
+  }
+
+  tab.click("Putt")
+  wait(1s)
+  warning = tab.bounding_box(css(if is_refused { "[data-kind=warning]" } else { "#notices" }))
+  needed = tab.bounding_boxes(css(".green, .controls, .masthead button"))
+  expect needed.filter(part => part.overlaps(warning)) == []
+}
+
+test "the next round begins in sight too" {
+  set_time_limit(120s)
+  screen = each(small_phones)
+  tab = open_game(progress: progress_with(first_route), has_touch: true)
+  tab.resize(screen.width, screen.height)
+  expect ["Next set", "Play again"].all(button => is_in_sight(tab, screen, button))
+  tab.click("Play again")
+  expect_playable(tab, screen)
+}
+
+// None of these holds another.
+const parts = css("h1, hgroup p, button, .sign, .green, .dial, .news, label, .verdict, .scorecard")
+
+// These would cut off their text, or let it run into a neighbor's.
+const boxes: List<Text> = ["html", "hgroup", "figcaption", ".panel", "label", "button", "th", "td"]
+
+fn expect_tidy(tab: BrowserTab) {
+  expect boxes.filter(selector => tab.overflows_horizontally(css("html, {selector}"))) == []
+  found = tab.bounding_boxes(parts)
+  for i, part in found {
+    expect found[..i].filter(other => other.overlaps(part)) == []
+  }
+}
+
+const other_screens: List<Screen> = [
+  Screen { width: 320, height: 568 },
+  Screen { width: 430, height: 932 },
+  Screen { width: 480, height: 320 },
+  Screen { width: 568, height: 320 },
+  Screen { width: 600, height: 960 },
+  Screen { width: 932, height: 430 },
+]
+
+test "nothing overlaps or scrolls sideways, in a long round, at its end or in the builder's" {
+  set_time_limit(240s)
+  screen = each(other_screens + small_phones)
+
+  // Twelve taps down the screen and eleven up it leave the balls on their tees.
+  dithering = List.filled_by(5 * 23, i => Stroke { angle: [180, 0][i % 23 % 2], strength: 1 })
+  tab = open_game(progress: progress_with(dithering + first_route[..3]), has_touch: true)
+  tab.resize(screen.width, screen.height)
+  aim(tab, 180, 100)
+  expect_tidy(tab)
+  putt(tab, -126, 53)
+  expect tab.is_visible("Play again")
+  expect_tidy(tab)
+  tab.click("Watch the builder")
+  expect_tidy(tab)
+}
+
+test "nothing spills out of a dialog, even a long title that has a best" {
+  set_time_limit(120s)
+  bests = `{"bests":[[4,{"strokes":14,"wait":27,"award":"vinyl"}]]}`
+  tab = open_game(progress: bests, has_touch: true)
+  tab.click(each("Sets", "How to play"))
+  for screen in other_screens + small_phones {
+    tab.resize(screen.width, screen.height)
+    expect not tab.overflows_horizontally(css("dialog, dialog button"))
+    expect is_in_sight(tab, screen, css("dialog"))
+  }
 }

@@ -8,10 +8,11 @@ import ./rules/stroke { Stroke }
 pub const tees: List<Text> = ["250 550", "350 550", "250 550", "250 550", "250 550"]
 
 // The sound is off, which lets a test stay in the simulated browser.
-pub fn open_game(address: Str = "/", progress: Str? = none) -> BrowserTab {
+pub fn open_game(address: Str = "/", progress: Str? = none, has_touch: Bool = false) -> BrowserTab {
   tab = open_blank_tab()
   tab.store(:local, "sound", "false")
   if progress is some(text) { tab.store(:local, "progress", text) }
+  if has_touch { tab.add_touch_screen() }
   tab.visit(address)
   tab.set_frame_rate(10)
   wait(100ms)
