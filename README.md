@@ -96,7 +96,9 @@ on current.stet gaining no other code that changes its var.
   what's kept of damaged progress, and which cards it marks as cut short. Two tabs that are used at
   once are compared with a plain model, also while their progress is being erased and spoiled.
 - **What the page shows:** the drawing, the trails, the figures, dragging, touch, keys, and the fit on
-  four sizes of screen. The sound is run in a test, but nobody has listened to it.
+  the screen. At 844x390, 667x375 and 360x640, the greens are at least 100 pixels wide, and are in sight
+  with the sliders, Putt and Sets. Nothing overlaps or scrolls sideways on nine small screens, down to
+  320 wide. No real phone has been tried. The sound is run in a test, but nobody has listened to it.
 
 ## Where the brief was silent
 
@@ -113,6 +115,8 @@ on current.stet gaining no other code that changes its var.
 - If a set's saved card goes missing, or damage cuts it to a shorter start of the open round, the tab
   keeps its round. It saves nothing by itself, so a reload or a change of set leaves only what's saved.
   The next putt saves the whole card, and Start over and Play again work as ever.
+- On a phone, the clubhouse shrinks to the room that's left, and the news of a stroke is under the
+  controls, so that it can't move them. A toast or a notice appears over the title.
 - A round still counts for a record if you've watched the builder first.
 - A set is rebuilt from its number, and a saved round from its strokes. So a change to the builder or
   the physics changes what old links and saved rounds mean.

@@ -51,13 +51,34 @@ dialog h2 { font: 700 1.4rem var(--font-heading) }
   .deck { grid-template-columns: minmax(0, 1fr) }
 }
 
-/* On a phone the greens take two rows, and the dial fills the sixth place. */
-@media (width < 600px) {
-  :root { --page-width: calc(100vw - 16px) }
+/* On a phone the greens take two rows, and the dial fills the sixth place. The clubhouse gets the
+   height that the title, the greens and the controls leave. */
+@media (width < 600px), (width < 1000px) and (height < 500px) {
+  :root {
+    --page-width: calc(100vw - 16px);
+    --clubhouse-height: clamp(56px, 100svh - var(--page-width) * 0.91 - 256px, var(--page-width) * 0.35);
+  }
+
   .course { grid-template-columns: repeat(3, minmax(0, 1fr)); gap: 6px }
-  .deck { gap: 8px; margin-top: 8px }
-  .panel { padding: 10px }
-  .news { min-height: 2.6em; font-size: 0.95rem }
+  .deck { gap: 8px; margin-top: 6px }
+  .panel { gap: 4px; padding: 6px 10px }
+
+  /* The news comes last, so that a long line of it can't push Putt off the screen. */
+  .news { order: 1; font-size: 0.9rem }
+
+  /* Toasts and notices go over the title, since at the foot of the screen they'd hide Putt. */
+  .messages, #notices { --toasts-inset: 6px auto auto 8px; width: min(var(--page-width) - 150px, 32rem); font-size: 0.85rem }
+  #notices { inset: var(--toasts-inset); margin: 0 }
+}
+
+/* On a phone that's on its side, they take one row, and the clubhouse is beside the title. */
+@media (560px <= width < 1000px) and (height < 500px) {
+  :root {
+    --page-width: min(100vw - 16px, max(620px, (100svh - 172px) * 4.1));
+    --clubhouse-height: clamp(56px, 100svh - var(--page-width) * 0.24 - 116px, var(--page-width) * 0.14);
+  }
+
+  .course { grid-template-columns: repeat(5, minmax(0, 1fr)) minmax(0, 0.7fr) }
 }
 
 @media (prefers-reduced-motion: reduce) {

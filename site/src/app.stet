@@ -52,7 +52,7 @@ view Page() {
       <p class="news interval" role="status">"The builder is playing these greens through…"</p>
     }
     <dialog.ConfirmDialog/>
-    <toasts.ToastList/>
+    <toasts.ToastList class="messages"/>
   </main>
 }
 

@@ -37,7 +37,12 @@ text { text-anchor: middle }
 @keyframes float { 20% { opacity: 1 } to { translate: 6px -22px } }
 
 /* The picture is cropped to the building, and the roads go, as they'd no longer meet their greens. */
-@media (width < 600px) {
-  .clubhouse { aspect-ratio: 2.4; margin-bottom: -24px }
+@media (width < 600px), (width < 1000px) and (height < 500px) {
+  .clubhouse {
+    width: calc(var(--clubhouse-height) * 2.5);
+    height: calc(var(--clubhouse-height) * 1.2);
+    margin-bottom: calc(var(--clubhouse-height) * -0.2);
+  }
+
   .road { display: none }
 }

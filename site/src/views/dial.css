@@ -4,6 +4,6 @@
 .arrow { fill: none; stroke: #ffc145; stroke-linecap: round; stroke-linejoin: round; stroke-width: 8 }
 
 /* On a phone, the dial that's among the greens takes over. */
-@media (width < 600px) {
+@media (width < 600px), (width < 1000px) and (height < 500px) {
   :global(.panel) .dial { display: none }
 }

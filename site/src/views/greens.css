@@ -56,9 +56,13 @@ svg { display: block; width: 100% }
 
 .sixth-place { display: none; place-items: center }
 
-@media (width < 600px) {
+@media (width < 600px), (width < 1000px) and (height < 500px) {
   .sixth-place { display: grid }
   .green { border-radius: 10px }
-  figcaption { padding: 0 6px; font-size: 0.65rem }
-  figcaption strong { font-size: 0.9rem }
+}
+
+/* Here the greens are too narrow for full-sized captions. */
+@media (width < 740px), (width < 1000px) and (height < 500px) {
+  figcaption { padding: 0 4%; font-size: 0.6rem }
+  figcaption strong { font-size: 0.85rem }
 }

@@ -20,6 +20,16 @@ p { margin-top: 6px; font: italic 1.15rem var(--font-heading) }
   p { margin-top: 2px; font-size: 0.9rem }
 }
 
-@media (width < 600px) {
+@media (width < 600px), (width < 1000px) and (height < 500px) {
+  .masthead { align-items: center; padding-top: 6px }
+  .buttons { margin-top: 0 }
   .words { display: none }
+  h1 { font-size: min(1.15rem, 5vw) }
+  h1 span { display: inline }
+  p { font-size: min(0.85rem, 4vw) }
+}
+
+@media (560px <= width < 1000px) and (height < 500px) {
+  .masthead { position: absolute; top: 0 }
+  p { text-shadow: 0 1px 3px var(--ink) }
 }

@@ -22,6 +22,7 @@ small { color: #6b5f58; font-style: italic }
 @media (width < 600px) {
   .scorecard { padding-inline: 12px }
   small { display: none }
-  .scorecard :global(th:nth-child(3)) { width: 24% }
+  .scorecard :global(th:nth-child(1)) { width: 27% }
+  .scorecard :global(th:nth-child(3)) { width: 31% }
   .scorecard :global(th:nth-child(4)) { width: 18% }
 }
