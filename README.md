@@ -14,14 +14,6 @@ been tried in Chromium.
     stet test           # runs the tests, some of them in Chromium
     stet release        # writes the site to site/dist
 
-## Questions for the owner
-
-- **Is it worth saving each set under its own key?** A browser has no lock on its storage. If two tabs
-  save within a few milliseconds, even on different sets, one of the strokes may be taken back. A key
-  for each set would limit that to tabs on the same set, but everyone's progress would have to be moved.
-- **Should a best be checked?** It's taken on trust, so one that's edited by hand to -5 strokes is shown,
-  and can't be beaten. It could be saved with its strokes and replayed, but existing bests have none.
-
 ## How to play
 
 - **Pull back on any green and let go.** For a finer aim, use the dial, the sliders or the arrow
@@ -127,6 +119,9 @@ on current.stet gaining no other code that changes its var.
   tab begins a new round on the set after an erasure, or plays on from what damage has left, that
   replaces the round that was kept. A card that's edited into other possible strokes, or fewer, can't be
   told from another tab's, and is followed too.
+- **All progress is saved under one key,** and a browser has no lock on its storage. If two tabs save
+  within a few milliseconds, even on different sets, one of the strokes may be taken back.
+- **Bests are taken on trust.** One that's edited by hand to -5 strokes is shown, and can't be beaten.
 
 ## The code
 
