@@ -66,7 +66,8 @@ on current.stet gaining no other code that changes its var.
 
 - A round is replaced only by opening a set or following another tab, which both begin from a saved
   card, or by starting over. Starting over needs your yes, unless the round is finished.
-- A tab follows a save only after finding that the set's card isn't lost.
+- A tab follows a save only after asking whether that set's card is lost, and hearing no. That it asks
+  about its own round and the latest save is only tested.
 - Your strokes come only from the controls, a key or a pull.
 - Only a putt, a fresh start and the sound button write to storage.
 

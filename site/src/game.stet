@@ -60,12 +60,12 @@ task build_set {
   restart on @set_number
 
   number = @set_number
+  drafts = Patience.drafts(number)
   leave_round()
   current.clear()
   @has_failed = false
 
   // If no worker can be started, the page stands still for a moment and builds the set itself.
-  drafts = Patience.drafts(number)
   offer = await worker.run(() => builder.build(number, drafts: drafts))
     else builder.build(number, drafts: drafts)
   @has_failed = offer is none

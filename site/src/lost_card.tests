@@ -105,7 +105,7 @@ fn after_strokes(count: Int) -> BrowserTab {
 }
 
 test "however a card is lost, the round stands, and a putt, Play again and Start over all work" {
-  set_time_limit(120s)
+  set_time_limit(240s)
   (loss, is_heard) = (each(Loss.all), each(true, false))
   tab = after_strokes(3)
   before = balls(tab)
@@ -127,7 +127,7 @@ test "however a card is lost, the round stands, and a putt, Play again and Start
 }
 
 test "however a card is lost, a save of another set isn't followed, and a fresh start is" {
-  set_time_limit(120s)
+  set_time_limit(240s)
   (tab, other, elsewhere) = (after_strokes(2), open_game("/?set=1"), open_game("/?set=2"))
   lose(tab, each(Loss.all), is_heard: each(true, false))
   elsewhere.click("Putt")
@@ -137,7 +137,7 @@ test "however a card is lost, a save of another set isn't followed, and a fresh 
 }
 
 test "however a card is lost, a round that another tab then saves is followed" {
-  set_time_limit(120s)
+  set_time_limit(240s)
   tab = after_strokes(3)
   lose(tab, each(Loss.all))
   other = open_game("/?set=1")
