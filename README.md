@@ -22,8 +22,15 @@ been tried in Chromium.
   usually shown to its end, and a hard one is partly a gamble.
 - **Sets** has a tour of nine, a set for each day, and random ones. The address names the set, so a
   link gives a friend the same greens. An address with no set leads to the one that you played last.
-- **Make par** for a gold record, or match the builder for platinum. If you're stuck, **Watch the
-  builder** plays its route, and then gives you your own round back.
+- **Ask the roadie** for a tip from where the balls lie. The roadie looks for a plan of at most fifteen
+  strokes, sets your aim to the first, and says how many it will take, who arrives and who stays parked.
+  While you keep that aim, the dotted lines show each whole roll. Play it, and the next plan is shorter.
+- **A tip counts** on the card when it's shown, and is no stroke. Asking again before the next stroke is
+  free. Tips belong to the round, so a reload keeps them, two tabs share them, and a fresh start clears
+  them.
+- **Make par** with three tips at most for a gold record, or match the builder with none for platinum.
+  Your best round has the better record, then fewer strokes, then less waiting, then fewer tips.
+- **Watch the builder** is free. It plays its route from the tees, and then gives you your round back.
 
 ## The rules, and what's proved
 
@@ -95,7 +102,7 @@ on current.stet gaining no other code that changes its var.
 
 ## Where the brief was silent
 
-- A wait is counted in strokes. Of two rounds with as many strokes, the one with less waiting is best.
+- A wait is counted in strokes.
 - Water puts a ball back where it was struck. There's no penalty, since a stroke counts only once.
 - A ball that's going too fast skips over the cup.
 - Par is the builder's strokes and half as many again, rounded down, but at least two more.
