@@ -3,6 +3,7 @@ import ../rules/rolling
 import ../rules/round { Round, replay }
 import ../rules/samples { is_in_solid }
 import ../rules/stroke { Stroke }
+import ../rules/tip
 
 expect (shapes.gentle + shapes.winding + shapes.tangled).all(shape => shape.is_connected())
 
@@ -95,4 +96,23 @@ test "on the builder's greens, no ball gets into a wall or a drum, or behind a b
 
     played.play(stroke)
   }
+}
+
+test "after one to ten random strokes on a tour set, at most five lies in a hundred have no plan" {
+  set_time_limit(240s)
+  var rng = random.new(14)
+  var misses = 0
+  for number in 1..=9 {
+    set = build(number) else panic("nothing was built")
+    for count in 1..=10 {
+      lie = replay(set.greens, List.filled_by(count, _ => random_stroke(edit rng)))
+      if tip.check(lie, search.plan(lie, tip.longest_plan) else []) is none { misses += 1 }
+    }
+  }
+
+  expect misses * 100 <= 5 * 90
+}
+
+fn random_stroke(edit rng: Rng) -> Stroke {
+  Stroke { angle: rng.between(-179, 180), strength: rng.between(1, 100) }
 }

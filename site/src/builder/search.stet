@@ -1,4 +1,5 @@
-// Looks for strokes that bring all five balls home. It only proposes them, and offer.check decides.
+// Looks for strokes that bring all five balls home. It only proposes them, and offer.check or
+// tip.check decides.
 import ../rules/green { Green, Spot, cell_at, cell_size }
 import ../rules/round { Round, ball_count }
 import ../rules/stroke { Strength, Stroke }
@@ -19,12 +20,15 @@ const cost_of_being_out = 3.0
 const cost_of_sand = 1.0
 
 // Returns none if it finds no route that's short enough to be fun.
-pub fn route(greens: [Green; ball_count]) -> List<Stroke>? {
-  var leaders: List<Round> = [Round(greens)]
-  for _ in 0..longest_route {
+pub fn route(greens: [Green; ball_count]) -> List<Stroke>? { plan(Round(greens), longest_route) }
+
+// At most this many more strokes that finish the round, from where its balls lie.
+pub fn plan(round: Round, longest: Int) -> List<Stroke>? {
+  var leaders: List<Round> = [round]
+  for _ in 0..longest {
     leaders = ranked_sequels(leaders)
     leaders.truncate(beam_width)
-    if leaders[0].is_finished() { return leaders[0].card }
+    if leaders[0].is_finished() { return leaders[0].card[round.card.size..] }
   }
 
   none

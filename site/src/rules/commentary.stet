@@ -1,7 +1,13 @@
-// Puts the latest stroke into words.
+// Puts the latest stroke, or the roadie's tip, into words.
 import ./band { Member, names }
 import ./round { Round, replay }
 import ./session { Session }
+import ./tip { Tip, longest_plan }
+
+const counts: [Str; longest_plan] = [
+  "One", "Two", "Three", "Four", "Five", "Six", "Seven", "Eight", "Nine", "Ten", "Eleven", "Twelve",
+  "Thirteen", "Fourteen", "Fifteen",
+]
 
 pub fn headline(session: Session) -> Text {
   round = session.shown()
@@ -25,7 +31,7 @@ fn on_latest_stroke(round: Round) -> Text {
   news.push(match out.size {
     0 => "Everyone's here."
     1..=2 => "They're waiting for {names(out)}."
-    else => "{["Three", "Four", "Five"][out.size - 3]} are still on the road."
+    else => "{counts[out.size - 1]} are still on the road."
   })
 
   news.join(" ")
@@ -35,6 +41,18 @@ fn splashed(round: Round) -> List<Member> {
   latest = round.card.size - 1
   paths = replay(round.greens, round.card[..latest]).paths(round.card[latest])
   Member.all.filter(member => paths[Int(member)]?.ending == :splashes)
+}
+
+fn on_tip(advice: Tip) -> Text {
+  (length, arriving, parked) = (advice.plan.size, advice.arriving(), advice.parked())
+  strokes = if length == 1 { "stroke" } else { "strokes" }
+  var news: List<Text> = ["{counts[length - 1]} more {strokes} will do it."]
+  if not arriving.is_empty() { news.push("This one brings in {names(arriving)}.") }
+  if not parked.is_empty() {
+    news.push("{names(parked)} {if parked.size == 1 { "stays" } else { "stay" }} parked.")
+  }
+
+  news.join(" ")
 }
 
 // How someone has spent a wait of this many strokes.

@@ -1,3 +1,4 @@
+import ../builder/search
 import ./samples { ladders, nudge }
 import ./stroke { Stroke }
 
@@ -18,4 +19,30 @@ test "the stroke's number is the only figure in the news" (first: Stroke, others
   round = replay(ladders, List.filled(each(0..4), nudge) + [first] + others)
   news = on_latest_stroke(round).strip_prefix("Stroke {round.card.size}. ")
   expect news?.bytes.any(byte => byte.is_digit()) == false
+}
+
+fn tip_after(card: [Stroke], plan: [Stroke]) -> Text {
+  on_tip(tip.check(replay(ladders, card), plan) else panic("the plan was refused"))
+}
+
+// Each of these moves a ball a tenth of a cell, and they undo each other.
+fn taps(count: Int) -> List<Stroke> {
+  List.filled_by(count, i => Stroke { angle: [-90, 90][i % 2], strength: 1 })
+}
+
+test "a tip names those who arrive or stay parked on its stroke, and nobody who's already in" {
+  expect tip_after([nudge], [nudge; 3])
+    == "Three more strokes will do it. This one brings in Marge and Juno."
+  expect tip_after([nudge; 3], [nudge]) == "One more stroke will do it. This one brings in Ola."
+  expect tip_after([nudge; 3], taps(14) + [nudge])
+    == "Fifteen more strokes will do it. Ola stays parked."
+  expect tip_after([nudge; 2], taps(2) + [nudge; 2])
+    == "Four more strokes will do it. Ola and Rory stay parked."
+}
+
+test "a ball that splashes isn't parked, though it goes back to where it lay" {
+  there_and_back = [Stroke { angle: 90, strength: 8 }, Stroke { angle: -90, strength: 8 }]
+  plan = there_and_back + (search.plan(replay(ladders, there_and_back), 13) else [])
+  expect replay(ladders, plan[..1]).balls[3] == Round(ladders).balls[3]
+  expect tip_after([], plan).ends_with("will do it. Marge, Dex, Ola and Rory stay parked.")
 }
