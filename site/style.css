@@ -56,7 +56,7 @@ dialog h2 { font: 700 1.4rem var(--font-heading) }
 @media (width < 600px), (width < 1000px) and (height < 500px) {
   :root {
     --page-width: calc(100vw - 16px);
-    --clubhouse-height: clamp(56px, 100svh - var(--page-width) * 0.91 - 256px, var(--page-width) * 0.35);
+    --clubhouse-height: clamp(46px, 100svh - var(--page-width) * 0.91 - 268px, var(--page-width) * 0.35);
   }
 
   .course { grid-template-columns: repeat(3, minmax(0, 1fr)); gap: 6px }

@@ -36,8 +36,14 @@ pub fn putt(stroke: Stroke) {
   if edit @playing is some(now) { now.putt(stroke) }
 }
 
+pub fn hear_roadie(found: [Stroke]) {
+  claim @playing?.round == old @playing?.round
+
+  if edit @playing is some(now) { now.hear_roadie(found) }
+}
+
 // Everything else that can happen to a session.
-pub type Cue = settle | start_watching | stop_watching | let_builder_putt
+pub type Cue = settle | start_watching | stop_watching | let_builder_putt | ask_roadie
 
 pub fn cue(next: Cue) {
   claim @playing?.round == old @playing?.round
@@ -48,6 +54,7 @@ pub fn cue(next: Cue) {
       :start_watching => now.start_watching()
       :stop_watching => now.stop_watching()
       :let_builder_putt => now.let_builder_putt()
+      :ask_roadie => now.ask_roadie()
     }
   }
 }

@@ -3,11 +3,13 @@ import router
 import worker
 import widgets/toasts
 import ./builder/builder
+import ./builder/search
 import ./current
 import ./rules/music
 import ./rules/rolling { ticks_a_second }
 import ./rules/scoring
 import ./rules/stroke { Stroke }
+import ./rules/tip
 import ./rules/tour { SetNumber }
 import ./saved
 import ./speaker
@@ -38,6 +40,7 @@ pub live can_putt = current.playing?.can_putt() else false
 pub live present = current.playing.map(playing => scoring.arrivals(playing.shown())) else []
 live is_watching = current.playing?.demonstration is not none
 live is_rolling = current.playing?.shot is not none
+live is_pacing = current.playing?.roadie == :pacing
 
 task name_set_in_address {
   run while @set_in_address is none
@@ -45,15 +48,18 @@ task name_set_in_address {
   router.replace(router.with_current_query("?set={@set_number}"))
 }
 
-// No set is known to fail, so this is a port, by which a test can have the builder give up.
+// No set is known to fail, and hardly any search. So this is a port, by which a test can have the
+// builder or the roadie give up.
 pub port Patience {
   drafts(number: SetNumber) pure -> Int
+  longest_plan() pure -> Int
 }
 
 pub data UsualPatience {}
 
 pub UsualPatience is Patience {
   fn drafts(self, _number: SetNumber) -> Int { builder.most_drafts }
+  fn longest_plan(self) -> Int { tip.longest_plan }
 }
 
 task build_set {
@@ -90,6 +96,23 @@ pub fn putt() {
   if current.playing is some(playing) and not saved.record(@set_number, playing) {
     explain_refusal()
   }
+}
+
+pub fn ask_roadie() { current.cue(:ask_roadie) }
+
+// Whatever calls off the search stops this task, and its worker with it.
+task pace_it_out {
+  run while @is_pacing
+
+  playing = current.playing else return
+  var found: List<Stroke>? = none
+  if playing.known_tip() is none {
+    (round, longest) = (copy playing.round, Patience.longest_plan())
+    found = await worker.run(() => search.plan(round, longest)) else search.plan(round, longest)
+  }
+
+  current.hear_roadie(found else [])
+  if current.playing?.roadies_stroke() is some(stroke) { @own_aim = stroke }
 }
 
 pub fn start_over() {

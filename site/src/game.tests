@@ -7,6 +7,8 @@ NoneForSecondSet is Patience {
   fn drafts(self, number: SetNumber) -> Int {
     if number == 2 { 0 } else { builder.most_drafts }
   }
+
+  fn longest_plan(self) -> Int { tip.longest_plan }
 }
 
 with test_tabs, Patience = NoneForSecondSet {}

@@ -1,6 +1,6 @@
 // How the page fits a phone. These run in Chromium.
 import test_tabs { BrowserTab, css, wait }
-import ./player { aim, first_route, let_balls_stop, open_game, progress_with, putt }
+import ./player { aim, ask, first_route, let_balls_stop, open_game, progress_with, putt }
 import ./rules/stroke { Stroke }
 
 with test_tabs
@@ -24,7 +24,7 @@ fn expect_playable(tab: BrowserTab, screen: Screen) {
   // A click scrolls to its button if it has to.
   expect tab.bounding_box(css("main")).y == 0.0
   expect tab.bounding_boxes(css(".green > svg")).count(green => green.width >= 100.0) == 5
-  needed = [css(".green, .green > svg"), "Angle", "Strength", "Putt", "Sets"]
+  needed = [css(".green, .green > svg"), "Angle", "Strength", "Putt", "Ask the roadie", "Sets"]
   expect needed.filter(target => not is_in_sight(tab, screen, target)) == []
 }
 
@@ -134,6 +134,22 @@ test "nothing overlaps or scrolls sideways, in a long round, at its end or in th
   expect_tidy(tab)
   tab.click("Watch the builder")
   expect_tidy(tab)
+}
+
+test "a whole tip is in sight with the rest, and overlaps nothing down to 320 wide" {
+  set_time_limit(240s)
+  tab = open_game("/?set=3", has_touch: each(true, false))
+  putt(tab, 54, 70)
+  ask(tab)
+  expect tab.has_text(css(".news"), "This one brings in Ola and Juno. Marge stays parked.")
+  for screen in other_screens + small_phones {
+    tab.resize(screen.width, screen.height)
+    expect_tidy(tab)
+    if small_phones.has(screen) {
+      expect_playable(tab, screen)
+      expect is_in_sight(tab, screen, css(".news"))
+    }
+  }
 }
 
 test "nothing spills out of a dialog, even a long title that has a best" {

@@ -71,3 +71,17 @@ pub fn balls(tab: BrowserTab) -> List<Text> {
 pub fn totals(tab: BrowserTab) -> Text { tab.texts(css(".totals")).join("") }
 
 pub const refusal = "That didn't count, because this round has moved on in another tab."
+
+pub fn news(tab: BrowserTab) -> Text { tab.texts(css(".news")).join("") }
+
+// In a test, a search takes 10 ms.
+pub fn ask(tab: BrowserTab) {
+  tab.click("Ask the roadie")
+  wait(100ms)
+}
+
+pub fn play_tip(tab: BrowserTab) {
+  ask(tab)
+  tab.click("Putt")
+  let_balls_stop()
+}

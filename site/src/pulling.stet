@@ -46,9 +46,10 @@ pub fn cancel() {
 }
 
 // A pull is for the balls as they lay when it began. If anything has moved them since, such as a
-// key or another tab, then letting go mustn't play a stroke.
+// key or another tab, then letting go mustn't play a stroke. Nor must it play a tip that has just
+// taken over the aim.
 task drop_stale_pull {
-  restart on game.can_putt, current.playing?.round.card
+  restart on game.can_putt, current.playing?.round.card, current.playing?.roadies_stroke()
 
   @pull = none
 }

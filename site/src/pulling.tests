@@ -1,4 +1,4 @@
-import test_tabs { BrowserTab, css }
+import test_tabs { BrowserTab, css, wait }
 import ./player {
   balls, first_route, let_balls_stop, open_game, progress_with, saved_card, shown_aim, tees,
 }
@@ -137,4 +137,14 @@ test "a pull plays its own stroke if the balls have stayed put, and otherwise no
   tab.pointer_up()
   if not interruption.ends_pull { card.push(Stroke { angle: 180, strength: 9 }) }
   expect saved_card(tab) == card
+}
+
+test "a tip that comes during a pull ends it, so letting go doesn't play the roadie's stroke" {
+  tab = open_game(progress: progress_with([Stroke { angle: -27, strength: 45 }]))
+  tab.click("Ask the roadie")
+  pull_back(tab, 0.0, -28.0)
+  expect shown_aim(tab) == "straight down 9%" and tab.is_visible("The roadie is pacing it out…")
+  wait(100ms)
+  tab.pointer_up()
+  expect saved_card(tab).size == 1 and tab.has_text(css(".news"), "more strokes will do it.")
 }

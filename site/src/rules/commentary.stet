@@ -10,6 +10,15 @@ const counts: [Str; longest_plan] = [
 ]
 
 pub fn headline(session: Session) -> Text {
+  if session.demonstration is none {
+    match session.roadie {
+      :pacing => return "The roadie is pacing it out…"
+      :stumped => return "The roadie can't see a way from here. Play a stroke and ask again."
+      :advising(advice) => return on_tip(advice)
+      :idle => {}
+    }
+  }
+
   round = session.shown()
   if not round.card.is_empty() { return on_latest_stroke(round) }
   if session.demonstration is not none {

@@ -15,8 +15,10 @@ pub fn along(path: Path) -> Guide {
     if length > reach { return Guide { points: path.points[..i], ending: none } }
   }
 
-  Guide { points: path.points, ending: path.ending }
+  whole(path)
 }
+
+pub fn whole(path: Path) -> Guide { Guide { points: path.points, ending: path.ending } }
 
 test "a guide gives away the ending only if it reaches that far" {
   points = List.filled_by(8, i => Vector { x: F64(100 * i) })

@@ -4,11 +4,15 @@ import ./offer { Offer }
 import ./rolling { Path }
 import ./round { Round, ball_count, played_alone, replay, stays_arrived }
 import ./stroke { Stroke }
+import ./tip { Tip }
 
 // A stroke whose balls are still rolling. A ball that had already arrived has no path.
 pub data Shot { before: Round, paths: List<Path?> }
 
 pub fn Shot.ticks(self) -> Int { @paths.map(path => path?.points.size else 0).max() else 0 }
+
+// What has come of asking the roadie, since the latest stroke.
+pub type Roadie = idle | pacing | stumped | advising(Tip)
 
 pub type Session {
   pub readonly offer: Offer,
@@ -16,6 +20,7 @@ pub type Session {
   // The builder's own round, while the player is watching it.
   pub readonly demonstration: Round? = none,
   pub readonly shot: Shot? = none,
+  pub readonly roadie: Roadie = :idle,
 }
   // Nobody plays on any greens but those that were offered.
   claim @round.greens == @offer.greens
@@ -26,6 +31,9 @@ pub type Session {
       and theirs.card == @offer.route[..theirs.card.size]
   }
   claim if @shot is some(shot) { is_latest_stroke(shot, @demonstration else @round) }
+  // A search goes on only while the player could putt, and a tip is for the balls as they lie.
+  claim if @roadie is :pacing { @shot is none and @demonstration is none }
+  claim if @roadie is :advising(advice) { advice.round == @round }
   claim every method { @offer == old @offer }
   // Only a putt changes the player's round, and not even that brings an arrived ball back.
   claim every method except [putt] { @round == old @round }
@@ -85,7 +93,35 @@ pub fn Session.putt(edit self, stroke: Stroke) {
     identical(self, old self)
   }
 
-  if @can_putt() { @shot = strike(edit @round, stroke) }
+  if not @can_putt() { return }
+  @shot = strike(edit @round, stroke)
+  @roadie = :idle
+}
+
+pub fn Session.ask_roadie(edit self) {
+  claim if old @can_putt() { @roadie is :pacing } else { identical(self, old self) }
+
+  if @can_putt() { @roadie = :pacing }
+}
+
+// The tip that the roadie can give without a search.
+pub fn Session.known_tip(self) -> Tip? { tip.along(@round, @offer.route) }
+
+// Ends the search with the plan that it found, which is empty if there's none.
+pub fn Session.hear_roadie(edit self, found: [Stroke]) {
+  // A search that has been called off comes to nothing.
+  claim if old @roadie is not :pacing { identical(self, old self) }
+
+  if @roadie is not :pacing { return }
+  @roadie = match @known_tip() else tip.check(@round, found) {
+    some(advice) => :advising(advice)
+    none => :stumped
+  }
+}
+
+// The stroke that the roadie has advised, unless it's the builder's round that's being shown.
+pub fn Session.roadies_stroke(self) -> Stroke? {
+  if @demonstration is none and @roadie is :advising(advice) { advice.stroke() } else { none }
 }
 
 // Ends the shot, once the page has shown all of it.
@@ -100,6 +136,7 @@ pub fn Session.start_watching(edit self) {
 
   @demonstration = Round(@offer.greens)
   @shot = none
+  if @roadie is :pacing { @roadie = :idle }
 }
 
 pub fn Session.stop_watching(edit self) {

@@ -6,17 +6,18 @@ label span { flex: 0 0 4em }
 label input { flex: 1; min-width: 0 }
 label b { flex: 0 0 6.8em; white-space: nowrap; font-variant-numeric: tabular-nums; text-align: right }
 
-.primary { flex: 1; font-weight: 700 }
+/* The buttons keep to one row, and their words take two lines where they have to. */
+.buttons { flex-wrap: nowrap }
+button { flex: auto; min-width: min-content; padding: 3px 6px; line-height: 1.1; white-space: normal }
+.primary { flex: 8 0 4em; font-weight: 700 }
 
 @media (width < 600px), (width < 1000px) and (height < 500px) {
   .sliders { gap: 4px }
   .buttons { gap: 6px; margin-top: 0 }
   label, button { font-size: 0.875rem }
-  button { padding-inline: 10px }
 }
 
 @media (560px <= width < 1000px) and (height < 500px) {
-  .sliders { grid-template-columns: minmax(0, 1fr) auto; column-gap: 14px }
+  .sliders { grid-template-columns: minmax(15rem, 1fr) minmax(0, 1.15fr); column-gap: 14px }
   .buttons { grid-area: 1 / 2 / 3; align-self: center }
-  .primary { min-width: 11vw }
 }

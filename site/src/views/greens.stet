@@ -50,7 +50,9 @@ view GreenCard(session: Session, member: Member) {
       if session.shot is some(shot) and shot.paths[Int(member)] is some(path) {
         <RollingBall path={path} tick={game.tick} cup={@cup}/>
       } else if @ball is :in_play(spot) {
-        <GuideLine guide={guide.along(rolling.path(@green, spot, game.aim))} cup={@cup}/>
+        roll = rolling.path(@green, spot, game.aim)
+        is_tip = session.roadies_stroke() == game.aim
+        <GuideLine guide={if is_tip { guide.whole(roll) } else { guide.along(roll) }} cup={@cup}/>
         <BallAt point={spot.vector()}/>
       }
     </svg>
