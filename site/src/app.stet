@@ -30,8 +30,8 @@ claim before game.start_over() {
 claim never uses current.putt except [game.putt]
 claim never uses game.putt except [Controls, keys.press, pulling.release]
 
-// Only a stroke or a fresh start changes the saved progress, and only a fresh start empties a card.
-claim never uses saved.record except [game.putt]
+// Only a stroke, a tip or a fresh start changes the saved progress, and only the last empties a card.
+claim never uses saved.record except [game.putt, game.hear_roadie]
 claim never uses saved.tear_up except [game.start_over]
 claim never uses Storage.set except [saved.record, saved.tear_up, speaker.toggle]
 
@@ -59,6 +59,7 @@ view Page() {
 view Deck(session: Session) {
   live round = session.shown()
   live is_builders = session.demonstration is not none
+  live tips = if @is_builders { 0 } else { session.tips.count() }
 
   <div class="deck">
     <section class="panel" aria-label="Play">
@@ -68,13 +69,14 @@ view Deck(session: Session) {
       } else if @round.is_finished() {
         <Result offer={session.offer} round={@round}/>
       } else {
-        <Controls has_begun={not session.round.card.is_empty()}/>
+        <Controls has_begun={not session.round.card.is_empty() or @tips > 0}/>
       }
     </section>
     <Scorecard
       title={if @is_builders { "The builder's card" } else { "Scorecard" }}
       round={@round}
       par={session.offer.par()}
+      tips={@tips}
     />
   </div>
 }

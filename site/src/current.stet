@@ -14,10 +14,13 @@ pub fn clear() { @playing = none }
 
 pub fn resume(number: SetNumber, offer: Offer) {
   claim any saved.card(asked) returned card {
-    asked == number and identical(@playing, some(Session(offer, card: card)))
+    any saved.tips(also_asked) returned tips {
+      asked == number and also_asked == number
+        and identical(@playing, some(Session(offer, card: card, tips: tips)))
+    }
   }
 
-  @playing = Session(offer, card: saved.card(number))
+  @playing = Session(offer, card: saved.card(number), tips: saved.tips(number))
 }
 
 pub fn start_over() {

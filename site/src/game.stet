@@ -111,8 +111,19 @@ task pace_it_out {
     found = await worker.run(() => search.plan(round, longest)) else search.plan(round, longest)
   }
 
-  current.hear_roadie(found else [])
-  if current.playing?.roadies_stroke() is some(stroke) { @own_aim = stroke }
+  hear_roadie(found else [])
+}
+
+// A tip is tried on a copy and saved first, so that one that's refused is neither shown nor counted.
+fn hear_roadie(found: [Stroke]) {
+  var advised = copy current.playing else return
+  advised.hear_roadie(found)
+  if advised.roadies_stroke() is some(stroke) {
+    if not saved.record(@set_number, advised) { return explain_refusal() }
+    @own_aim = stroke
+  }
+
+  current.hear_roadie(found)
 }
 
 pub fn start_over() {

@@ -1,8 +1,8 @@
 // What becomes of an open round when its saved card is erased or damaged.
 import test_tabs { BrowserTab, css, wait }
 import ./player {
-  aim, balls, first_route, let_balls_stop, open_game, progress_with, putt, refusal, saved_card,
-  shown_aim, tees, totals,
+  aim, balls, first_route, let_balls_stop, open_game, progress_with, putt, refusal, reload,
+  saved_card, shown_aim, start_over, tees, totals,
 }
 import ./rules/stroke { Stroke }
 
@@ -23,16 +23,6 @@ fn spoil(tab: BrowserTab, sound: Str, spoiled: Str) {
   text = tab.stored(:local, "progress") else panic("nothing was saved")
   expect text.contains(sound)
   tab.store(:local, "progress", text.replace(sound, spoiled))
-}
-
-fn start_over(tab: BrowserTab) {
-  tab.click("Start over")
-  tab.click("Tear up the card")
-}
-
-fn reload(tab: BrowserTab) {
-  tab.reload()
-  wait(100ms)
 }
 
 test "a round outlives erased progress, and its next putt saves the whole card" {

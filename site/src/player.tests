@@ -85,3 +85,13 @@ pub fn play_tip(tab: BrowserTab) {
   tab.click("Putt")
   let_balls_stop()
 }
+
+pub fn start_over(tab: BrowserTab) {
+  tab.click("Start over")
+  tab.click("Tear up the card")
+}
+
+pub fn reload(tab: BrowserTab) {
+  tab.reload()
+  wait(100ms)
+}

@@ -23,7 +23,7 @@ test "a tip sets the aim and gives the news, and moves no ball" {
   tab = open_game()
   ask(tab)
   expect shown_aim(tab) == "45° left 70%" and news(tab) == first_tip
-  expect balls(tab) == tees and totals(tab) == "0 strokes · par 6 · total wait 0"
+  expect balls(tab) == tees and totals(tab) == "0 strokes · par 6 · total wait 0 · 1 tip"
 }
 
 test "the dotted lines show each whole roll, just while the aim is the tip's" {
@@ -49,7 +49,7 @@ test "a tip gives way to the builder, and is there again afterward" {
   ask(tab)
   tab.click("Watch the builder")
   expect news(tab) == "Here's how the builder did it. Your own round will keep."
-  expect tab.count(css(".member-rory .will-rest")) == 0
+  expect tab.count(css(".member-rory .will-rest")) == 0 and not totals(tab).contains("tip")
   tab.click("Back to my round")
   expect news(tab) == first_tip and tab.count(css(".member-rory .will-rest")) == 1
 }
@@ -68,7 +68,7 @@ test "on the builder's route, each tip is its next stroke" {
     let_balls_stop()
   }
 
-  expect totals(tab) == "4 strokes · par 6 · total wait 7"
+  expect totals(tab) == "4 strokes · par 6 · total wait 7 · 4 tips"
 }
 
 test "a tip says who stays parked" {

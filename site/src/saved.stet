@@ -3,6 +3,7 @@ import storage
 import ./rules/progress { Progress }
 import ./rules/session { Session }
 import ./rules/stroke { Stroke }
+import ./rules/tally { Tally }
 import ./rules/tour { SetNumber }
 
 pub var changes_by_other_tabs = 0
@@ -20,6 +21,8 @@ pub live bests = @slot.value.bests
 pub var opening_set = @slot.value.last_set
 
 pub fn card(number: SetNumber) -> List<Stroke> { @slot.value.card(number) }
+
+pub fn tips(number: SetNumber) -> Tally { @slot.value.tips(number) }
 
 pub fn has_lost(number: SetNumber, session: Session) -> Bool {
   @slot.value.has_lost(number, session)

@@ -6,6 +6,7 @@ import ./round { replay }
 import ./scoring
 import ./session { Session }
 import ./stroke { Stroke }
+import ./tally { Tally }
 import ./tour { SetNumber }
 
 pub data Score { strokes: Int, wait: Int, award: Award }
@@ -21,11 +22,14 @@ pub data Progress {
   // The sets whose cards have lost strokes to damage. It's saved with them, since a save of another
   // set would otherwise leave such a card looking like a new round.
   cut_short: Set<Int> = Set(),
+  tallies: Map<Int, Tally> = Map(),
 }
 
 pub Progress is Json
 
 pub fn Progress.card(self, number: SetNumber) -> List<Stroke> { @cards.get(number) else [] }
+
+pub fn Progress.tips(self, number: SetNumber) -> Tally { @tallies.get(number) else Tally {} }
 
 // Whether the session's saved card has gone missing, or been cut by damage to a start of its own.
 // A sound card is never lost, however short it is, since some tab has played it.
@@ -89,7 +93,8 @@ pub fn Progress.record(edit self, number: SetNumber, session: Session) -> Bool {
   }
 
   if not session.round.card.starts_with(@card(number)) { return false }
-  @put_card(number, session.round.card)
+  tips = session.tips.merged(@tips(number), session.round)
+  @put_round(number, session.round.card, tips)
   if not session.round.is_finished() { return true }
   strokes = session.round.card.size
   score = Score {
@@ -103,8 +108,8 @@ pub fn Progress.record(edit self, number: SetNumber, session: Session) -> Bool {
   true
 }
 
-// Empties the card of the session that the player is giving up. Returns false, and changes nothing,
-// if the saved round is a different one.
+// Empties the card and the tips of the session that the player is giving up. Returns false, and
+// changes nothing, if the saved round is a different one.
 pub fn Progress.tear_up(edit self, number: SetNumber, session: Session) -> Bool {
   spec saved = replay(session.offer.greens, (old @cards).get(number) else [])
   claim result == (saved == session.round or (old self).has_lost(number, session))
@@ -130,13 +135,14 @@ pub fn Progress.tear_up(edit self, number: SetNumber, session: Session) -> Bool 
   // Any strokes after the reunion are on no session's card, and mustn't block a fresh start.
   is_same_round = replay(session.offer.greens, @card(number)) == session.round
   if not is_same_round and not @has_lost(number, session) { return false }
-  @put_card(number, [])
+  @put_round(number, [], Tally {})
   true
 }
 
-fn Progress.put_card(edit self, number: SetNumber, card: [Stroke]) {
+fn Progress.put_round(edit self, number: SetNumber, card: [Stroke], tips: Tally) {
   @last_set = number
   @cards[number] = card
+  @tallies[number] = tips
   _ = @cut_short.swap_remove(number)
 }
 
@@ -164,7 +170,22 @@ fn salvage(text: Str) -> Progress? {
     progress.bests[number] = part<Score>(pair.item(1)) else continue
   }
 
+  for pair in saved.at("tallies").as_list() else json.no_items {
+    number = part<Int>(pair.item(0)) else continue
+    progress.tallies[number] = salvage_tally(pair.item(1))
+  }
+
   progress
+}
+
+// A spoiled route costs no tip, and a spoiled tip no other.
+fn salvage_tally(saved: json.Node) -> Tally {
+  var tips = Tally { route: part<List<Stroke>>(saved.at("route")) else [] }
+  for item in saved.at("shown_after").as_list() else json.no_items {
+    tips.shown_after.add(part<Size>(item) else continue)
+  }
+
+  tips
 }
 
 // The strokes after an impossible one go too, since they'd be played from the wrong places.

@@ -29,6 +29,11 @@ fn two_sets() -> Progress {
   var progress = Progress { last_set: 8 }
   progress.cards[3] = three_strokes
   progress.cards[8] = [nudge]
+  progress.tallies[8] = Tally {
+    shown_after: Set.of([0, 1]),
+    route: [nudge, nudge.adjusted(turn: 21)],
+  }
+
   progress.bests[3] = Score { strokes: 6, wait: 2, award: :gold }
   progress.bests[8] = Score { strokes: 4, wait: 7, award: :platinum }
   progress
@@ -58,6 +63,18 @@ test "a best that can't be read costs nothing else" {
   expect damaged("gold", "tin") == rest
 }
 
+test "damage to tips costs no stroke, no best and no tip that can still be read" {
+  (sound, spoiled, tips) = each(
+    (":21,", ":210,", Tally { shown_after: Set.of([0, 1]) }),
+    ("[0,1]", "[-1,1]", Tally { ..two_sets().tips(8), shown_after: Set.of([1]) }),
+    ("[0,1]", "7", Tally { ..two_sets().tips(8), shown_after: Set() }),
+    (`{"shown_after"`, `7,{"shown_after"`, Tally {}),
+  )
+  var rest = two_sets()
+  rest.tallies[8] = tips
+  expect damaged(sound, spoiled) == rest
+}
+
 test "a set's number that can't be read costs only that set" {
   var rest = two_sets()
   _ = rest.cards.swap_remove(3)
@@ -69,6 +86,7 @@ test "a field that can't be read costs no other" {
   expect damaged(`"last_set":8`, `"last_set":0`) == Progress { ..two_sets(), last_set: 1 }
   expect damaged(`"cards":`, `"cards":7,"x":`) == Progress { ..two_sets(), cards: Map() }
   expect damaged(`"bests":`, `"bests":7,"x":`) == Progress { ..two_sets(), bests: Map() }
+  expect damaged(`"tallies":`, `"tallies":7,"x":`) == Progress { ..two_sets(), tallies: Map() }
   expect damaged(`"cut_short":`, `"cut_short":7,"x":`) == two_sets()
 }
 

@@ -4,6 +4,7 @@ import ./offer { Offer }
 import ./rolling { Path }
 import ./round { Round, ball_count, played_alone, replay, stays_arrived }
 import ./stroke { Stroke }
+import ./tally { Tally }
 import ./tip { Tip }
 
 // A stroke whose balls are still rolling. A ball that had already arrived has no path.
@@ -21,6 +22,7 @@ pub type Session {
   pub readonly demonstration: Round? = none,
   pub readonly shot: Shot? = none,
   pub readonly roadie: Roadie = :idle,
+  pub readonly tips: Tally = Tally {},
 }
   // Nobody plays on any greens but those that were offered.
   claim @round.greens == @offer.greens
@@ -34,6 +36,11 @@ pub type Session {
   // A search goes on only while the player could putt, and a tip is for the balls as they lie.
   claim if @roadie is :pacing { @shot is none and @demonstration is none }
   claim if @roadie is :advising(advice) { advice.round == @round }
+  // A tip that's shown has been counted, and nothing takes one back.
+  claim if @roadie is :advising(_) { @tips.shown_after.has(@round.card.size) }
+  claim every method {
+    every strokes in old @tips.shown_after { @tips.shown_after.has(strokes) }
+  }
   claim every method { @offer == old @offer }
   // Only a putt changes the player's round, and not even that brings an arrived ball back.
   claim every method except [putt] { @round == old @round }
@@ -51,16 +58,17 @@ spec fn is_latest_stroke(shot: Shot, counted: Round) -> Bool {
     and identical(shot.paths, shot.before.paths(stroke))
 }
 
-// To carry on with an earlier round, pass its card.
-pub fn Session.new(offer: Offer, card: [Stroke] = []) -> Session {
+// To carry on with an earlier round, pass its card and its tips.
+pub fn Session.new(offer: Offer, card: [Stroke] = [], tips: Tally = Tally {}) -> Session {
   claim result.offer == offer and result.shot is none and result.demonstration is none
+  claim result.tips == tips and result.roadie is :idle
 
   // The whole card is kept, apart from any strokes after the reunion.
   claim result.round.card.size <= card.size and result.round.card == card[..result.round.card.size]
   claim result.round.is_finished() or result.round.card == card
   claim every i in 0..ball_count { result.round.balls[i] == played_alone(offer.greens[i], card) }
 
-  Session { offer, round: replay(offer.greens, card) }
+  Session { offer, round: replay(offer.greens, card), tips }
 }
 
 // A reload or a second tab has only the card, and gets back the very round that it came from.
@@ -105,7 +113,9 @@ pub fn Session.ask_roadie(edit self) {
 }
 
 // The tip that the roadie can give without a search.
-pub fn Session.known_tip(self) -> Tip? { tip.along(@round, @offer.route) }
+pub fn Session.known_tip(self) -> Tip? {
+  tip.along(@round, @offer.route) else tip.along(@round, @tips.route)
+}
 
 // Ends the search with the plan that it found, which is empty if there's none.
 pub fn Session.hear_roadie(edit self, found: [Stroke]) {
@@ -113,10 +123,13 @@ pub fn Session.hear_roadie(edit self, found: [Stroke]) {
   claim if old @roadie is not :pacing { identical(self, old self) }
 
   if @roadie is not :pacing { return }
-  @roadie = match @known_tip() else tip.check(@round, found) {
-    some(advice) => :advising(advice)
-    none => :stumped
+  advice = @known_tip() else tip.check(@round, found) else {
+    @roadie = :stumped
+    return
   }
+
+  @tips.add(advice)
+  @roadie = :advising(advice)
 }
 
 // The stroke that the roadie has advised, unless it's the builder's round that's being shown.

@@ -3,8 +3,9 @@ import extra/data_table { column }
 import ../rules/commentary
 import ../rules/round { Round }
 import ../rules/scoring { Line }
+import ../rules/tally
 
-pub view Scorecard(title: Str, round: Round, par: Int) {
+pub view Scorecard(title: Str, round: Round, par: Int, tips: Int) {
   live columns = [
     column("member", "Bandmate", sortable: false),
     column("journey", "Journey", sortable: false, has_data: false),
@@ -18,7 +19,7 @@ pub view Scorecard(title: Str, round: Round, par: Int) {
       <h2>{title}</h2>
       <p class="totals">
         <b>{round.card.size.with_noun("stroke")}</b>
-        " · par {par} · total wait {scoring.total_wait(round)}"
+        " · par {par} · total wait {scoring.total_wait(round)}{tally.suffix(" · ", tips)}"
       </p>
     </header>
     <data_table.Table table={@table} label={title} cards={false}>

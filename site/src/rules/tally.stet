@@ -1,0 +1,38 @@
+// The tips that a round has had. It's saved, so its route is replayed before anything is promised.
+import json { Json }
+import ./round { Round }
+import ./stroke { Stroke }
+import ./tip { Tip }
+
+pub data Tally {
+  // For each tip, how many strokes were on the card. So a tip counts once, in however many tabs.
+  shown_after: Set<Size> = Set(),
+  // The card as it was at the latest tip, and then that tip's plan.
+  route: List<Stroke> = [],
+}
+
+pub Tally is Json
+
+pub fn Tally.count(self) -> Size { @shown_after.size }
+
+pub fn Tally.add(edit self, advice: Tip) {
+  @shown_after.add(advice.round.card.size)
+  @route = advice.round.card + advice.plan
+}
+
+// The tips of both. This one's route stands for as long as it works, since it has been promised.
+pub fn Tally.merged(self, other: Tally, round: Round) -> Tally {
+  claim every strokes: Size {
+    result.shown_after.has(strokes) == (@shown_after.has(strokes) or other.shown_after.has(strokes))
+  }
+
+  var both = self
+  for strokes in other.shown_after { both.shown_after.add(strokes) }
+  if tip.along(round, @route) is none { both.route = other.route }
+  both
+}
+
+// Gives ", 2 tips" or the like, or nothing if there are none.
+pub fn suffix(separator: Str, count: Int) -> Text {
+  if count == 0 { "" } else { separator + count.with_noun("tip") }
+}
