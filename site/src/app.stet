@@ -67,7 +67,7 @@ view Deck(session: Session) {
       if @is_builders {
         <Demonstration route={session.offer.route} played={@round.card.size}/>
       } else if @round.is_finished() {
-        <Result offer={session.offer} round={@round}/>
+        <Result offer={session.offer} round={@round} tips={@tips}/>
       } else {
         <Controls has_begun={not session.round.card.is_empty() or @tips > 0}/>
       }

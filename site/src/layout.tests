@@ -1,6 +1,6 @@
 // How the page fits a phone. These run in Chromium.
 import test_tabs { BrowserTab, css, wait }
-import ./player { aim, ask, first_route, let_balls_stop, open_game, progress_with, putt }
+import ./player { aim, ask, first_route, let_balls_stop, open_game, play_tip, progress_with, putt }
 import ./rules/stroke { Stroke }
 
 with test_tabs
@@ -89,8 +89,13 @@ test "a warning hides none of them" {
 test "the next round begins in sight too" {
   set_time_limit(120s)
   screen = each(small_phones)
-  tab = open_game(progress: progress_with(first_route), has_touch: true)
+  is_helped = each(false, true)
+  tab = open_game(
+    progress: progress_with(first_route[..if is_helped { 3 } else { 4 }]),
+    has_touch: true,
+  )
   tab.resize(screen.width, screen.height)
+  if is_helped { play_tip(tab) }
   expect ["Next set", "Play again"].all(button => is_in_sight(tab, screen, button))
   tab.click("Play again")
   expect_playable(tab, screen)
@@ -154,7 +159,7 @@ test "a whole tip is in sight with the rest, and overlaps nothing down to 320 wi
 
 test "nothing spills out of a dialog, even a long title that has a best" {
   set_time_limit(120s)
-  bests = `{"bests":[[4,{"strokes":14,"wait":27,"award":"vinyl"}]]}`
+  bests = `{"bests":[[4,{"strokes":14,"wait":27,"award":"vinyl","tips":12}]]}`
   tab = open_game(progress: bests, has_touch: true)
   tab.click(each("Sets", "How to play"))
   for screen in other_screens + small_phones {

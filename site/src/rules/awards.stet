@@ -1,4 +1,4 @@
-// What a finished round earns.
+// What a finished round earns. The records are in order, from the least to the best.
 import json { Json }
 import ./offer { Offer }
 
@@ -10,13 +10,21 @@ pub table Award | title: Str {
 
 pub Award is Json
 
-// Gold is for making par, and platinum for doing as well as the builder.
-pub fn earned(offer: Offer, strokes: Int) -> Award {
-  claim (result == :platinum) == (strokes <= offer.route.size)
-  claim (result == :vinyl) == (strokes > offer.par())
+const most_tips_for_gold = 3
 
-  if strokes <= offer.route.size { return :platinum }
-  if strokes <= offer.par() { :gold } else { :vinyl }
+// Gold is for making par with few tips, and platinum for doing as well as the builder with none.
+pub fn earned(offer: Offer, strokes: Int, tips: Size) -> Award {
+  claim (result == :platinum) == (strokes <= offer.route.size and tips == 0)
+  claim (result == :vinyl) == (strokes > offer.par() or tips > 3)
+
+  if strokes <= offer.route.size and tips == 0 { return :platinum }
+  if strokes <= offer.par() and tips <= most_tips_for_gold { :gold } else { :vinyl }
+}
+
+// The record that these strokes would have earned, if tips have cost the player that one.
+pub fn forgone(offer: Offer, strokes: Int, tips: Size) -> Award? {
+  unaided = earned(offer, strokes, 0)
+  if unaided == earned(offer, strokes, tips) { none } else { unaided }
 }
 
 pub fn against_par(strokes: Int, par: Int) -> Text {

@@ -9,11 +9,21 @@ import ./stroke { Stroke }
 import ./tally { Tally }
 import ./tour { SetNumber }
 
-pub data Score { strokes: Int, wait: Int, award: Award }
+pub data Score { strokes: Int, wait: Int, award: Award, tips: Size = 0 }
 Score is Json
 
-// Of two rounds with as many strokes, the one with less waiting is better.
-fn Score.beats(self, other: Score) -> Bool { (@strokes, @wait) < (other.strokes, other.wait) }
+fn Score.beats(self, other: Score) -> Bool {
+  (-Int(@award), @strokes, @wait, @tips)
+    < (-Int(other.award), other.strokes, other.wait, other.tips)
+}
+
+// The better round has the better record, then fewer strokes, then less waiting, then fewer tips.
+spec fn is_at_least_as_good(one: Score, other: Score) -> Bool {
+  if one.award != other.award { return one.award == :platinum or other.award == :vinyl }
+  if one.strokes != other.strokes { return one.strokes < other.strokes }
+  if one.wait != other.wait { return one.wait < other.wait }
+  one.tips <= other.tips
+}
 
 pub data Progress {
   last_set: SetNumber = 1,
@@ -57,11 +67,9 @@ pub fn Progress.record(edit self, number: SetNumber, session: Session) -> Bool {
   // No saved stroke is ever lost, whichever tab played it. So a ball that's arrived stays arrived.
   claim every set, card in old @cards { @cards.get(set) is some(now) and now.starts_with(card) }
 
-  // No best score is ever lost, or replaced by one with more strokes, or as many and more waiting.
+  // No best score is ever lost, or replaced by a worse one.
   claim every set, best in old @bests {
-    @bests.get(set) is some(now)
-      and now.strokes <= best.strokes
-      and (now.strokes < best.strokes or now.wait < best.wait or now == best)
+    @bests.get(set) is some(now) and is_at_least_as_good(now, best)
   }
 
   // A round that's given up can't be a best.
@@ -69,13 +77,18 @@ pub fn Progress.record(edit self, number: SetNumber, session: Session) -> Bool {
 
   // A finished one becomes the best, unless there was one that's at least as good.
   claim if result and session.round.is_finished() {
-    (taken, waited) = (session.round.card.size, scoring.total_wait(session.round))
-    if (old @bests).get(number) is some(best)
-        and (best.strokes < taken or (best.strokes == taken and best.wait <= waited)) {
+    (taken, helped) = (session.round.card.size, @tips(number).count())
+    played = Score {
+      strokes: taken,
+      wait: scoring.total_wait(session.round),
+      award: awards.earned(session.offer, taken, helped),
+      tips: helped,
+    }
+
+    if (old @bests).get(number) is some(best) and is_at_least_as_good(best, played) {
       @bests.get(number) == best
     } else {
-      @bests.get(number)
-        == Score { strokes: taken, wait: waited, award: awards.earned(session.offer, taken) }
+      @bests.get(number) == played
     }
   }
 
@@ -100,7 +113,8 @@ pub fn Progress.record(edit self, number: SetNumber, session: Session) -> Bool {
   score = Score {
     strokes,
     wait: scoring.total_wait(session.round),
-    award: awards.earned(session.offer, strokes),
+    award: awards.earned(session.offer, strokes, tips.count()),
+    tips: tips.count(),
   }
 
   if @bests.get(number) is some(best) and not score.beats(best) { return true }
@@ -167,7 +181,7 @@ fn salvage(text: Str) -> Progress? {
 
   for pair in saved.at("bests").as_list() else json.no_items {
     number = part<Int>(pair.item(0)) else continue
-    progress.bests[number] = part<Score>(pair.item(1)) else continue
+    progress.bests[number] = salvage_best(pair.item(1)) else continue
   }
 
   for pair in saved.at("tallies").as_list() else json.no_items {
@@ -176,6 +190,16 @@ fn salvage(text: Str) -> Progress? {
   }
 
   progress
+}
+
+// A best outlives a spoiled count of its tips.
+fn salvage_best(saved: json.Node) -> Score? {
+  Score {
+    strokes: try part<Int>(saved.at("strokes")),
+    wait: try part<Int>(saved.at("wait")),
+    award: try part<Award>(saved.at("award")),
+    tips: part<Size>(saved.at("tips")) else 0,
+  }
 }
 
 // A spoiled route costs no tip, and a spoiled tip no other.

@@ -1,13 +1,14 @@
 import ./samples { ladders, nudge }
 import ./offer
 
-fn after(strokes: [Stroke]) -> Session {
-  Session(offer.check(ladders, [nudge; 4]) else panic("no offer"), card: strokes)
+fn after(strokes: [Stroke], tips: Size = 0) -> Session {
+  tally = Tally { shown_after: Set.of(List.filled_by(tips, i => i)) }
+  Session(offer.check(ladders, [nudge; 4]) else panic("no offer"), card: strokes, tips: tally)
 }
 
-fn play_again(edit progress: Progress, strokes: [Stroke]) {
+fn play_again(edit progress: Progress, strokes: [Stroke], tips: Size = 0) {
   expect progress.tear_up(3, after(progress.card(3)))
-  expect progress.record(3, after(strokes))
+  expect progress.record(3, after(strokes, tips: tips))
 }
 
 test "the best round has the fewest strokes, and then the least waiting" {
@@ -21,6 +22,22 @@ test "the best round has the fewest strokes, and then the least waiting" {
   play_again(edit progress, [nudge; 4])
   play_again(edit progress, [nudge])
   expect progress.bests.get(3) == Score { strokes: 4, wait: 8, award: :platinum }
+}
+
+test "a better record beats fewer strokes, and less waiting beats fewer tips" {
+  back = Stroke { angle: 180, strength: 1 }
+  var progress = Progress {}
+  play_again(edit progress, [nudge; 4], tips: 4)
+  expect progress.bests.get(3) == Score { strokes: 4, wait: 8, award: :vinyl, tips: 4 }
+  play_again(edit progress, [nudge, nudge, nudge, back, nudge])
+  expect progress.bests.get(3) == Score { strokes: 5, wait: 12, award: :gold }
+  play_again(edit progress, [back, nudge, nudge, nudge, nudge], tips: 3)
+  expect progress.bests.get(3) == Score { strokes: 5, wait: 8, award: :gold, tips: 3 }
+  for tips in [1, 2] {
+    play_again(edit progress, [back, nudge, nudge, nudge, nudge], tips: tips)
+  }
+
+  expect progress.bests.get(3) == Score { strokes: 5, wait: 8, award: :gold, tips: 1 }
 }
 
 const three_strokes: List<Stroke> = [nudge, Stroke { angle: 77, strength: 55 }, nudge]
@@ -73,6 +90,10 @@ test "damage to tips costs no stroke, no best and no tip that can still be read"
   var rest = two_sets()
   rest.tallies[8] = tips
   expect damaged(sound, spoiled) == rest
+}
+
+test "a best outlives a spoiled count of its tips, and an old one has none" {
+  expect damaged(`,"tips":0`, each("", `,"tips":-1`, `,"tips":"two"`, `,"tips":null`)) == two_sets()
 }
 
 test "a set's number that can't be read costs only that set" {

@@ -2,6 +2,7 @@
 import ./band { Member }
 import ./round { Round }
 import ./scoring
+import ./tally
 import ./tour { SetNumber }
 
 table emblem(member: Member) -> Str {
@@ -11,9 +12,9 @@ table emblem(member: Member) -> Str {
   :juno         => "🎹"
 }
 
-pub fn card_as_text(number: SetNumber, round: Round, par: Int) -> Text {
+pub fn card_as_text(number: SetNumber, round: Round, par: Int, tips: Int) -> Text {
   var text = "One Putt, Five Greens\n{tour.title(number)}\n"
-  text.add("{round.card.size.with_noun("stroke")}, par {par}\n")
+  text.add("{round.card.size.with_noun("stroke")}, par {par}{tally.suffix(", ", tips)}\n")
   for line in scoring.lines(round) {
     arrival = line.arrived_on else continue
     text.add("🟩".repeat(arrival - 1) + emblem(line.member) + "☕".repeat(line.waited))

@@ -25,11 +25,19 @@ pub view Help(on.close) {
     </p>
     <p>
       "Pull back on any green and let go, or set the dial and press Putt. A dotted line shows the "
-      "start of each roll, and turns solid if it ends in the cup. The trick is to park one ball in "
-      "a corner or in sand while you steer another."
+      "start of each roll, and turns solid if it ends in the cup. The trick is to park one ball "
+      "while you steer another: a ball that's hit into a corner, or gently in sand, hardly moves."
     </p>
     <p>
-      "Make par for a gold record, or match the builder for platinum. "
+      "Stuck? Ask the roadie, who works out a plan from where the balls lie, sets your aim to its "
+      "first stroke, and says who arrives and who stays parked. Keep following the tips, and you'll "
+      "finish in the strokes that were promised. Each tip goes on your card, but isn't a stroke, and "
+      "asking again before you putt is free. So is watching the builder."
+    </p>
+    <p>
+      "Make par with three tips at most for a gold record, or match the builder with no tips for "
+      "platinum. Any other finish earns vinyl. Your best round is the one with the better record, "
+      "then fewer strokes, less waiting and fewer tips. "
       "Despite the band's name, there are no mulligans."
     </p>
     <div class="reference">

@@ -13,3 +13,11 @@ test "keys don't reach the game while the help is open" {
   let_balls_stop()
   expect balls(tab) == tees and shown_aim(tab) == "straight up 25%"
 }
+
+test "the help explains the roadie, parking and the records" {
+  tab = open_game()
+  tab.click("How to play")
+  for words in ["Ask the roadie", "park one ball", "three tips at most", "no tips for platinum"] {
+    expect tab.has_text(css("dialog"), words)
+  }
+}

@@ -9,9 +9,9 @@ import ../rules/sharing
 import ../rules/tour
 import ../saved
 
-pub view Result(offer: Offer, round: Round) {
+pub view Result(offer: Offer, round: Round, tips: Size) {
   strokes = round.card.size
-  award = awards.earned(offer, strokes)
+  award = awards.earned(offer, strokes, tips)
 
   <div class="result">
     <Disc award={award} size={92}/>
@@ -20,6 +20,9 @@ pub view Result(offer: Offer, round: Round) {
       <p class="verdict">
         "Together in {strokes.with_noun("stroke")}, {awards.against_par(strokes, offer.par())}. "
         "The builder took {offer.route.size}."
+        if awards.forgone(offer, strokes, tips) is some(missed) {
+          " Your {tips.with_noun("tip")} cost you a {missed.name} record."
+        }
         if saved.bests.get(game.set_number) is some(best) and best.strokes < strokes {
           " Your best is {best.strokes}."
         }
@@ -34,16 +37,16 @@ pub view Result(offer: Offer, round: Round) {
       </button>
       <button on.click={game.play_again()}>"Play again"</button>
       <button on.click={game.start_watching()}>"Watch the builder"</button>
-      <button on.click={copy_card(round, offer.par())}>"Share"</button>
+      <button on.click={copy_card(round, offer.par(), tips)}>"Share"</button>
     </div>
   </div>
 }
 
-action copy_card(round: Round, par: Int) {
+action copy_card(round: Round, par: Int, tips: Int) {
   skip if running
 
   link = "{window.location.origin}{window.location.pathname}?set={game.set_number}"
-  if await Clipboard.write(sharing.card_as_text(game.set_number, round, par) + link) {
+  if await Clipboard.write(sharing.card_as_text(game.set_number, round, par, tips) + link) {
     toasts.show("Your card and a link are copied, ready to paste.", kind: :success)
   } else {
     toasts.show("This browser wouldn't copy the card.", kind: :error)

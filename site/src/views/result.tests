@@ -1,5 +1,7 @@
-import test_tabs { css, wait }
-import ../player { balls, finish_first_set, let_balls_stop, open_game, putt, tees, totals }
+import test_tabs { BrowserTab, css, wait }
+import ../player {
+  ask, balls, finish_first_set, first_route, let_balls_stop, open_game, putt, tees, totals,
+}
 
 with test_tabs
 
@@ -75,4 +77,52 @@ test "Share copies the card, with a link to the set" {
     "🟩🟩🎤☕ Marge", "🟩🟩🟩🥁 Dex", "🎸☕☕☕ Ola", "🟩🟩🎹☕ Juno", "🟩🎸☕☕ Rory",
   ]
   expect lines[8].starts_with("http") and lines[8].ends_with("/?set=1")
+}
+
+fn finish_with_tips(tab: BrowserTab, tips: Int) {
+  for i, stroke in first_route {
+    if i < tips { ask(tab) }
+    putt(tab, stroke.angle, stroke.strength)
+  }
+}
+
+test "tips can cost a record, which the result says, and they're in the shared text" {
+  set_time_limit(120s)
+  (tips, record, cost, shared) = each(
+    (4, "Vinyl record!", " Your 4 tips cost you a platinum record.", "4 strokes, par 6, 4 tips"),
+    (3, "Gold record!", " Your 3 tips cost you a platinum record.", "4 strokes, par 6, 3 tips"),
+    (1, "Gold record!", " Your 1 tip cost you a platinum record.", "4 strokes, par 6, 1 tip"),
+  )
+  tab = open_game()
+  finish_with_tips(tab, tips)
+  expect tab.is_visible(record)
+  expect tab.texts(css(".verdict"))
+    == ["Together in 4 strokes, 2 under par. The builder took 4.{cost}"]
+  tab.click("Share")
+  expect (tab.copied() else "").lines()[2] == shared
+}
+
+fn listed_best(tab: BrowserTab) -> Text {
+  tab.click("Sets")
+  best = tab.texts(css(".best")).join("")
+  tab.click("Close")
+  best
+}
+
+test "the set list has the round with the best record, and its tips" {
+  set_time_limit(120s)
+  tab = open_game()
+  for stroke in first_route[..3] { putt(tab, stroke.angle, stroke.strength) }
+  putt(tab, 180, 1)
+  putt(tab, -126, 53)
+  expect tab.is_visible("Gold record!") and listed_best(tab) == "5 strokes, wait 11"
+  for (tips, record, best) in [
+    (4, "Vinyl record!", "5 strokes, wait 11"),
+    (1, "Gold record!", "4 strokes, wait 7, 1 tip"),
+    (0, "Platinum record!", "4 strokes, wait 7"),
+  ] {
+    tab.click("Play again")
+    finish_with_tips(tab, tips)
+    expect tab.is_visible(record) and listed_best(tab) == best
+  }
 }

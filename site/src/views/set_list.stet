@@ -3,6 +3,7 @@ import locale
 import widgets/dialog
 import ./result { Disc }
 import ../game
+import ../rules/tally
 import ../rules/tour { SetNumber }
 import ../saved
 
@@ -31,7 +32,7 @@ pub view SetList(on.close) {
             <span class="track">"{i + 1}"</span>
             <span class="title">{title}</span>
             if saved.bests.get(i + 1) is some(best) {
-              <small class="best">"{best.strokes.with_noun("stroke")}, wait {best.wait}"</small>
+              <small class="best">"{best.strokes.with_noun("stroke")}, wait {best.wait}{tally.suffix(", ", best.tips)}"</small>
               <Disc award={best.award} size={26}/>
             }
           </button>
