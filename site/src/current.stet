@@ -4,6 +4,7 @@
 import ./rules/offer { Offer }
 import ./rules/session { Session }
 import ./rules/stroke { Stroke }
+import ./rules/tally { Tally }
 import ./rules/tour { SetNumber }
 import ./saved
 
@@ -43,6 +44,12 @@ pub fn hear_roadie(found: [Stroke]) {
   claim @playing?.round == old @playing?.round
 
   if edit @playing is some(now) { now.hear_roadie(found) }
+}
+
+pub fn share_tips(others: Tally) {
+  claim @playing?.round == old @playing?.round
+
+  if edit @playing is some(now) { now.share_tips(others) }
 }
 
 // Everything else that can happen to a session.

@@ -93,12 +93,20 @@ pub fn putt() {
   if not @can_putt { return }
   @tick = 0
   current.putt(@own_aim)
-  if current.playing is some(playing) and not saved.record(@set_number, playing) {
-    explain_refusal()
-  }
+  playing = current.playing else return
+  if saved.record(@set_number, playing) { take_saved_tips() } else { explain_refusal() }
 }
 
-pub fn ask_roadie() { current.cue(:ask_roadie) }
+// The save may have tips that this tab has missed, and it's those that decide the record.
+fn take_saved_tips() { current.share_tips(saved.tips(@set_number)) }
+
+pub fn ask_roadie() {
+  playing = current.playing else return
+  if not playing.can_putt() { return }
+  if saved.is_ahead_of(@set_number, playing) { return explain_refusal() }
+  take_saved_tips()
+  current.cue(:ask_roadie)
+}
 
 // Whatever calls off the search stops this task, and its worker with it.
 task pace_it_out {
@@ -131,6 +139,7 @@ pub fn start_over() {
   if saved.tear_up(@set_number, playing) {
     leave_round()
     current.start_over()
+    take_saved_tips()
   } else {
     explain_refusal()
   }
@@ -164,10 +173,16 @@ task follow_other_tabs {
   claim before current.resume(set) { saved.has_lost(set) returned false }
 
   number = @set_number
-  playing = current.playing else return
-  if saved.card(number) == playing.round.card or saved.has_lost(number, playing) { return }
+  playing = copy current.playing else return
+  if saved.has_lost(number, playing) { return }
+  card = saved.card(number)
+  is_same_round = card.starts_with(playing.round.card) and not saved.has_cleared(number, playing)
+  if is_same_round and card == playing.round.card { return take_saved_tips() }
   leave_round()
   current.resume(number, playing.offer)
+
+  // The other tab may have played on from a save that had lost its tips.
+  if is_same_round { current.share_tips(playing.tips) }
 }
 
 pub fn start_watching() {

@@ -28,6 +28,16 @@ pub fn has_lost(number: SetNumber, session: Session) -> Bool {
   @slot.value.has_lost(number, session)
 }
 
+pub fn has_cleared(number: SetNumber, session: Session) -> Bool {
+  @slot.value.has_cleared(number, session)
+}
+
+// This looks at the storage again, for a save that this tab hasn't heard of.
+pub fn is_ahead_of(number: SetNumber, session: Session) -> Bool {
+  @slot.read_again()
+  @slot.value.is_ahead_of(number, session)
+}
+
 // These two return false if they would undo a save that this tab hasn't heard of.
 pub fn record(number: SetNumber, session: Session) -> Bool {
   @slot.change(it => it.record(number, session))

@@ -1,9 +1,9 @@
 // How tips are counted and saved, and that the roadie's promise outlasts a reload.
 import json
-import test_tabs { BrowserTab, css }
+import test_tabs { BrowserTab, css, wait }
 import ./player {
-  aim, ask, balls, first_route, let_balls_stop, news, open_game, play_tip, putt, reload, saved_card,
-  shown_aim, start_over, tees, totals,
+  aim, ask, balls, finish_first_set, first_route, news, open_game, play_tip, progress_with, putt,
+  refusal, reload, saved_card, shown_aim, start_over, tees, totals,
 }
 import ./rules/progress { Progress }
 import ./rules/stroke { Stroke }
@@ -89,4 +89,112 @@ test "a saved plan is kept to if it works, and is never promised if it doesn't" 
   expect promised > 1
   for _ in 0..promised { play_tip(misled) }
   expect balls(misled) == ["gone"; 5]
+}
+
+test "two tabs share a tip, and the round keeps it when its save is erased" {
+  (first, second) = (open_game(), open_game())
+  ask(first)
+  expect [first, second].map(totals) == [one_tip; 2]
+  ask(second)
+  expect [first, second].map(totals) == [one_tip; 2]
+  second.close()
+  first.store(:local, "progress", none)
+  finish_first_set(first)
+  for _ in 0..2 {
+    expect totals(first) == "4 strokes · par 6 · total wait 7 · 1 tip"
+    expect first.is_visible("Gold record!")
+    reload(first)
+  }
+}
+
+test "another tab's tip doesn't disturb this one's aim, and its fresh start clears the tip" {
+  (first, second) = (open_game(), open_game())
+  aim(second, 10, 10)
+  ask(first)
+  expect shown_aim(second) == "10° right 10%"
+  start_over(second)
+  expect [first, second].map(totals) == [no_tips; 2] and news(first).starts_with("Pull back")
+  finish_first_set(first)
+  expect first.is_visible("Platinum record!") and second.is_visible("Platinum record!")
+}
+
+test "after a tip is played in one tab, the other's is the rest of its plan" {
+  (first, second) = (open_game(), open_game())
+  putt(first, -27, 45)
+  ask(first)
+  promised = promise(first)
+  first.click("Putt")
+
+  // There's no wait, so this can't have come from a search.
+  second.click("Ask the roadie")
+  expect promise(second) == promised - 1 and totals(first).ends_with("· 2 tips")
+}
+
+test "two tabs that search at once get the same tip, which counts once" {
+  (first, second) = (open_game(), open_game())
+  putt(first, -27, 45)
+  for tab in [first, second] { tab.click("Ask the roadie") }
+  wait(100ms)
+  expect promise(first) == promise(second) and shown_aim(first) == shown_aim(second)
+  expect [first, second].map(totals) == ["1 stroke · par 6 · total wait 0 · 1 tip"; 2]
+}
+
+fn save_unheard(tab: BrowserTab, card: [Stroke], tips: Tally) {
+  var progress = Progress {}
+  progress.cards[1] = card
+  progress.tallies[1] = tips
+  tab.store(:local, "progress", json.encode(progress), is_heard: false)
+}
+
+test "a tab that has missed a stroke, even during its search, is refused a tip and catches up" {
+  card: List<Stroke> = [Stroke { angle: -27, strength: 45 }, Stroke { angle: 180, strength: 1 }]
+  tab = open_game(progress: progress_with(card[..1]))
+  is_searching = each(true, false)
+  if is_searching { tab.click("Ask the roadie") }
+  save_unheard(tab, card, Tally {})
+  if is_searching { wait(100ms) } else { tab.click("Ask the roadie") }
+  expect tab.is_visible(refusal) and news(tab) == "Stroke 2. Four are still on the road."
+  expect totals(tab) == "2 strokes · par 6 · total wait 1" and totals(open_game()) == totals(tab)
+}
+
+test "a tip that a tab has missed still costs its round the record" {
+  tab = open_game(progress: progress_with(first_route[..3]))
+  save_unheard(tab, first_route[..3], Tally { shown_after: Set.of([3]) })
+  putt(tab, -126, 53)
+  expect tab.is_visible("Gold record!") and totals(tab).ends_with("· 1 tip")
+  tab.click("Sets")
+  expect tab.texts(css(".best")) == ["4 strokes, wait 7, 1 tip"]
+}
+
+test "a tab that has missed a tip and then a fresh start can't finish the round without that tip" {
+  tab = open_game(progress: progress_with(first_route[..3]))
+  save_unheard(tab, [], Tally { shown_after: Set.of([3]) }.cleared())
+  aim(tab, -126, 53)
+  tab.click("Putt")
+  expect tab.is_visible(refusal) and totals(tab) == no_tips
+  finish_first_set(tab)
+  expect tab.is_visible("Platinum record!")
+}
+
+test "an open round keeps tips that are spoiled, even if another tab plays on without them" {
+  tab = open_game()
+  play_tip(tab)
+  ask(tab)
+  text = tab.stored(:local, "progress") else panic("nothing was saved")
+  damaged = text.replace(each(`"tallies":`, `"shown_after":`), `"x":`)
+  tab.store(:local, "progress", each(damaged, text.replace("[0,1]", "[0,null]")))
+  expect totals(tab) == "1 stroke · par 6 · total wait 0 · 2 tips"
+  putt(open_game(), -63, 70)
+  expect totals(tab) == "2 strokes · par 6 · total wait 1 · 2 tips"
+  putt(tab, 36, 38)
+  expect totals(open_game()) == "3 strokes · par 6 · total wait 3 · 2 tips"
+}
+
+test "tips go on when nothing can be saved" {
+  tab = open_game()
+  tab.set_storage_full(true)
+  for _ in first_route { play_tip(tab) }
+  expect tab.is_visible("Vinyl record!")
+  tab.click("Play again")
+  expect totals(tab) == no_tips
 }

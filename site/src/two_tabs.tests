@@ -11,28 +11,57 @@ import ./rules/stroke { Stroke }
 
 with test_tabs
 
-type Move = putt | reload | change_set | start_over | watch | erase | spoil
+type Move = putt | reload | change_set | start_over | watch | ask | erase | spoil
 type Doing = aiming | rolling | watching
 
 const players_moves: List<Move> = [
   :putt, :putt, :putt, :putt, :putt, :reload, :change_set, :start_over, :watch,
 ]
 
-// `set` is an index into the model's offers and saved cards.
-data Seat { tab: BrowserTab, set: Int = 0, card: List<Stroke> = [], doing: Doing = :aiming }
-data Model { offers: List<Offer>, cards: List<List<Stroke>>, seats: List<Seat> }
+// `set` is an index into the model's offers and saves. A tip is the number of strokes before it.
+data Seat {
+  tab: BrowserTab,
+  set: Int = 0,
+  card: List<Stroke> = [],
+  doing: Doing = :aiming,
+  tips: Set<Int> = Set(),
+}
+
+data Model {
+  offers: List<Offer>,
+  cards: List<List<Stroke>>,
+  tips: List<Set<Int>>,
+  seats: List<Seat>,
+}
 
 // A card that changes interrupts whatever was being shown of its set.
-fn Model.write(edit self, set: Int, card: List<Stroke>) {
+fn Model.write(edit self, set: Int, card: List<Stroke>, tips: Set<Int>) {
   @cards[set] = card
+  for tip in tips { @tips[set].add(tip) }
   for edit seat in @seats {
-    if seat.set == set and seat.card != card { seat = Seat { ..seat, card, doing: :aiming } }
+    if seat.set != set { continue }
+
+    // A round keeps its tips, even if the save has lost them.
+    if not card.starts_with(seat.card) { seat.tips = Set() }
+    for tip in @tips[set] { seat.tips.add(tip) }
+    if seat.card != card { seat = Seat { ..seat, card, doing: :aiming } }
   }
+}
+
+fn Model.start_over(edit self, set: Int) {
+  had_tips =
+    not @tips[set].is_empty() or @seats.any(seat => seat.set == set and not seat.tips.is_empty())
+  @tips[set] = Set()
+  for edit seat in @seats {
+    if seat.set == set and had_tips { seat = Seat { tab: seat.tab, set } }
+  }
+
+  @write(set, [], Set())
 }
 
 // Makes the move in both the tab and the model, unless the page has no control for it just now.
 fn Model.make(edit self, who: Int, move: Move) {
-  Seat { tab, set, card, doing } = copy @seats[who]
+  Seat { tab, set, card, doing, tips } = copy @seats[who]
   offer = copy @offers[set]
   shows_result = doing == :aiming and card == offer.route
   match move {
@@ -40,13 +69,18 @@ fn Model.make(edit self, who: Int, move: Move) {
       stroke = offer.route[card.size % offer.route.size]
       aim(tab, stroke.angle, stroke.strength)
       tab.press("space")
-      if doing == :aiming { @write(set, card + [stroke]) }
+      if doing == :aiming { @write(set, card + [stroke], tips) }
       @seats[who].doing = :rolling
     }
-    :start_over => if doing != :watching and not card.is_empty() {
+    :ask => if doing != :watching and not shows_result {
+      tab.press_in("Ask the roadie", "enter")
+      tab.focus("Putt")
+      if doing == :aiming { @write(set, card, Set.of(tips.keys() + [card.size])) }
+    }
+    :start_over => if doing != :watching and not (card.is_empty() and tips.is_empty()) {
       tab.click(if shows_result { "Play again" } else { "Start over" })
       if not shows_result { tab.click("Tear up the card") }
-      @write(set, [])
+      @start_over(set)
     }
     :watch => {
       tab.click(if doing == :watching { "Back to my round" } else { "Watch the builder" })
@@ -55,19 +89,20 @@ fn Model.make(edit self, who: Int, move: Move) {
     :reload => {
       tab.reload()
       wait(100ms)
-      @seats[who] = Seat { tab, set, card: @cards[set] }
+      @seats[who] = Seat { tab, set, card: @cards[set], tips: @tips[set] }
     }
     :change_set => {
       tab.click("Sets")
       tab.click(["Set 2: Garage Days", "Set 1: Sound Check"][set])
       wait(100ms)
-      @seats[who] = Seat { tab, set: 1 - set, card: @cards[1 - set] }
+      @seats[who] = Seat { tab, set: 1 - set, card: @cards[1 - set], tips: @tips[1 - set] }
     }
 
     // These two change what's saved, and no tab's round.
     :erase => {
       tab.store(:local, "progress", none)
       @cards = [[], []]
+      @tips = [Set(), Set()]
     }
     :spoil => if @cards[set].last() is some(last) {
       stroke = copy last
@@ -84,11 +119,19 @@ fn Model.balls(self, seat: Seat) -> List<Text> {
   })
 }
 
+// Every round here is the builder's route.
+table record_for(tips: Int) -> Str {
+  0     => "Platinum record!"
+  1..=3 => "Gold record!"
+  else  => "Vinyl record!"
+}
+
 fn compare_with_model(moves: [Move], seed: Int) {
   var rng = random.new(seed)
   var model = Model {
     offers: [1, 2].map(number => builder.build(number) else panic("nothing was built")),
     cards: [[], []],
+    tips: [Set(), Set()],
     seats: [Seat { tab: open_game("/?set=1") }, Seat { tab: open_game("/?set=1") }],
   }
 
@@ -105,12 +148,18 @@ fn compare_with_model(moves: [Move], seed: Int) {
     expect moves.has(:spoil) or json.try_decode<Progress>(text) is not none
     stored = progress.from_text(text) else panic("it isn't JSON")
     for set, card in model.cards { expect (stored.cards.get(set + 1) else []) == card }
+    for set, tips in model.tips { expect stored.tips(set + 1).count() == tips.size }
     for seat in model.seats {
       expect seat.tab.is_visible("The builder's card") == (seat.doing == :watching)
       if seat.doing == :watching { continue }
       expect balls(seat.tab) == model.balls(seat)
       expect totals(seat.tab).starts_with("{seat.card.size} stroke")
-      if seat.tab.is_visible("Platinum record!") { reunions += 1 }
+      counted = totals(seat.tab).split_text(" · ").list().get(3) else "0 tips"
+      expect counted == seat.tips.size.with_noun("tip")
+      if seat.card == model.offers[seat.set].route {
+        expect seat.tab.is_visible(record_for(seat.tips.size))
+        reunions += 1
+      }
     }
   }
 
@@ -126,4 +175,10 @@ test "however two tabs' moves overlap, each shows and saves just the strokes tha
 test "that holds too if their progress is erased or spoiled now and then" {
   set_time_limit(240s)
   compare_with_model(players_moves + [:putt, :putt, :erase, :spoil], each(1, 2, 3))
+}
+
+test "if they ask the roadie too, each shows and saves the round's tips, and gets its record" {
+  set_time_limit(240s)
+  (losses, seed): (List<Move>, Int) = each(([], 1), ([], 2), ([:erase, :spoil], 3), ([:erase], 4))
+  compare_with_model(players_moves + [:putt, :putt, :putt, :ask, :ask, :ask, :ask] + losses, seed)
 }

@@ -56,9 +56,24 @@ pub fn Progress.has_lost(self, number: SetNumber, session: Session) -> Bool {
   @cut_short.has(number) and session.round.card.starts_with(card)
 }
 
-// Returns false, and changes nothing, if the saved card has strokes that the session doesn't.
+// Whether another tab has started over, and cleared tips, since the session's round began.
+pub fn Progress.has_cleared(self, number: SetNumber, session: Session) -> Bool {
+  @tips(number).clearings > session.tips.clearings
+}
+
+// Whether the session has missed another tab's strokes, or a fresh start that cleared tips. If it
+// could put its round back after that, the round would be rid of any tip that it had missed too.
+pub fn Progress.is_ahead_of(self, number: SetNumber, session: Session) -> Bool {
+  not session.round.card.starts_with(@card(number))
+    or (@has_cleared(number, session) and not @has_lost(number, session))
+}
+
+// Returns false, and changes nothing, if the saved round has moved on without the session.
 pub fn Progress.record(edit self, number: SetNumber, session: Session) -> Bool {
-  claim result == session.round.card.starts_with((old @cards).get(number) else [])
+  spec is_new_round = (old self).tips(number).clearings > session.tips.clearings
+    and not (old self).has_lost(number, session)
+  claim result
+    == (session.round.card.starts_with((old @cards).get(number) else []) and not is_new_round)
   claim if not result { identical(self, old self) }
 
   // A lost card never stops a putt from counting.
@@ -105,7 +120,7 @@ pub fn Progress.record(edit self, number: SetNumber, session: Session) -> Bool {
     }
   }
 
-  if not session.round.card.starts_with(@card(number)) { return false }
+  if @is_ahead_of(number, session) { return false }
   tips = session.tips.merged(@tips(number), session.round)
   @put_round(number, session.round.card, tips)
   if not session.round.is_finished() { return true }
@@ -149,7 +164,7 @@ pub fn Progress.tear_up(edit self, number: SetNumber, session: Session) -> Bool 
   // Any strokes after the reunion are on no session's card, and mustn't block a fresh start.
   is_same_round = replay(session.offer.greens, @card(number)) == session.round
   if not is_same_round and not @has_lost(number, session) { return false }
-  @put_round(number, [], Tally {})
+  @put_round(number, [], session.tips.merged(@tips(number), session.round).cleared())
   true
 }
 
@@ -204,7 +219,11 @@ fn salvage_best(saved: json.Node) -> Score? {
 
 // A spoiled route costs no tip, and a spoiled tip no other.
 fn salvage_tally(saved: json.Node) -> Tally {
-  var tips = Tally { route: part<List<Stroke>>(saved.at("route")) else [] }
+  var tips = Tally {
+    route: part<List<Stroke>>(saved.at("route")) else [],
+    clearings: part<Size>(saved.at("clearings")) else 0,
+  }
+
   for item in saved.at("shown_after").as_list() else json.no_items {
     tips.shown_after.add(part<Size>(item) else continue)
   }

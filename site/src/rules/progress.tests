@@ -8,7 +8,11 @@ fn after(strokes: [Stroke], tips: Size = 0) -> Session {
 
 fn play_again(edit progress: Progress, strokes: [Stroke], tips: Size = 0) {
   expect progress.tear_up(3, after(progress.card(3)))
-  expect progress.record(3, after(strokes, tips: tips))
+
+  // As on the page, the new round begins from what the fresh start has saved.
+  var session = after(strokes, tips: tips)
+  session.share_tips(progress.tips(3))
+  expect progress.record(3, session)
 }
 
 test "the best round has the fewest strokes, and then the least waiting" {

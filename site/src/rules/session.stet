@@ -132,6 +132,13 @@ pub fn Session.hear_roadie(edit self, found: [Stroke]) {
   @roadie = :advising(advice)
 }
 
+// Takes in tips that another tab has had on this round.
+pub fn Session.share_tips(edit self, others: Tally) {
+  claim every strokes in others.shown_after { @tips.shown_after.has(strokes) }
+
+  @tips = @tips.merged(others, @round)
+}
+
 // The stroke that the roadie has advised, unless it's the builder's round that's being shown.
 pub fn Session.roadies_stroke(self) -> Stroke? {
   if @demonstration is none and @roadie is :advising(advice) { advice.stroke() } else { none }

@@ -9,6 +9,9 @@ pub data Tally {
   shown_after: Set<Size> = Set(),
   // The card as it was at the latest tip, and then that tip's plan.
   route: List<Stroke> = [],
+  // How often a fresh start has cleared this set's tips. Another tab can't otherwise tell tips that
+  // were cleared from tips that were lost, since the card may be empty before and after.
+  clearings: Size = 0,
 }
 
 pub Tally is Json
@@ -26,10 +29,15 @@ pub fn Tally.merged(self, other: Tally, round: Round) -> Tally {
     result.shown_after.has(strokes) == (@shown_after.has(strokes) or other.shown_after.has(strokes))
   }
 
-  var both = self
+  var both = Tally { ..self, clearings: max(@clearings, other.clearings) }
   for strokes in other.shown_after { both.shown_after.add(strokes) }
   if tip.along(round, @route) is none { both.route = other.route }
   both
+}
+
+// What the next round begins with.
+pub fn Tally.cleared(self) -> Tally {
+  Tally { clearings: if @count() == 0 { @clearings } else { @clearings + 1 } }
 }
 
 // Gives ", 2 tips" or the like, or nothing if there are none.
