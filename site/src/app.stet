@@ -30,7 +30,11 @@ claim before game.start_over() {
 claim never uses current.putt except [game.putt]
 claim never uses game.putt except [Controls, keys.press, pulling.release]
 
-// Only a stroke, a tip or a fresh start changes the saved progress, and only the last empties a card.
+// Only `game.hear_roadie`, which saves a tip first, can show one.
+claim never uses current.hear_roadie except [game.hear_roadie]
+
+// Only a stroke, a tip or a fresh start changes the saved progress, and only the last empties a
+// card.
 claim never uses saved.record except [game.putt, game.hear_roadie]
 claim never uses saved.tear_up except [game.start_over]
 claim never uses Storage.set except [saved.record, saved.tear_up, speaker.toggle]

@@ -16,7 +16,8 @@ pub fn clear() { @playing = none }
 pub fn resume(number: SetNumber, offer: Offer) {
   claim any saved.card(asked) returned card {
     any saved.tips(also_asked) returned tips {
-      asked == number and also_asked == number
+      asked == number
+        and also_asked == number
         and identical(@playing, some(Session(offer, card: card, tips: tips)))
     }
   }

@@ -122,7 +122,8 @@ task pace_it_out {
   hear_roadie(found else [])
 }
 
-// A tip is tried on a copy and saved first, so that one that's refused is neither shown nor counted.
+// A tip is tried on a copy and saved first, so that one that's refused is neither shown nor
+// counted.
 fn hear_roadie(found: [Stroke]) {
   var advised = copy current.playing else return
   advised.hear_roadie(found)

@@ -7,6 +7,7 @@ import ./scoring
 import ./session { Session }
 import ./stroke { Stroke }
 import ./tally { Tally }
+import ./tip
 import ./tour { SetNumber }
 
 pub data Score { strokes: Int, wait: Int, award: Award, tips: Size = 0 }
@@ -107,7 +108,27 @@ pub fn Progress.record(edit self, number: SetNumber, session: Session) -> Bool {
     }
   }
 
-  // This set's card is kept whole, and no other set's card or best is touched.
+  // The round has every tip that this tab or the save knew of, and no other.
+  claim if result {
+    every strokes: Size {
+      @tips(number).shown_after.has(strokes)
+        == (session.tips.shown_after.has(strokes)
+          or (old self).tips(number).shown_after.has(strokes))
+    }
+  }
+
+  // The roadie's route is saved for as long as the round keeps to it.
+  claim if result and tip.leads_home(session.round, session.tips.route) {
+    @tips(number).route == session.tips.route
+  }
+
+  // Nobody is handed a record that their tips rule out, whichever tab was given them.
+  claim if @bests.get(number) is some(now) and (old @bests).get(number) != now {
+    most = max(session.tips.count(), (old self).tips(number).count())
+    (most == 0 or now.award != :platinum) and (most <= 3 or now.award == :vinyl)
+  }
+
+  // This set's card is kept whole, and no other set's card, tips or best is touched.
   claim if result {
     @last_set == number and @cards.get(number) == session.round.card and not @cut_short.has(number)
   }
@@ -115,6 +136,7 @@ pub fn Progress.record(edit self, number: SetNumber, session: Session) -> Bool {
   claim every set: Int {
     if set != number {
       @cards.get(set) == (old @cards).get(set)
+        and identical(@tallies.get(set), (old @tallies).get(set))
         and @bests.get(set) == (old @bests).get(set)
         and @cut_short.has(set) == (old @cut_short).has(set)
     }
@@ -157,6 +179,14 @@ pub fn Progress.tear_up(edit self, number: SetNumber, session: Session) -> Bool 
 
   claim every set: Int {
     set == number or @cut_short.has(set) == (old @cut_short).has(set)
+  }
+
+  claim if result {
+    @tips(number).count() == 0 and @tips(number).route.is_empty()
+  }
+
+  claim every set: Int {
+    set == number or identical(@tallies.get(set), (old @tallies).get(set))
   }
 
   claim @bests == old @bests

@@ -82,6 +82,15 @@ pub fn Round.play(edit self, stroke: Stroke) {
   }
 }
 
+pub fn Round.after(self, stroke: Stroke) -> Round {
+  claim result.greens == @greens
+  claim result.card == if @is_finished() { @card } else { @card + [stroke] }
+
+  var next = copy self
+  next.play(stroke)
+  next
+}
+
 // The way that each ball would roll, or none for one that has arrived.
 pub fn Round.paths(self, stroke: Stroke) -> List<Path?> {
   claim result.size == ball_count

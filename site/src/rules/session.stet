@@ -5,7 +5,7 @@ import ./rolling { Path }
 import ./round { Round, ball_count, played_alone, replay, stays_arrived }
 import ./stroke { Stroke }
 import ./tally { Tally }
-import ./tip { Tip }
+import ./tip { Tip, longest_plan }
 
 // A stroke whose balls are still rolling. A ball that had already arrived has no path.
 pub data Shot { before: Round, paths: List<Path?> }
@@ -36,11 +36,17 @@ pub type Session {
   // A search goes on only while the player could putt, and a tip is for the balls as they lie.
   claim if @roadie is :pacing { @shot is none and @demonstration is none }
   claim if @roadie is :advising(advice) { advice.round == @round }
+  // A tip's plan is kept for the strokes to come, and is the builder's if that one still works.
+  claim if @roadie is :advising(advice) {
+    @tips.route == @round.card + advice.plan
+      and (not tip.leads_home(@round, @offer.route) or @tips.route == @offer.route)
+  }
   // A tip that's shown has been counted, and nothing takes one back.
   claim if @roadie is :advising(_) { @tips.shown_after.has(@round.card.size) }
   claim every method {
     every strokes in old @tips.shown_after { @tips.shown_after.has(strokes) }
   }
+  claim every method except [hear_roadie, share_tips] { identical(@tips, old @tips) }
   claim every method { @offer == old @offer }
   // Only a putt changes the player's round, and not even that brings an arrived ball back.
   claim every method except [putt] { @round == old @round }
@@ -61,7 +67,7 @@ spec fn is_latest_stroke(shot: Shot, counted: Round) -> Bool {
 // To carry on with an earlier round, pass its card and its tips.
 pub fn Session.new(offer: Offer, card: [Stroke] = [], tips: Tally = Tally {}) -> Session {
   claim result.offer == offer and result.shot is none and result.demonstration is none
-  claim result.tips == tips and result.roadie is :idle
+  claim identical(result.tips, tips) and result.roadie is :idle
 
   // The whole card is kept, apart from any strokes after the reunion.
   claim result.round.card.size <= card.size and result.round.card == card[..result.round.card.size]
@@ -93,7 +99,9 @@ pub fn Session.can_putt(self) -> Bool {
 
 pub fn Session.putt(edit self, stroke: Stroke) {
   claim if old @can_putt() { @round.card == old @round.card + [stroke] }
-  claim if old @can_putt() { @shot is not none and @demonstration is none }
+  claim if old @can_putt() {
+    @shot is not none and @demonstration is none and @roadie is :idle
+  }
 
   // A press does nothing while the balls are rolling or the builder is playing, or after the
   // reunion.
@@ -122,6 +130,19 @@ pub fn Session.hear_roadie(edit self, found: [Stroke]) {
   // A search that has been called off comes to nothing.
   claim if old @roadie is not :pacing { identical(self, old self) }
 
+  // A plan that's already known comes before the search's.
+  claim if old @roadie is :pacing {
+    match (old self).known_tip() else tip.check(@round, found) {
+      some(advice) => @roadie == :advising(advice)
+      none => @roadie is :stumped and identical(@tips, old @tips)
+    }
+  }
+
+  // Nobody is charged for more than the one tip at this stroke.
+  claim every strokes in @tips.shown_after {
+    strokes == @round.card.size or (old @tips).shown_after.has(strokes)
+  }
+
   if @roadie is not :pacing { return }
   advice = @known_tip() else tip.check(@round, found) else {
     @roadie = :stumped
@@ -130,6 +151,24 @@ pub fn Session.hear_roadie(edit self, found: [Stroke]) {
 
   @tips.add(advice)
   @roadie = :advising(advice)
+}
+
+// Once a tip has been played, the next is the rest of its plan, with no search. So following them
+// finishes in the number that was first promised. `later` may be in any tab that has the route.
+pub proof fn promise_is_kept(earlier: Session, advice: Tip, later: Session) {
+  require earlier.roadie == :advising(advice) and earlier.offer.route.size <= longest_plan
+  require later.offer == earlier.offer and later.tips.route == earlier.tips.route
+  require earlier.round.after(advice.plan[0]) returns _
+  require later.round == earlier.round.after(advice.plan[0])
+  claim later.round.is_finished() == (advice.plan.size == 1)
+  claim if advice.plan.size > 1 and later.known_tip() returns known {
+    known?.plan == advice.plan[1..]
+  }
+}
+
+pub proof fn tip_is_repeated(session: Session, advice: Tip) {
+  require session.roadie == :advising(advice)
+  claim if session.known_tip() returns known { known == advice }
 }
 
 // Takes in tips that another tab has had on this round.

@@ -29,9 +29,15 @@ pub fn Tally.merged(self, other: Tally, round: Round) -> Tally {
     result.shown_after.has(strokes) == (@shown_after.has(strokes) or other.shown_after.has(strokes))
   }
 
-  var both = Tally { ..self, clearings: max(@clearings, other.clearings) }
+  claim result.route == if tip.leads_home(round, @route) { @route } else { other.route }
+  claim result.count() >= max(@count(), other.count())
+  claim result.clearings == max(@clearings, other.clearings)
+
+  var both = Tally { ..copy self, clearings: max(@clearings, other.clearings) }
   for strokes in other.shown_after { both.shown_after.add(strokes) }
   if tip.along(round, @route) is none { both.route = other.route }
+  proof pigeonhole(@shown_after.keys(), strokes => strokes, both.shown_after.keys())
+  proof pigeonhole(other.shown_after.keys(), strokes => strokes, both.shown_after.keys())
   both
 }
 

@@ -1,7 +1,7 @@
 // The roadie's advice for a round as it stands. `check` is the only way to make one.
 import ./band { Member }
 import ./green { cell_size }
-import ./round { Ball, Round, ball_count, played_alone }
+import ./round { Round }
 import ./stroke { Stroke }
 
 pub const longest_plan = 15
@@ -12,9 +12,8 @@ pub type Tip { pub readonly round: Round, pub readonly plan: List<Stroke> }
 
 // Whether these further strokes bring in every ball, with none to spare.
 pub spec fn finishes(round: Round, plan: [Stroke]) -> Bool {
-  route = round.card + plan
-  (every i in 0..ball_count { played_alone(round.greens[i], route) is :arrived(_) })
-    and (any i in 0..ball_count { played_alone(round.greens[i], route) == :arrived(route.size) })
+  first = plan.first() else return round.is_finished()
+  not round.is_finished() and finishes(round.after(first), plan[1..])
 }
 
 // Replays the plan from where the balls lie, and gives a tip only if everyone arrives.
@@ -24,16 +23,28 @@ pub fn check(round: Round, plan: [Stroke]) -> Tip? {
 
   if not (1 <= plan.size <= longest_plan) { return none }
   var ahead = round
-  for stroke in plan {
+  for i, stroke in plan {
+    invariant finishes(round, plan) == finishes(ahead, plan[i..])
+
     if ahead.is_finished() { return none }
-    ahead.play(stroke)
+    ahead = ahead.after(stroke)
   }
 
   if ahead.is_finished() { Tip { round, plan } } else { none }
 }
 
-// The rest of a route from the tees, if the round's card is a start of it.
+// Whether the round's card is a start of this route from the tees, and the rest will do as a plan.
+pub spec fn leads_home(round: Round, route: [Stroke]) -> Bool {
+  route.starts_with(round.card)
+    and 1 <= route.size - round.card.size <= longest_plan
+    and finishes(round, route[round.card.size..])
+}
+
+// The tip whose plan is the rest of the route.
 pub fn along(round: Round, route: [Stroke]) -> Tip? {
+  claim (result is not none) == leads_home(round, route)
+  claim if result is some(tip) { tip.round == round and tip.plan == route[round.card.size..] }
+
   if route.starts_with(round.card) { check(round, route[round.card.size..]) } else { none }
 }
 

@@ -38,7 +38,9 @@ pub view Controls(has_begun: Bool) {
         <button id="putt" class="primary" aria-disabled={not game.can_putt} on.click={game.putt()}>
           "Putt"
         </button>
-        <button aria-disabled={not game.can_putt} on.click={game.ask_roadie()}>"Ask the roadie"</button>
+        <button aria-disabled={not game.can_putt} on.click={game.ask_roadie()}>
+          "Ask the roadie"
+        </button>
         <button disabled={not has_begun} on.click={offer_to_start_over()}>"Start over"</button>
         <button on.click={game.start_watching()}>"Watch the builder"</button>
       </div>

@@ -32,7 +32,9 @@ pub view SetList(on.close) {
             <span class="track">"{i + 1}"</span>
             <span class="title">{title}</span>
             if saved.bests.get(i + 1) is some(best) {
-              <small class="best">"{best.strokes.with_noun("stroke")}, wait {best.wait}{tally.suffix(", ", best.tips)}"</small>
+              <small class="best">
+                "{best.strokes.with_noun("stroke")}, wait {best.wait}{tally.suffix(", ", best.tips)}"
+              </small>
               <Disc award={best.award} size={26}/>
             }
           </button>
