@@ -55,17 +55,31 @@ site/src/rules.
   rolling.stet).
 - Each line of the card has its ball's stroke of arrival, and a wait that runs from then to the
   latest stroke. The total wait is their sum (scoring.stet).
-- Par follows the rule below. Matching the builder earns platinum, and otherwise making par earns gold
-  (offer.stet, awards.stet).
-- Recording a round never loses a saved stroke. It's refused just when the saved card isn't the start
-  of the round's. Otherwise it keeps the whole card, and touches no other set's card or best. A finished
-  round becomes the best unless there's one at least as good, and an unfinished one never does
-  (progress.stet).
+- **The roadie's promise is true.** Each plan is replayed from where the balls lie, in a check that's run
+  on every call. What's proved is that a plan passes just if it has at most fifteen strokes and its last
+  brings in the last ball, and that a tip always has such a plan for the round as it stands (tip.stet,
+  session.stet).
+- Until the next stroke, asking again gives the same tip. Once it's played, the next is the rest of its
+  plan, in any session that has the saved route. That's for a builder's route of at most fifteen strokes,
+  and the builder stops at nine. Getting the route to a reloaded page or another tab is only tested
+  (session.stet).
+- **Asking never moves a ball or counts a stroke.** A tip that's shown has been counted, at most one for
+  each stroke, and no putt or later tip takes one back. With no plan, or once a putt or watching the
+  builder has called off the search, nothing is counted (session.stet).
+- Par follows the rule below. Matching the builder with no tips earns platinum, and otherwise making par
+  with three at most earns gold (offer.stet, awards.stet).
+- Recording a round never loses a saved stroke or tip. It's refused just when the saved card isn't the
+  start of the round's, or isn't lost and has since had its tips cleared by a fresh start. Otherwise it
+  keeps the whole card, and touches no other set's card, tips or best. A finished round becomes the best
+  unless there's one at least as good, and an unfinished one never does (progress.stet).
+- **A best never has a record that its tips rule out,** whether they're in this tab or only in the save
+  (progress.stet). That the result on the page shows the same record is only tested.
 - A saved card counts as lost just when it's missing, or is marked as cut short and is a start of the
   open round. A lost card never refuses a putt or a fresh start. Either one clears that set's mark, and
   no other's (progress.stet).
 - Starting over empties a saved card only if it's that of the round that's being given up, or counts as
-  lost, and keeps every best. Progress that's written as text reads back the same (progress.stet).
+  lost. It clears that set's tips, and keeps every best. Progress that's written as text reads back the
+  same (progress.stet).
 
 These are proved of all the page's handlers and tasks, in site/src/app.stet, game.stet and
 current.stet. They assume that the page behaves as Stet's experimental model of one says, and they rely
@@ -76,7 +90,7 @@ on current.stet gaining no other code that changes its var.
 - A tab follows a save only after asking whether that set's card is lost, and hearing no. That it asks
   about its own round and the latest save is only tested.
 - Your strokes come only from the controls, a key or a pull.
-- Only a putt, a fresh start and the sound button write to storage.
+- Only a putt, a tip, a fresh start and the sound button write to storage.
 
 ## What's only tested
 
@@ -87,18 +101,28 @@ on current.stet gaining no other code that changes its var.
 - **That the builder finds a set.** It gives up after 20 drafts, and the page then says so, which a
   test sees by allowing it none. The tests build 18 sets. In a run by hand, it built every set from 1 to
   2,000.
+- **That the roadie finds a plan.** It's the builder's search, begun from where the balls lie. On the nine
+  tour sets, after one to ten random strokes, a run by hand found no plan for 22 lies of 4,500, which is
+  **0.5 in a hundred**. The worst was set 6, with 12 of 500. A test tries 90 lies. In Chromium on a
+  four-core server, 270 more took **0.15 seconds** from the press to the tip at the median, and 0.27 at
+  most. One after 1,000 strokes took 0.31. A phone will be slower. The builder's route, or a plan that's
+  being followed, needs no search.
 - **That old links and saved rounds keep their meaning.** For those 18, which are the tour and some
   daily and random sets, builder/pinned.tests pins the greens, the route and six rolls from each open
   square. It pins 300 first drafts too, and a page test opens progress as the first release saved it.
 - **What joins the page to the rules:** that one press makes one putt, with the stroke that was aimed;
   that each is saved as it's struck; that a round is saved and opened under its own set's number; that
   a tab follows another, and catches up when its save is refused; that the address names the set; and
-  what's kept of damaged progress, and which cards it marks as cut short. Two tabs that are used at
-  once are compared with a plain model, also while their progress is being erased and spoiled.
-- **What the page shows:** the drawing, the trails, the figures, dragging, touch, keys, and the fit on
-  the screen. At 844x390, 667x375 and 360x640, the greens are at least 100 pixels wide, and are in sight
-  with the sliders, Putt and Sets. Nothing overlaps or scrolls sideways on nine small screens, down to
-  320 wide. No real phone has been tried. The sound is run in a test, but nobody has listened to it.
+  what's kept of damaged progress, and which cards it marks as cut short. So is the roadie's part: that a
+  tip is the rest of the builder's route while the card keeps to that; that it sets the aim, and is saved
+  before it's shown; that a fresh start, a change of set or another tab's stroke calls off a search; and
+  that tabs share tips, and keep those that the save has lost. Two tabs that are used at once are
+  compared with a plain model, also while their progress is being erased and spoiled.
+- **What the page shows:** the drawing, the trails, the figures, a tip's words and who's parked,
+  dragging, touch, keys, and the fit on the screen. At 844x390, 667x375 and 360x640, the greens are at
+  least 100 pixels wide, and are in sight with the sliders, Putt, Ask the roadie, Sets and a tip. Nothing
+  overlaps or scrolls sideways on nine small screens, down to 320 wide. No real phone has been tried. The
+  sound is run in a test, but nobody has listened to it.
 
 ## Where the brief was silent
 
@@ -117,6 +141,15 @@ on current.stet gaining no other code that changes its var.
   The next putt saves the whole card, and Start over and Play again work as ever.
 - On a phone, the clubhouse shrinks to the room that's left, and the news of a stroke is under the
   controls, so that it can't move them. A toast or a notice appears over the title.
+- A tip's aim and news appear only in the tab that asked. After a reload, or in another tab, the card
+  counts it, and asking shows it again for nothing. Watching the builder only hides it for the while.
+- A ball is parked if it rests at most one square from where it lay, in a straight line, however far it
+  rolled in between.
+- A tip that comes during a pull ends the pull, so that letting go can't play a stroke that wasn't aimed.
+- A tab that has missed a fresh start which cleared tips is refused a putt or a tip, and catches up.
+  Otherwise it could finish the old round without a tip that it had also missed.
+- A tip saves the whole card, as a putt does. A card that's lost or cut short keeps its tips. Of damaged
+  tips, those that can be read are kept, and a best whose tips can't be read shows none.
 - A round still counts for a record if you've watched the builder first.
 - A set is rebuilt from its number, and a saved round from its strokes. So a change to the builder or
   the physics changes what old links and saved rounds mean.
@@ -127,6 +160,10 @@ on current.stet gaining no other code that changes its var.
   tab begins a new round on the set after an erasure, or plays on from what damage has left, that
   replaces the round that was kept. A card that's edited into other possible strokes, or fewer, can't be
   told from another tab's, and is followed too.
+- **Tips that the save has lost, or had no room for, are known only to the tabs that were open.** Until
+  one of those putts or asks, a reload or a new tab goes on without them, and can earn a record that they
+  would rule out. After an erasure, an old tab that's still on the tees may also keep a tip that a new
+  tab's Start over has cleared.
 - **All progress is saved under one key,** and a browser has no lock on its storage. If two tabs save
   within a few milliseconds, even on different sets, one of the strokes may be taken back.
 - **Bests are taken on trust.** One that's edited by hand to -5 strokes is shown, and can't be beaten.
@@ -134,7 +171,7 @@ on current.stet gaining no other code that changes its var.
 ## The code
 
 In site/src, rules/ has the game as plain values and functions, and builder/ drafts greens and
-searches for routes. current.stet holds the session, game.stet and the files beside it hold the rest of
+searches for routes and plans. current.stet holds the session, game.stet and the files beside it hold the rest of
 the page's state, and views/ draws it.
 
 The page uses Stet's look, data table, dialogs, toasts, shortcuts and icons. It leaves out extra/undo,

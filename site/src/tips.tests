@@ -198,3 +198,13 @@ test "tips go on when nothing can be saved" {
   tab.click("Play again")
   expect totals(tab) == no_tips
 }
+
+test "asking doesn't take back a stroke that couldn't be saved" {
+  tab = open_game()
+  putt(tab, -27, 45)
+  tab.set_storage_full(true)
+  putt(tab, 180, 1)
+  before = balls(tab)
+  ask(tab)
+  expect balls(tab) == before and totals(tab) == "2 strokes · par 6 · total wait 1 · 1 tip"
+}
