@@ -25,9 +25,12 @@ been tried in Chromium.
 - **Ask the roadie** for a tip from where the balls lie. The roadie looks for a plan of at most fifteen
   strokes, sets your aim to the first, and says how many it will take, who arrives and who stays parked.
   While you keep that aim, the dotted lines show each whole roll. Play it, and the next plan is shorter.
-- **A tip counts** on the card when it's shown, and is no stroke. Asking again before the next stroke is
-  free. Tips belong to the round, so a reload keeps them, two tabs share them, and a fresh start clears
-  them.
+- **A tip counts** on the card when it's shown, and is no stroke. Asking again before the next stroke or
+  mulligan is free. Tips belong to the round, so a reload keeps them, two tabs share them, and a fresh
+  start clears them.
+- **Mulligan** takes back your latest stroke, once a round, and returns the aim to it. It can't take back
+  a stroke that brought someone in, since an arrived ball stays arrived. It goes on the card, costs no
+  record, and takes back no tip. It belongs to the round as tips do. After a mulligan or a tip, Space putts.
 - **Make par** with three tips at most for a gold record, or match the builder with none for platinum.
   Your best round has the better record, then fewer strokes, then less waiting, then fewer tips.
 - **Watch the builder** is free. It plays its route from the tees, and then gives you your round back.
@@ -131,8 +134,8 @@ on current.stet gaining no other code that changes its var.
 - A ball that's going too fast skips over the cup.
 - Par is the builder's strokes and half as many again, rounded down, but at least two more.
 - A stroke is saved as it's struck, so a reload doesn't take it back. Start over begins a new round.
-  Two tabs on the same set share one round. If one has missed the other's strokes, its putt or fresh
-  start doesn't count: it says so, and catches up.
+  Two tabs on the same set share one round. If one has missed the other's strokes or mulligan, its putt,
+  tip, mulligan or fresh start doesn't count: it says so, and catches up.
 - An impossible stroke in saved progress cuts its own card short there. A card or a best that can't be
   read costs no other. Text that isn't JSON at all is set aside under `progress.unread`, and counts
   as erased.
