@@ -1,4 +1,4 @@
-// Puts the latest stroke, or the roadie's tip, into words.
+// Puts the latest stroke, the mulligan or the roadie's tip into words.
 import ./band { Member, names }
 import ./round { Round, replay }
 import ./session { Session }
@@ -10,6 +10,7 @@ const counts: [Str; longest_plan] = [
 ]
 
 pub fn headline(session: Session) -> Text {
+  round = session.shown()
   if session.demonstration is none {
     match session.roadie {
       :pacing => return "The roadie is pacing it out…"
@@ -17,9 +18,13 @@ pub fn headline(session: Session) -> Text {
       :advising(advice) => return on_tip(advice)
       :idle => {}
     }
+
+    (tips, next) = (session.tips, round.card.size + 1)
+    if tips.mulligan == next and not tips.shown_after.has(tips.moves(round)) {
+      return "Mulligan! Play stroke {next} again."
+    }
   }
 
-  round = session.shown()
   if not round.card.is_empty() { return on_latest_stroke(round) }
   if session.demonstration is not none {
     return "Here's how the builder did it. Your own round will keep."

@@ -1,4 +1,5 @@
 import ../builder/search
+import ./offer
 import ./samples { ladders, nudge }
 import ./stroke { Stroke }
 
@@ -45,4 +46,22 @@ test "a ball that splashes isn't parked, though it goes back to where it lay" {
   plan = there_and_back + (search.plan(replay(ladders, there_and_back), 13) else [])
   expect replay(ladders, plan[..1]).balls[3] == Round(ladders).balls[3]
   expect tip_after([], plan).ends_with("will do it. Marge, Dex, Ola and Rory stay parked.")
+}
+
+test "the mulligan is the news until the next stroke or tip" {
+  slip = Stroke { angle: 180, strength: 1 }
+  offered = offer.check(ladders, [nudge; 4]) else panic("no offer")
+  var session = Session(offered, card: [nudge, slip])
+  session.take_mulligan()
+  expect headline(session) == "Mulligan! Play stroke 2 again."
+  if each(true, false) {
+    session.putt(slip)
+    session.settle()
+    expect headline(session) == "Stroke 2. Four are still on the road."
+  } else {
+    session.ask_roadie()
+    session.hear_roadie([])
+    expect headline(session).starts_with("Three more strokes will do it.")
+    expect headline(Session(offered, card: [nudge], tips: session.tips)).starts_with("Stroke 1.")
+  }
 }

@@ -254,6 +254,9 @@ fn salvage_tally(saved: json.Node) -> Tally {
     clearings: part<Size>(saved.at("clearings")) else 0,
   }
 
+  // An unused mulligan isn't written at all, so one whose number is spoiled has still been used.
+  if saved.at("mulligan").has_value() { tips.mulligan = part<Size>(saved.at("mulligan")) else 0 }
+
   for item in saved.at("shown_after").as_list() else json.no_items {
     tips.shown_after.add(part<Size>(item) else continue)
   }

@@ -53,6 +53,7 @@ fn two_sets() -> Progress {
   progress.tallies[8] = Tally {
     shown_after: Set.of([0, 1]),
     route: [nudge, nudge.adjusted(turn: 21)],
+    mulligan: 2,
   }
 
   progress.bests[3] = Score { strokes: 6, wait: 2, award: :gold }
@@ -84,9 +85,10 @@ test "a best that can't be read costs nothing else" {
   expect damaged("gold", "tin") == rest
 }
 
-test "damage to tips costs no stroke, no best and no tip that can still be read" {
+test "damage to a tally costs no stroke, no best, and no tip or mulligan that can still be read" {
   (sound, spoiled, tips) = each(
-    (":21,", ":210,", Tally { shown_after: Set.of([0, 1]) }),
+    (":21,", ":210,", Tally { shown_after: Set.of([0, 1]), mulligan: 2 }),
+    (`"mulligan":2`, `"mulligan":"two"`, Tally { ..two_sets().tips(8), mulligan: 0 }),
     ("[0,1]", "[-1,1]", Tally { ..two_sets().tips(8), shown_after: Set.of([1]) }),
     ("[0,1]", "7", Tally { ..two_sets().tips(8), shown_after: Set() }),
     (`{"shown_after"`, `7,{"shown_after"`, Tally {}),

@@ -91,6 +91,21 @@ pub fn Round.after(self, stroke: Stroke) -> Round {
   next
 }
 
+// A stroke that has brought someone in has to stand, since an arrived ball stays arrived.
+pub fn Round.can_take_back(self) -> Bool {
+  not @card.is_empty() and not @balls.has(:arrived(@card.size))
+}
+
+pub fn Round.before_latest_stroke(self) -> Round {
+  require @can_take_back()
+  claim result.greens == @greens and result.card == @card[..@card.size - 1]
+  claim every i in 0..ball_count {
+    if @balls[i] is :arrived(_) { result.balls[i] == @balls[i] }
+  }
+
+  replay(@greens, @card[..@card.size - 1])
+}
+
 // The way that each ball would roll, or none for one that has arrived.
 pub fn Round.paths(self, stroke: Stroke) -> List<Path?> {
   claim result.size == ball_count

@@ -12,7 +12,7 @@ pub data Shot { before: Round, paths: List<Path?> }
 
 pub fn Shot.ticks(self) -> Int { @paths.map(path => path?.points.size else 0).max() else 0 }
 
-// What has come of asking the roadie, since the latest stroke.
+// What has come of asking the roadie, since the latest stroke or mulligan.
 pub type Roadie = idle | pacing | stumped | advising(Tip)
 
 pub type Session {
@@ -42,14 +42,14 @@ pub type Session {
       and (not tip.leads_home(@round, @offer.route) or @tips.route == @offer.route)
   }
   // A tip that's shown has been counted, and nothing takes one back.
-  claim if @roadie is :advising(_) { @tips.shown_after.has(@round.card.size) }
+  claim if @roadie is :advising(_) { @tips.shown_after.has(@tips.moves(@round)) }
   claim every method {
     every strokes in old @tips.shown_after { @tips.shown_after.has(strokes) }
   }
-  claim every method except [hear_roadie, share_tips] { identical(@tips, old @tips) }
+  claim every method except [hear_roadie, share_tips, take_mulligan] { identical(@tips, old @tips) }
   claim every method { @offer == old @offer }
-  // Only a putt changes the player's round, and not even that brings an arrived ball back.
-  claim every method except [putt] { @round == old @round }
+  // Only a putt or a mulligan changes the player's round, and neither brings an arrived ball back.
+  claim every method except [putt, take_mulligan] { @round == old @round }
   claim every method {
     every i in 0..ball_count {
       if old @round.balls[i] is :arrived(_) { @round.balls[i] == old @round.balls[i] }
@@ -114,6 +114,17 @@ pub fn Session.putt(edit self, stroke: Stroke) {
   @roadie = :idle
 }
 
+pub fn Session.can_take_mulligan(self) -> Bool {
+  @can_putt() and @tips.mulligan is none and @round.can_take_back()
+}
+
+pub fn Session.take_mulligan(edit self) {
+  if not @can_take_mulligan() { return }
+  @tips = @tips.after_mulligan(@round)
+  @round = @round.before_latest_stroke()
+  @roadie = :idle
+}
+
 pub fn Session.ask_roadie(edit self) {
   claim if old @can_putt() { @roadie is :pacing } else { identical(self, old self) }
 
@@ -138,9 +149,9 @@ pub fn Session.hear_roadie(edit self, found: [Stroke]) {
     }
   }
 
-  // Nobody is charged for more than the one tip at this stroke.
-  claim every strokes in @tips.shown_after {
-    strokes == @round.card.size or (old @tips).shown_after.has(strokes)
+  // Nobody is charged for more than the one tip at this move.
+  claim every moves in @tips.shown_after {
+    moves == @tips.moves(@round) or (old @tips).shown_after.has(moves)
   }
 
   if @roadie is not :pacing { return }

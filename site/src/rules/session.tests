@@ -20,3 +20,42 @@ test "a ball that has arrived is given no path" {
   shot = session.shot else panic("nothing is rolling")
   expect shot.paths.map(path => path is none) == [false, true, false, false, false]
 }
+
+// It brings nobody in.
+const slip = Stroke { angle: 180, strength: 1 }
+
+fn after(card: [Stroke]) -> Session { Session(on_ladders().offer, card: card) }
+
+test "a mulligan takes back one stroke, and leaves earlier arrivals as they were" {
+  var session = after([nudge, slip, slip])
+  for _ in 0..2 {
+    session.take_mulligan()
+    expect session.round == after([nudge, slip]).round and session.round.balls[1] == :arrived(1)
+    expect not session.can_take_mulligan()
+  }
+}
+
+test "there's no mulligan on the tees, for a stroke that brought someone in, or after the reunion" {
+  card: List<Stroke> = each([], [nudge], [slip, nudge], [nudge; 4])
+  var session = after(card)
+  session.take_mulligan()
+  expect session.round.card == card and session.tips.mulligan is none
+}
+
+test "a tip after the mulligan is a new one, however many strokes are on the card" {
+  var session = on_ladders()
+  var counts = List<Int>()
+  for move in ["ask", "putt", "ask", "mulligan", "ask", "ask", "putt", "ask", "putt", "ask"] {
+    match move {
+      "ask" => session.ask_roadie()
+      "putt" => session.putt(slip)
+      else => session.take_mulligan()
+    }
+
+    session.settle()
+    session.hear_roadie([nudge; 4])
+    counts.push(session.tips.count())
+  }
+
+  expect counts == [1, 1, 2, 2, 3, 3, 3, 4, 4, 5]
+}

@@ -1,26 +1,40 @@
-// The tips that a round has had. It's saved, so its route is replayed before anything is promised.
+// The tips that a round has had, and its mulligan. It's saved, so its route is replayed before
+// anything is promised.
 import json { Json }
 import ./round { Round }
 import ./stroke { Stroke }
 import ./tip { Tip }
 
 pub data Tally {
-  // For each tip, how many strokes were on the card. So a tip counts once, in however many tabs.
+  // For each tip, how many moves had been made. So a tip counts once, in however many tabs.
   shown_after: Set<Size> = Set(),
   // The card as it was at the latest tip, and then that tip's plan.
   route: List<Stroke> = [],
   // How often a fresh start has cleared this set's tips. Another tab can't otherwise tell tips that
   // were cleared from tips that were lost, since the card may be empty before and after.
   clearings: Size = 0,
+  // The number of the stroke that was taken back, once the mulligan has been used.
+  mulligan: Size? = none,
 }
 
 pub Tally is Json
 
 pub fn Tally.count(self) -> Size { @shown_after.size }
 
+// The strokes on the card, the one that was taken back, and the mulligan itself. Unlike the card's
+// size this only grows, so a tip after the mulligan is never taken for one before it.
+pub fn Tally.moves(self, round: Round) -> Size {
+  round.card.size + if @mulligan is none { 0 } else { 2 }
+}
+
 pub fn Tally.add(edit self, advice: Tip) {
-  @shown_after.add(advice.round.card.size)
+  @shown_after.add(@moves(advice.round))
   @route = advice.round.card + advice.plan
+}
+
+// What the tally becomes when this round's latest stroke is taken back.
+pub fn Tally.after_mulligan(self, round: Round) -> Tally {
+  Tally { ..self, mulligan: round.card.size }
 }
 
 // The tips of both. This one's route stands for as long as it works, since it has been promised.
