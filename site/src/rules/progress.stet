@@ -57,24 +57,35 @@ pub fn Progress.has_lost(self, number: SetNumber, session: Session) -> Bool {
   @cut_short.has(number) and session.round.card.starts_with(card)
 }
 
-// Whether another tab has started over, and cleared tips, since the session's round began.
+// Whether another tab has started over, and cleared tips or a mulligan, since the session's round
+// began.
 pub fn Progress.has_cleared(self, number: SetNumber, session: Session) -> Bool {
   @tips(number).clearings > session.tips.clearings
 }
 
-// Whether the session has missed another tab's strokes, or a fresh start that cleared tips. If it
-// could put its round back after that, the round would be rid of any tip that it had missed too.
+// The cards can't show this, since a mulligan leaves one that the round has had before.
+fn Progress.has_unseen_mulligan(self, number: SetNumber, session: Session) -> Bool {
+  @tips(number).mulligan is not none
+    and (session.tips.mulligan is none or @has_cleared(number, session))
+}
+
+// Whether the session has missed another tab's strokes or mulligan, or a fresh start that cleared
+// the tally. If it could put its round back after that, the round would be rid of any tip or
+// mulligan that it had missed too.
 pub fn Progress.is_ahead_of(self, number: SetNumber, session: Session) -> Bool {
+  has_missed_tally = @has_cleared(number, session) or @has_unseen_mulligan(number, session)
   not session.round.card.starts_with(@card(number))
-    or (@has_cleared(number, session) and not @has_lost(number, session))
+    or (has_missed_tally and not @has_lost(number, session))
 }
 
 // Returns false, and changes nothing, if the saved round has moved on without the session.
 pub fn Progress.record(edit self, number: SetNumber, session: Session) -> Bool {
   spec is_new_round = (old self).tips(number).clearings > session.tips.clearings
-    and not (old self).has_lost(number, session)
+  spec missed_mulligan =
+    (old self).tips(number).mulligan is not none and session.tips.mulligan is none
+  spec is_behind = (is_new_round or missed_mulligan) and not (old self).has_lost(number, session)
   claim result
-    == (session.round.card.starts_with((old @cards).get(number) else []) and not is_new_round)
+    == (session.round.card.starts_with((old @cards).get(number) else []) and not is_behind)
   claim if not result { identical(self, old self) }
 
   // A lost card never stops a putt from counting.
@@ -159,11 +170,28 @@ pub fn Progress.record(edit self, number: SetNumber, session: Session) -> Bool {
   true
 }
 
-// Empties the card and the tips of the session that the player is giving up. Returns false, and
+// Saves the round as the session's mulligan will leave it. Returns false, and changes nothing, if
+// there's none to be had, or the saved round has moved on without the session.
+pub fn Progress.take_mulligan(edit self, number: SetNumber, session: Session) -> Bool {
+  if not session.can_take_mulligan() or @is_ahead_of(number, session) { return false }
+
+  // A tally can outlast its card, so even a lost card may have had its mulligan.
+  if @tips(number).mulligan is not none { return false }
+  round = session.round
+  tips = session.tips.merged(@tips(number), round).after_mulligan(round)
+  @put_round(number, round.card[..round.card.size - 1], tips)
+  true
+}
+
+// Empties the card and the tally of the session that the player is giving up. Returns false, and
 // changes nothing, if the saved round is a different one.
 pub fn Progress.tear_up(edit self, number: SetNumber, session: Session) -> Bool {
   spec saved = replay(session.offer.greens, (old @cards).get(number) else [])
-  claim result == (saved == session.round or (old self).has_lost(number, session))
+  spec missed_mulligan = (old self).tips(number).mulligan is not none
+    and (session.tips.mulligan is none
+      or (old self).tips(number).clearings > session.tips.clearings)
+  claim result
+    == ((saved == session.round and not missed_mulligan) or (old self).has_lost(number, session))
   claim if result {
     @last_set == number and @cards.get(number)?.size == 0 and not @cut_short.has(number)
   } else {
@@ -182,7 +210,7 @@ pub fn Progress.tear_up(edit self, number: SetNumber, session: Session) -> Bool 
   }
 
   claim if result {
-    @tips(number).count() == 0 and @tips(number).route.is_empty()
+    @tips(number).count() == 0 and @tips(number).route.is_empty() and @tips(number).mulligan is none
   }
 
   claim every set: Int {
@@ -193,6 +221,7 @@ pub fn Progress.tear_up(edit self, number: SetNumber, session: Session) -> Bool 
 
   // Any strokes after the reunion are on no session's card, and mustn't block a fresh start.
   is_same_round = replay(session.offer.greens, @card(number)) == session.round
+    and not @has_unseen_mulligan(number, session)
   if not is_same_round and not @has_lost(number, session) { return false }
   @put_round(number, [], session.tips.merged(@tips(number), session.round).cleared())
   true

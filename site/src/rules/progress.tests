@@ -44,6 +44,51 @@ test "a better record beats fewer strokes, and less waiting beats fewer tips" {
   expect progress.bests.get(3) == Score { strokes: 5, wait: 8, award: :gold, tips: 1 }
 }
 
+// It brings nobody in.
+const slip = Stroke { angle: 180, strength: 1 }
+
+fn after_mulligan_on(card: [Stroke], tips: Size = 0) -> Progress {
+  var progress = Progress {}
+  expect progress.record(3, after(card, tips: tips)) and progress.take_mulligan(3, after(card))
+  progress
+}
+
+test "a mulligan is saved with the shorter card, and keeps tips that only the save has" {
+  progress = after_mulligan_on([nudge, slip], tips: 3)
+  expect progress.card(3) == [nudge]
+  expect progress.tips(3) == Tally { shown_after: Set.of([0, 1, 2]), mulligan: 2 }
+}
+
+test "a session that has missed a mulligan can't putt, take another or start over" {
+  saved = after_mulligan_on([slip, slip])
+  var progress = copy saved
+  stale = after(each([slip][..], [slip, slip][..], [slip, slip, slip][..]))
+  expect not progress.record(3, stale) and not progress.take_mulligan(3, stale)
+  expect not progress.tear_up(3, stale) and progress == saved
+}
+
+test "a session that has missed a stroke can't take back that one, or its own" {
+  var progress = Progress {}
+  expect progress.record(3, after([slip, each(slip, nudge)]))
+  expect not progress.take_mulligan(3, after([slip])) and progress.card(3).size == 2
+}
+
+test "a lost card allows a mulligan, unless the tally that's left has had one" {
+  var progress = Progress {}
+  expect progress.take_mulligan(3, after([nudge, slip])) and progress.card(3) == [nudge]
+  progress.cards = Map()
+  expect not progress.take_mulligan(3, after([nudge, slip]))
+  expect progress.record(3, after([nudge, slip, slip])) and progress.tips(3).mulligan == 2
+}
+
+test "a fresh start gives a new mulligan, but not to the round that was given up" {
+  var progress = after_mulligan_on([slip, slip])
+  expect progress.tear_up(3, Session(after([]).offer, card: [slip], tips: progress.tips(3)))
+  expect not progress.take_mulligan(3, after([slip, slip]))
+  expect not progress.record(3, after([slip, slip, slip]))
+  expect progress.take_mulligan(3, Session(after([]).offer, card: [slip], tips: progress.tips(3)))
+}
+
 const three_strokes: List<Stroke> = [nudge, Stroke { angle: 77, strength: 55 }, nudge]
 
 fn two_sets() -> Progress {

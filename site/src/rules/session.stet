@@ -182,10 +182,11 @@ pub proof fn tip_is_repeated(session: Session, advice: Tip) {
   claim if session.known_tip() returns known { known == advice }
 }
 
-// Takes in tips that another tab has had on this round.
+// Takes in the tips and the mulligan that another tab has had on this round.
 pub fn Session.share_tips(edit self, others: Tally) {
   claim every strokes in others.shown_after { @tips.shown_after.has(strokes) }
 
+  if @tips.mulligan is none and others.mulligan is not none { @roadie = :idle }
   @tips = @tips.merged(others, @round)
 }
 

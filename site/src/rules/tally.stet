@@ -10,8 +10,8 @@ pub data Tally {
   shown_after: Set<Size> = Set(),
   // The card as it was at the latest tip, and then that tip's plan.
   route: List<Stroke> = [],
-  // How often a fresh start has cleared this set's tips. Another tab can't otherwise tell tips that
-  // were cleared from tips that were lost, since the card may be empty before and after.
+  // How often a fresh start has cleared this set's tips or mulligan. Another tab can't otherwise
+  // tell what was cleared from what was lost, since the card may be empty before and after.
   clearings: Size = 0,
   // The number of the stroke that was taken back, once the mulligan has been used.
   mulligan: Size? = none,
@@ -37,7 +37,8 @@ pub fn Tally.after_mulligan(self, round: Round) -> Tally {
   Tally { ..self, mulligan: round.card.size }
 }
 
-// The tips of both. This one's route stands for as long as it works, since it has been promised.
+// The tips of both, and the mulligan of either. This one's route stands for as long as it works,
+// since it has been promised.
 pub fn Tally.merged(self, other: Tally, round: Round) -> Tally {
   claim every strokes: Size {
     result.shown_after.has(strokes) == (@shown_after.has(strokes) or other.shown_after.has(strokes))
@@ -46,9 +47,11 @@ pub fn Tally.merged(self, other: Tally, round: Round) -> Tally {
   claim result.route == if tip.leads_home(round, @route) { @route } else { other.route }
   claim result.count() >= max(@count(), other.count())
   claim result.clearings == max(@clearings, other.clearings)
+  claim result.mulligan == if @mulligan is none { other.mulligan } else { @mulligan }
 
   var both = Tally { ..copy self, clearings: max(@clearings, other.clearings) }
   for strokes in other.shown_after { both.shown_after.add(strokes) }
+  if @mulligan is none { both.mulligan = other.mulligan }
   if tip.along(round, @route) is none { both.route = other.route }
   proof pigeonhole(@shown_after.keys(), strokes => strokes, both.shown_after.keys())
   proof pigeonhole(other.shown_after.keys(), strokes => strokes, both.shown_after.keys())
@@ -57,7 +60,8 @@ pub fn Tally.merged(self, other: Tally, round: Round) -> Tally {
 
 // What the next round begins with.
 pub fn Tally.cleared(self) -> Tally {
-  Tally { clearings: if @count() == 0 { @clearings } else { @clearings + 1 } }
+  is_blank = @count() == 0 and @mulligan is none
+  Tally { clearings: if is_blank { @clearings } else { @clearings + 1 } }
 }
 
 // Gives ", 2 tips" or the like, or nothing if there are none.
