@@ -1,4 +1,5 @@
 // The state of the page: the set that's on offer, the round on it, and the stroke being aimed.
+import page
 import router
 import worker
 import widgets/toasts
@@ -89,6 +90,11 @@ pub fn aim_at(stroke: Stroke) {
   if not @is_watching { @own_aim = stroke }
 }
 
+// Space then putts, and doesn't press whatever was last clicked.
+pub fn focus_on_putt() {
+  if page.exists("#putt") { Window.focus("putt") }
+}
+
 pub fn putt() {
   if not @can_putt { return }
   @tick = 0
@@ -130,6 +136,7 @@ fn hear_roadie(found: [Stroke]) {
   if advised.roadies_stroke() is some(stroke) {
     if not saved.record(@set_number, advised) { return explain_refusal() }
     @own_aim = stroke
+    focus_on_putt()
   }
 
   current.hear_roadie(found)

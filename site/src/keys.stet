@@ -37,8 +37,7 @@ fn belongs_to_a_control(event: KeyEvent) -> Bool {
   event.key.starts_with("Arrow") and page.exists("input:focus")
 }
 
-// The focus moves too, so that Space then putts, and doesn't press whatever was last clicked.
 fn adjust(turn: Int = 0, harder: Int = 0) {
   game.aim_at(game.aim.adjusted(turn: turn, harder: harder))
-  if page.exists("#putt") { Window.focus("putt") }
+  game.focus_on_putt()
 }

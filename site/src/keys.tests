@@ -1,6 +1,7 @@
 import test_tabs { css, wait }
 import ./player {
-  aim, balls, first_route, let_balls_stop, open_game, progress_with, saved_card, shown_aim, tees,
+  aim, ask, balls, first_route, let_balls_stop, open_game, progress_with, putt, saved_card,
+  shown_aim, tees,
 }
 
 with test_tabs
@@ -65,4 +66,25 @@ test "an arrow key leaves the focus alone when there's no Putt button" {
   tab.press("space")
   tab.press("left")
   expect tab.is_focused("Back to my round")
+}
+
+test "Space plays a tip, whether or not it took a search" {
+  tab = open_game()
+  if each(true, false) { putt(tab, -27, 45) }
+  ask(tab)
+  (before, advised) = (saved_card(tab).size, shown_aim(tab))
+  tab.press("space")
+  expect saved_card(tab)[before..].map(it => "{it.angle_in_words()} {it.strength}%") == [advised]
+}
+
+test "holding Enter on Ask the roadie doesn't play the tip" {
+  tab = open_game()
+  tab.focus("Ask the roadie")
+  tab.key_down("enter")
+  wait(1s)
+  tab.key_repeat("enter")
+  tab.key_up("enter")
+  expect tab.is_focused("Putt") and saved_card(tab).is_empty()
+  tab.press("enter")
+  expect saved_card(tab) == first_route[..1]
 }
