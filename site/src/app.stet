@@ -33,11 +33,18 @@ claim never uses game.putt except [Controls, keys.press, pulling.release]
 // Only `game.hear_roadie`, which saves a tip first, can show one.
 claim never uses current.hear_roadie except [game.hear_roadie]
 
-// Only a stroke, a tip or a fresh start changes the saved progress, and only the last empties a
-// card.
+// Only a stroke, a tip, a mulligan or a fresh start changes the saved progress, and only the last
+// two take anything off a card.
 claim never uses saved.record except [game.putt, game.hear_roadie]
+claim never uses saved.take_mulligan except [game.take_mulligan]
 claim never uses saved.tear_up except [game.start_over]
-claim never uses Storage.set except [saved.record, saved.tear_up, speaker.toggle]
+
+claim never uses Storage.set except [
+  saved.record,
+  saved.take_mulligan,
+  saved.tear_up,
+  speaker.toggle,
+]
 
 with game.Patience = game.UsualPatience {}
 
@@ -64,6 +71,7 @@ view Deck(session: Session) {
   live round = session.shown()
   live is_builders = session.demonstration is not none
   live tips = if @is_builders { 0 } else { session.tips.count() }
+  live is_mulligan_used = not @is_builders and session.tips.mulligan is not none
 
   <div class="deck">
     <section class="panel" aria-label="Play">
@@ -73,7 +81,7 @@ view Deck(session: Session) {
       } else if @round.is_finished() {
         <Result offer={session.offer} round={@round} tips={@tips}/>
       } else {
-        <Controls has_begun={not session.round.card.is_empty() or @tips > 0}/>
+        <Controls has_begun={not session.round.card.is_empty() or @tips > 0 or @is_mulligan_used}/>
       }
     </section>
     <Scorecard
@@ -81,6 +89,7 @@ view Deck(session: Session) {
       round={@round}
       par={session.offer.par()}
       tips={@tips}
+      is_mulligan_used={@is_mulligan_used}
     />
   </div>
 }

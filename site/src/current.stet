@@ -41,6 +41,10 @@ pub fn putt(stroke: Stroke) {
   if edit @playing is some(now) { now.putt(stroke) }
 }
 
+pub fn take_mulligan() {
+  if edit @playing is some(now) { now.take_mulligan() }
+}
+
 pub fn hear_roadie(found: [Stroke]) {
   claim @playing?.round == old @playing?.round
 

@@ -38,6 +38,7 @@ pub live aim = current.playing?.builders_stroke() else @own_aim
 pub var tick = 0
 
 pub live can_putt = current.playing?.can_putt() else false
+pub live can_take_mulligan = current.playing?.can_take_mulligan() else false
 pub live present = current.playing.map(playing => scoring.arrivals(playing.shown())) else []
 live is_watching = current.playing?.demonstration is not none
 live is_rolling = current.playing?.shot is not none
@@ -106,12 +107,28 @@ pub fn putt() {
 // The save may have tips that this tab has missed, and it's those that decide the record.
 fn take_saved_tips() { current.share_tips(saved.tips(@set_number)) }
 
-pub fn ask_roadie() {
-  playing = current.playing else return
-  if not playing.can_putt() { return }
-  if saved.is_ahead_of(@set_number, playing) { return explain_refusal() }
+// Takes in the latest save's tally, or returns false if that round has moved on without this tab.
+fn keep_up_with_save() -> Bool {
+  playing = current.playing else return false
+  if saved.is_ahead_of(@set_number, playing) { return false }
   take_saved_tips()
-  current.cue(:ask_roadie)
+  true
+}
+
+// It's saved first, so that one that's refused takes nothing back.
+pub fn take_mulligan() {
+  if not @can_take_mulligan { return }
+  if not keep_up_with_save() { return explain_refusal() }
+  playing = current.playing else return
+  if not saved.take_mulligan(@set_number, playing) { return explain_refusal() }
+  @own_aim = playing.round.card[playing.round.card.size - 1]
+  current.take_mulligan()
+  focus_on_putt()
+}
+
+pub fn ask_roadie() {
+  if not @can_putt { return }
+  if keep_up_with_save() { current.cue(:ask_roadie) } else { explain_refusal() }
 }
 
 // Whatever calls off the search stops this task, and its worker with it.

@@ -24,7 +24,15 @@ fn expect_playable(tab: BrowserTab, screen: Screen) {
   // A click scrolls to its button if it has to.
   expect tab.bounding_box(css("main")).y == 0.0
   expect tab.bounding_boxes(css(".green > svg")).count(green => green.width >= 100.0) == 5
-  needed = [css(".green, .green > svg"), "Angle", "Strength", "Putt", "Ask the roadie", "Sets"]
+  needed = [
+    css(".green, .green > svg"),
+    "Angle",
+    "Strength",
+    "Putt",
+    "Mulligan",
+    "Ask the roadie",
+    "Sets",
+  ]
   expect needed.filter(target => not is_in_sight(tab, screen, target)) == []
 }
 
@@ -154,6 +162,15 @@ test "a whole tip is in sight with the rest, and overlaps nothing down to 320 wi
       expect_playable(tab, screen)
       expect is_in_sight(tab, screen, css(".news"))
     }
+  }
+}
+
+test "the buttons fit beside the dial and the scorecard on a small laptop" {
+  set_time_limit(120s)
+  tab = open_game()
+  for (width, height) in [(1000, 700), (1024, 768), (1280, 720), (1366, 768)] {
+    tab.resize(width, height)
+    expect not tab.overflows_horizontally(css(".panel, .panel .buttons, .panel button"))
   }
 }
 

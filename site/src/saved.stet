@@ -38,9 +38,13 @@ pub fn is_ahead_of(number: SetNumber, session: Session) -> Bool {
   @slot.value.is_ahead_of(number, session)
 }
 
-// These two return false if they would undo a save that this tab hasn't heard of.
+// These three return false if they would undo a save that this tab hasn't heard of.
 pub fn record(number: SetNumber, session: Session) -> Bool {
   @slot.change(it => it.record(number, session))
+}
+
+pub fn take_mulligan(number: SetNumber, session: Session) -> Bool {
+  @slot.change(it => it.take_mulligan(number, session))
 }
 
 pub fn tear_up(number: SetNumber, session: Session) -> Bool {

@@ -178,7 +178,8 @@ pub fn Progress.take_mulligan(edit self, number: SetNumber, session: Session) ->
   // A tally can outlast its card, so even a lost card may have had its mulligan.
   if @tips(number).mulligan is not none { return false }
   round = session.round
-  tips = session.tips.merged(@tips(number), round).after_mulligan(round)
+  var tips = session.tips.merged(@tips(number), round)
+  tips.take_mulligan(round)
   @put_round(number, round.card[..round.card.size - 1], tips)
   true
 }

@@ -120,7 +120,7 @@ pub fn Session.can_take_mulligan(self) -> Bool {
 
 pub fn Session.take_mulligan(edit self) {
   if not @can_take_mulligan() { return }
-  @tips = @tips.after_mulligan(@round)
+  @tips.take_mulligan(@round)
   @round = @round.before_latest_stroke()
   @roadie = :idle
 }

@@ -32,10 +32,8 @@ pub fn Tally.add(edit self, advice: Tip) {
   @route = advice.round.card + advice.plan
 }
 
-// What the tally becomes when this round's latest stroke is taken back.
-pub fn Tally.after_mulligan(self, round: Round) -> Tally {
-  Tally { ..self, mulligan: round.card.size }
-}
+// `round` still has the stroke that's being taken back.
+pub fn Tally.take_mulligan(edit self, round: Round) { @mulligan = round.card.size }
 
 // The tips of both, and the mulligan of either. This one's route stands for as long as it works,
 // since it has been promised.
@@ -61,7 +59,7 @@ pub fn Tally.merged(self, other: Tally, round: Round) -> Tally {
 // What the next round begins with.
 pub fn Tally.cleared(self) -> Tally {
   is_blank = @count() == 0 and @mulligan is none
-  Tally { clearings: if is_blank { @clearings } else { @clearings + 1 } }
+  Tally { clearings: if is_blank { @clearings } else { @clearings + 1 }, mulligan: none }
 }
 
 // Gives ", 2 tips" or the like, or nothing if there are none.

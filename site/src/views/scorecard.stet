@@ -5,7 +5,7 @@ import ../rules/round { Round }
 import ../rules/scoring { Line }
 import ../rules/tally
 
-pub view Scorecard(title: Str, round: Round, par: Int, tips: Int) {
+pub view Scorecard(title: Str, round: Round, par: Int, tips: Int, is_mulligan_used: Bool) {
   live columns = [
     column("member", "Bandmate", sortable: false),
     column("journey", "Journey", sortable: false, has_data: false),
@@ -20,6 +20,7 @@ pub view Scorecard(title: Str, round: Round, par: Int, tips: Int) {
       <p class="totals">
         <b>{round.card.size.with_noun("stroke")}</b>
         " · par {par} · total wait {scoring.total_wait(round)}{tally.suffix(" · ", tips)}"
+        if is_mulligan_used { " · mulligan used" }
       </p>
     </header>
     <data_table.Table table={@table} label={title} cards={false}>
