@@ -200,13 +200,12 @@ task follow_other_tabs {
   number = @set_number
   playing = copy current.playing else return
   if saved.has_lost(number, playing) { return }
-  card = saved.card(number)
-  is_same_round = card.starts_with(playing.round.card) and not saved.has_cleared(number, playing)
-  if is_same_round and card == playing.round.card { return take_saved_tips() }
+  is_same_round = saved.carries_on(number, playing)
+  if is_same_round and saved.card(number) == playing.round.card { return take_saved_tips() }
   leave_round()
   current.resume(number, playing.offer)
 
-  // The other tab may have played on from a save that had lost its tips.
+  // The other tab may have played on from a save that had lost its tips or its mulligan.
   if is_same_round { current.share_tips(playing.tips) }
 }
 

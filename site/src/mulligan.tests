@@ -1,10 +1,13 @@
 // Taking a stroke back, and what the page then shows and saves.
+import json
 import test_tabs { BrowserTab, css, wait }
 import ./player {
-  aim, ask, balls, first_route, let_balls_stop, news, open_game, progress_with, putt, reload,
-  saved_card, shown_aim, start_over, tees, totals,
+  aim, ask, balls, first_route, let_balls_stop, news, open_game, progress_with, putt, refusal,
+  reload, saved_card, shown_aim, start_over, tees, totals,
 }
+import ./rules/progress { Progress }
 import ./rules/stroke { Stroke }
+import ./rules/tally { Tally }
 
 with test_tabs
 
@@ -155,4 +158,103 @@ test "there's still just one when nothing can be saved" {
   tab.set_storage_full(false)
   putt(tab, 180, 1)
   expect totals(open_game()) == "3 strokes · par 6 · total wait 0 · mulligan used"
+}
+
+test "two tabs share one mulligan, and a fresh start gives both a new one" {
+  (first, second) = (open_game(), open_game())
+  putt(first, 90, 40)
+  second.click("Mulligan")
+  for tab in [first, second] {
+    expect balls(tab) == tees and totals(tab) == taken_on_tees
+    expect news(tab) == "Mulligan! Play stroke 1 again."
+  }
+
+  if each(true, false) {
+    putt(first, 0, 25)
+    expect first.is_disabled("Mulligan") and second.is_disabled("Mulligan")
+  }
+
+  start_over(first)
+  putt(second, 0, 25)
+  expect not first.is_disabled("Mulligan") and not second.is_disabled("Mulligan")
+}
+
+fn saved_with(card: [Stroke], tally: Tally) -> Text {
+  var progress = Progress {}
+  progress.cards[1] = card
+  progress.tallies[1] = tally
+  json.encode(progress)
+}
+
+// The other tab has taken back this one's stroke, or one of its own, or has since played again.
+test "a tab that has missed a mulligan is refused whatever it tries, and catches up" {
+  set_time_limit(120s)
+  (count, taken_back): (Size, Size) = each((1, 2), (2, 3), (2, 2))
+  text = saved_with(slips[..count], Tally { mulligan: taken_back })
+  tab = open_game(progress: progress_with(slips))
+  tab.store(:local, "progress", text, is_heard: false)
+  button = each("Putt", "Mulligan", "Ask the roadie", "Start over")
+  if button == "Start over" { start_over(tab) } else { tab.click(button) }
+  expect tab.is_visible(refusal)
+  let_balls_stop()
+  expect tab.stored(:local, "progress") == text and tab.is_disabled("Mulligan")
+  expect totals(tab) == "{count.with_noun("stroke")} · par 6 · total wait 0 · mulligan used"
+  expect balls(tab) == balls(open_game())
+}
+
+test "a tab that has missed a stroke is refused its mulligan, and still has it" {
+  tab = open_game(progress: progress_with(slips[..1]))
+  tab.store(:local, "progress", progress_with(slips), is_heard: false)
+  tab.click("Mulligan")
+  expect tab.is_visible(refusal) and totals(tab) == "2 strokes · par 6 · total wait 0"
+  tab.click("Mulligan")
+  expect saved_card(tab) == slips[..1]
+}
+
+test "there's no second mulligan for a tab that missed the first, though the card is then lost" {
+  tab = open_game(progress: progress_with(slips))
+  damaged = saved_with(slips[..1], Tally { mulligan: 2 }).replace(`"cards"`, `"carts"`)
+  tab.store(:local, "progress", damaged, is_heard: each(true, false))
+  tab.click("Mulligan")
+  expect tab.is_visible(refusal) and totals(tab) == two_strokes and tab.is_disabled("Mulligan")
+}
+
+test "another tab's mulligan clears a tip from view, even if the balls lie as they did" {
+  tab = open_game(progress: progress_with(slips[..1]))
+  ask(tab)
+  tab.store(:local, "progress", saved_with(slips[..1], Tally { mulligan: 2 }))
+  expect news(tab) == "Mulligan! Play stroke 2 again."
+  ask(tab)
+  expect totals(tab) == "1 stroke · par 6 · total wait 0 · 2 tips · mulligan used"
+}
+
+fn lose_tallies(tab: BrowserTab) {
+  text = tab.stored(:local, "progress") else panic("nothing was saved")
+  tab.store(:local, "progress", text.replace(`"tallies":`, `"x":`))
+}
+
+test "another tab's mulligan doesn't take back a tip that the save had lost" {
+  tab = open_game(progress: progress_with(slips))
+  ask(tab)
+  if each(true, false) {
+    lose_tallies(tab)
+    open_game().click("Mulligan")
+  } else {
+    // This tab learns of it only when its putt is refused.
+    tab.store(:local, "progress", saved_with(slips[..1], Tally { mulligan: 2 }), is_heard: false)
+    putt(tab, 180, 1)
+  }
+
+  expect totals(tab) == "1 stroke · par 6 · total wait 0 · 1 tip · mulligan used"
+}
+
+test "an open round keeps a mulligan that the save has lost, even if another tab plays on" {
+  tab = open_game(progress: progress_with(slips))
+  tab.click("Mulligan")
+  lose_tallies(tab)
+  other = open_game()
+  putt(other, 90, 40)
+  expect totals(tab) == two_strokes and tab.is_disabled("Mulligan")
+  putt(tab, 180, 1)
+  expect other.is_disabled("Mulligan")
 }

@@ -28,8 +28,8 @@ pub fn has_lost(number: SetNumber, session: Session) -> Bool {
   @slot.value.has_lost(number, session)
 }
 
-pub fn has_cleared(number: SetNumber, session: Session) -> Bool {
-  @slot.value.has_cleared(number, session)
+pub fn carries_on(number: SetNumber, session: Session) -> Bool {
+  @slot.value.carries_on(number, session)
 }
 
 // This looks at the storage again, for a save that this tab hasn't heard of.

@@ -7,53 +7,63 @@ import ./player { aim, balls, let_balls_stop, open_game, totals }
 import ./rules/offer { Offer }
 import ./rules/progress { Progress }
 import ./rules/round { replay }
+import ./rules/scoring { arrivals }
 import ./rules/stroke { Stroke }
 
 with test_tabs
 
-type Move = putt | reload | change_set | start_over | watch | ask | erase | spoil
+type Move = putt | slip | mulligan | reload | change_set | start_over | watch | ask | erase | spoil
 type Doing = aiming | rolling | watching
 
 const players_moves: List<Move> = [
   :putt, :putt, :putt, :putt, :putt, :reload, :change_set, :start_over, :watch,
 ]
 
-// `set` is an index into the model's offers and saves. A tip is the number of strokes before it.
+// It's the stroke that's there to be taken back, since most of the builder's bring someone in.
+const slip = Stroke { angle: 180, strength: 1 }
+
+// What a round has had besides its strokes.
+type Help = tip(strokes_before: Int, is_after_mulligan: Bool) | mulligan
+
+fn count_tips(help: Set<Help>) -> Int { help.keys().count(it => it != :mulligan) }
+
+// `set` is an index into the model's offers and saves.
 data Seat {
   tab: BrowserTab,
   set: Int = 0,
   card: List<Stroke> = [],
   doing: Doing = :aiming,
-  tips: Set<Int> = Set(),
+  help: Set<Help> = Set(),
 }
 
 data Model {
   offers: List<Offer>,
   cards: List<List<Stroke>>,
-  tips: List<Set<Int>>,
+  help: List<Set<Help>>,
   seats: List<Seat>,
+  mulligans: Int = 0,
 }
 
 // A card that changes interrupts whatever was being shown of its set.
-fn Model.write(edit self, set: Int, card: List<Stroke>, tips: Set<Int>) {
+fn Model.write(edit self, set: Int, card: List<Stroke>, help: Set<Help>) {
   @cards[set] = card
-  for tip in tips { @tips[set].add(tip) }
+  for item in help { @help[set].add(item) }
   for edit seat in @seats {
     if seat.set != set { continue }
 
-    // A round keeps its tips, even if the save has lost them.
-    if not card.starts_with(seat.card) { seat.tips = Set() }
-    for tip in @tips[set] { seat.tips.add(tip) }
+    // A round keeps its tips and its mulligan, even if the save has lost them.
+    if not card.starts_with(seat.card) { seat.help = Set() }
+    for item in @help[set] { seat.help.add(item) }
     if seat.card != card { seat = Seat { ..seat, card, doing: :aiming } }
   }
 }
 
 fn Model.start_over(edit self, set: Int) {
-  had_tips =
-    not @tips[set].is_empty() or @seats.any(seat => seat.set == set and not seat.tips.is_empty())
-  @tips[set] = Set()
+  had_help =
+    not @help[set].is_empty() or @seats.any(seat => seat.set == set and not seat.help.is_empty())
+  @help[set] = Set()
   for edit seat in @seats {
-    if seat.set == set and had_tips { seat = Seat { tab: seat.tab, set } }
+    if seat.set == set and had_help { seat = Seat { tab: seat.tab, set } }
   }
 
   @write(set, [], Set())
@@ -61,23 +71,39 @@ fn Model.start_over(edit self, set: Int) {
 
 // Makes the move in both the tab and the model, unless the page has no control for it just now.
 fn Model.make(edit self, who: Int, move: Move) {
-  Seat { tab, set, card, doing, tips } = copy @seats[who]
+  Seat { tab, set, card, doing, help } = copy @seats[who]
   offer = copy @offers[set]
-  shows_result = doing == :aiming and card == offer.route
+  round = replay(offer.greens, card)
+  shows_result = doing == :aiming and round.is_finished()
   match move {
-    :putt => if doing != :watching and not shows_result {
-      stroke = offer.route[card.size % offer.route.size]
+    :putt | :slip => if doing != :watching and not shows_result {
+      stroke = if move == :slip { slip } else { offer.route[card.size % offer.route.size] }
       aim(tab, stroke.angle, stroke.strength)
       tab.press("space")
-      if doing == :aiming { @write(set, card + [stroke], tips) }
+      if doing == :aiming { @write(set, card + [stroke], help) }
       @seats[who].doing = :rolling
     }
     :ask => if doing != :watching and not shows_result {
       tab.press_in("Ask the roadie", "enter")
       tab.focus("Putt")
-      if doing == :aiming { @write(set, card, Set.of(tips.keys() + [card.size])) }
+      if not offer.route.starts_with(card) { wait(100ms) }
+      tip = Help.tip(card.size, help.has(:mulligan))
+      if doing == :aiming { @write(set, card, Set.of(help.keys() + [tip])) }
     }
-    :start_over => if doing != :watching and not (card.is_empty() and tips.is_empty()) {
+    :mulligan => if doing != :watching and not shows_result {
+      shorter = card[..max(card.size - 1, 0)]
+      is_allowed = doing == :aiming
+        and not card.is_empty()
+        and not help.has(:mulligan)
+        and arrivals(replay(offer.greens, shorter)) == arrivals(round)
+      expect tab.is_disabled("Mulligan") == not is_allowed
+      if is_allowed {
+        tab.click("Mulligan")
+        @write(set, shorter, Set.of(help.keys() + [Help.mulligan]))
+        @mulligans += 1
+      }
+    }
+    :start_over => if doing != :watching and not (card.is_empty() and help.is_empty()) {
       tab.click(if shows_result { "Play again" } else { "Start over" })
       if not shows_result { tab.click("Tear up the card") }
       @start_over(set)
@@ -89,20 +115,20 @@ fn Model.make(edit self, who: Int, move: Move) {
     :reload => {
       tab.reload()
       wait(100ms)
-      @seats[who] = Seat { tab, set, card: @cards[set], tips: @tips[set] }
+      @seats[who] = Seat { tab, set, card: @cards[set], help: @help[set] }
     }
     :change_set => {
       tab.click("Sets")
       tab.click(["Set 2: Garage Days", "Set 1: Sound Check"][set])
       wait(100ms)
-      @seats[who] = Seat { tab, set: 1 - set, card: @cards[1 - set], tips: @tips[1 - set] }
+      @seats[who] = Seat { tab, set: 1 - set, card: @cards[1 - set], help: @help[1 - set] }
     }
 
     // These two change what's saved, and no tab's round.
     :erase => {
       tab.store(:local, "progress", none)
       @cards = [[], []]
-      @tips = [Set(), Set()]
+      @help = [Set(), Set()]
     }
     :spoil => if @cards[set].last() is some(last) {
       stroke = copy last
@@ -119,7 +145,7 @@ fn Model.balls(self, seat: Seat) -> List<Text> {
   })
 }
 
-// Every round here is the builder's route.
+// This is for a round that's the builder's route.
 table record_for(tips: Int) -> Str {
   0     => "Platinum record!"
   1..=3 => "Gold record!"
@@ -131,7 +157,7 @@ fn compare_with_model(moves: [Move], seed: Int) {
   var model = Model {
     offers: [1, 2].map(number => builder.build(number) else panic("nothing was built")),
     cards: [[], []],
-    tips: [Set(), Set()],
+    help: [Set(), Set()],
     seats: [Seat { tab: open_game("/?set=1") }, Seat { tab: open_game("/?set=1") }],
   }
 
@@ -148,23 +174,29 @@ fn compare_with_model(moves: [Move], seed: Int) {
     expect moves.has(:spoil) or json.try_decode<Progress>(text) is not none
     stored = progress.from_text(text) else panic("it isn't JSON")
     for set, card in model.cards { expect (stored.cards.get(set + 1) else []) == card }
-    for set, tips in model.tips { expect stored.tips(set + 1).count() == tips.size }
+    for set, help in model.help {
+      expect stored.tips(set + 1).count() == count_tips(help)
+      expect (stored.tips(set + 1).mulligan is not none) == help.has(:mulligan)
+    }
+
     for seat in model.seats {
       expect seat.tab.is_visible("The builder's card") == (seat.doing == :watching)
       if seat.doing == :watching { continue }
       expect balls(seat.tab) == model.balls(seat)
       expect totals(seat.tab).starts_with("{seat.card.size} stroke")
-      counted = totals(seat.tab).split_text(" · ").list().get(3) else "0 tips"
-      expect counted == seat.tips.size.with_noun("tip")
+      var ending = List<Text>()
+      if count_tips(seat.help) > 0 { ending.push(count_tips(seat.help).with_noun("tip")) }
+      if seat.help.has(:mulligan) { ending.push("mulligan used") }
+      expect totals(seat.tab).split_text(" · ").list()[3..].join(" · ") == ending.join(" · ")
       if seat.card == model.offers[seat.set].route {
-        expect seat.tab.is_visible(record_for(seat.tips.size))
+        expect seat.tab.is_visible(record_for(count_tips(seat.help)))
         reunions += 1
       }
     }
   }
 
-  // Otherwise these moves are too few to try a finished round.
-  expect reunions > 0
+  // Otherwise these moves are too few to try what they're for.
+  if moves.has(:mulligan) { expect model.mulligans > 1 } else { expect reunions > 0 }
 }
 
 test "however two tabs' moves overlap, each shows and saves just the strokes that counted" {
@@ -181,4 +213,17 @@ test "if they ask the roadie too, each shows and saves the round's tips, and get
   set_time_limit(240s)
   (losses, seed): (List<Move>, Int) = each(([], 1), ([], 2), ([:erase, :spoil], 3), ([:erase], 4))
   compare_with_model(players_moves + [:putt, :putt, :putt, :ask, :ask, :ask, :ask] + losses, seed)
+}
+
+test "if they take mulligans too, a round has one at most, and it takes back no tip or arrival" {
+  set_time_limit(240s)
+  (losses, seed): (List<Move>, Int) = each(([], 1), ([], 2), ([:erase], 3), ([:erase, :spoil], 4))
+  mulligans: List<Move> = [:mulligan; 8]
+  compare_with_model(
+    players_moves
+      + [:slip, :slip, :slip, :slip, :start_over, :ask, :ask, :ask]
+      + mulligans
+      + losses,
+    seed,
+  )
 }

@@ -59,8 +59,20 @@ pub fn Progress.has_lost(self, number: SetNumber, session: Session) -> Bool {
 
 // Whether another tab has started over, and cleared tips or a mulligan, since the session's round
 // began.
-pub fn Progress.has_cleared(self, number: SetNumber, session: Session) -> Bool {
+fn Progress.has_cleared(self, number: SetNumber, session: Session) -> Bool {
   @tips(number).clearings > session.tips.clearings
+}
+
+// Whether the saved round is the session's, though another tab may have played on. After a mulligan,
+// the cards need only agree up to the stroke that it took back.
+pub fn Progress.carries_on(self, number: SetNumber, session: Session) -> Bool {
+  card = session.round.card
+  standing = match @tips(number).mulligan {
+    some(taken_back) => (taken_back - 1).clamp(0, card.size)
+    none => card.size
+  }
+
+  @card(number).starts_with(card[..standing]) and not @has_cleared(number, session)
 }
 
 // The cards can't show this, since a mulligan leaves one that the round has had before.
