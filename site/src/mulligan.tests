@@ -2,8 +2,8 @@
 import json
 import test_tabs { BrowserTab, css, wait }
 import ./player {
-  aim, ask, balls, first_route, let_balls_stop, news, open_game, progress_with, putt, refusal,
-  reload, saved_card, shown_aim, start_over, tees, totals,
+  aim, ask, balls, first_route, let_balls_stop, news, open_game, play_tip, progress_with, putt,
+  refusal, reload, saved_card, shown_aim, start_over, tees, totals,
 }
 import ./rules/progress { Progress }
 import ./rules/stroke { Stroke }
@@ -257,4 +257,42 @@ test "an open round keeps a mulligan that the save has lost, even if another tab
   expect totals(tab) == two_strokes and tab.is_disabled("Mulligan")
   putt(tab, 180, 1)
   expect other.is_disabled("Mulligan")
+}
+
+// Dex has arrived, on a stroke that isn't the builder's.
+const off_the_route: List<Stroke> = [Stroke { angle: -27, strength: 45 }]
+
+fn advice(tab: BrowserTab) -> (Text, Text) {
+  ask(tab)
+  (news(tab), shown_aim(tab))
+}
+
+test "a plan that was made after a slip goes with it, whichever tab takes it back" {
+  tab = open_game(progress: progress_with(off_the_route))
+  unspoiled = advice(tab)
+  start_over(tab)
+  other = open_game()
+  putt(tab, -27, 45)
+  putt(tab, 180, 1)
+  ask(tab)
+  [tab, other][each(0, 1)].click("Mulligan")
+  expect advice(tab) == unspoiled and advice(other) == unspoiled
+}
+
+// No search would find this plan, which wastes its first three strokes.
+test "the plan that was promised before the stroke is the plan again" {
+  set_time_limit(120s)
+  tap = Stroke { angle: 180, strength: 1 }
+  card = first_route[..3] + [tap]
+  route = card + [tap, Stroke { angle: 0, strength: 1 }, tap, first_route[3]]
+  tab = open_game(progress: saved_with(card, Tally { shown_after: Set.of([4]), route }))
+  other = open_game()
+  play_tip(tab)
+  promised = advice(tab)
+  expect promised.0.starts_with("Three more strokes")
+  if each(true, false) { play_tip(tab) } else { putt(tab, 90, 1) }
+  for _ in 0..2 { ask(tab) }
+  [tab, other][each(0, 1)].click("Mulligan")
+  if each(true, false) { reload(tab) }
+  expect advice(tab) == promised
 }

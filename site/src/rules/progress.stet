@@ -63,8 +63,8 @@ fn Progress.has_cleared(self, number: SetNumber, session: Session) -> Bool {
   @tips(number).clearings > session.tips.clearings
 }
 
-// Whether the saved round is the session's, though another tab may have played on. After a mulligan,
-// the cards need only agree up to the stroke that it took back.
+// Whether the saved round is the session's, though another tab may have played on. After a
+// mulligan, the cards need only agree up to the stroke that it took back.
 pub fn Progress.carries_on(self, number: SetNumber, session: Session) -> Bool {
   card = session.round.card
   standing = match @tips(number).mulligan {
@@ -293,6 +293,7 @@ fn salvage_best(saved: json.Node) -> Score? {
 fn salvage_tally(saved: json.Node) -> Tally {
   var tips = Tally {
     route: part<List<Stroke>>(saved.at("route")) else [],
+    earlier_route: part<List<Stroke>>(saved.at("earlier_route")) else [],
     clearings: part<Size>(saved.at("clearings")) else 0,
   }
 

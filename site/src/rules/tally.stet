@@ -10,6 +10,8 @@ pub data Tally {
   shown_after: Set<Size> = Set(),
   // The card as it was at the latest tip, and then that tip's plan.
   route: List<Stroke> = [],
+  // The route as it was before that tip, for a mulligan to go back to.
+  earlier_route: List<Stroke> = [],
   // How often a fresh start has cleared this set's tips or mulligan. Another tab can't otherwise
   // tell what was cleared from what was lost, since the card may be empty before and after.
   clearings: Size = 0,
@@ -28,21 +30,27 @@ pub fn Tally.moves(self, round: Round) -> Size {
 }
 
 pub fn Tally.add(edit self, advice: Tip) {
+  if not @shown_after.has(@moves(advice.round)) { @earlier_route = @route }
   @shown_after.add(@moves(advice.round))
   @route = advice.round.card + advice.plan
 }
 
-// `round` still has the stroke that's being taken back.
-pub fn Tally.take_mulligan(edit self, round: Round) { @mulligan = round.card.size }
+// `round` still has the stroke that's being taken back. A plan that was made after that stroke goes
+// with it, or the roadie's next advice would be to make the same slip again.
+pub fn Tally.take_mulligan(edit self, round: Round) {
+  if @shown_after.has(@moves(round)) { @route = @earlier_route }
+  @mulligan = round.card.size
+}
 
 // The tips of both, and the mulligan of either. This one's route stands for as long as it works,
-// since it has been promised.
+// since it has been promised, and never gives way to one from before its mulligan.
 pub fn Tally.merged(self, other: Tally, round: Round) -> Tally {
   claim every strokes: Size {
     result.shown_after.has(strokes) == (@shown_after.has(strokes) or other.shown_after.has(strokes))
   }
 
-  claim result.route == if tip.leads_home(round, @route) { @route } else { other.route }
+  spec is_other_stale = @mulligan is not none and other.mulligan is none
+  claim result.route == if tip.leads_home(round, @route) or is_other_stale { @route } else { other.route }
   claim result.count() >= max(@count(), other.count())
   claim result.clearings == max(@clearings, other.clearings)
   claim result.mulligan == if @mulligan is none { other.mulligan } else { @mulligan }
@@ -50,7 +58,9 @@ pub fn Tally.merged(self, other: Tally, round: Round) -> Tally {
   var both = Tally { ..copy self, clearings: max(@clearings, other.clearings) }
   for strokes in other.shown_after { both.shown_after.add(strokes) }
   if @mulligan is none { both.mulligan = other.mulligan }
-  if tip.along(round, @route) is none { both.route = other.route }
+  if other.count() > @count() { both.earlier_route = other.earlier_route }
+  is_other_current = @mulligan is none or other.mulligan is not none
+  if is_other_current and tip.along(round, @route) is none { both.route = other.route }
   proof pigeonhole(@shown_after.keys(), strokes => strokes, both.shown_after.keys())
   proof pigeonhole(other.shown_after.keys(), strokes => strokes, both.shown_after.keys())
   both
@@ -59,7 +69,7 @@ pub fn Tally.merged(self, other: Tally, round: Round) -> Tally {
 // What the next round begins with.
 pub fn Tally.cleared(self) -> Tally {
   is_blank = @count() == 0 and @mulligan is none
-  Tally { clearings: if is_blank { @clearings } else { @clearings + 1 }, mulligan: none }
+  Tally { clearings: if is_blank { @clearings } else { @clearings + 1 }, earlier_route: [], mulligan: none }
 }
 
 // Gives ", 2 tips" or the like, or nothing if there are none.
