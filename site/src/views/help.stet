@@ -35,10 +35,14 @@ pub view Help(on.close) {
       "asking again before you putt is free. So is watching the builder."
     </p>
     <p>
+      "Slipped? Once a round, Mulligan takes back your latest stroke and returns your aim to it. It "
+      "costs no record, but your tips stay counted. A stroke that brought someone in can't be taken "
+      "back, since nobody leaves the clubhouse."
+    </p>
+    <p>
       "Make par with three tips at most for a gold record, or match the builder with no tips for "
       "platinum. Any other finish earns vinyl. Your best round is the one with the better record, "
-      "then fewer strokes, less waiting and fewer tips. "
-      "Despite the band's name, there are no mulligans."
+      "then fewer strokes, less waiting and fewer tips."
     </p>
     <div class="reference">
       <ul>
