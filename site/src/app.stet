@@ -30,6 +30,11 @@ claim before game.start_over() {
 claim never uses current.putt except [game.putt]
 claim never uses game.putt except [Controls, keys.press, pulling.release]
 
+// A stroke is taken back only by the button, and only once the save has agreed to it.
+claim never uses game.take_mulligan except [Controls]
+claim never uses current.take_mulligan except [game.take_mulligan]
+claim before current.take_mulligan() { saved.take_mulligan returned true }
+
 // Only `game.hear_roadie`, which saves a tip first, can show one.
 claim never uses current.hear_roadie except [game.hear_roadie]
 

@@ -42,6 +42,12 @@ pub fn putt(stroke: Stroke) {
 }
 
 pub fn take_mulligan() {
+  claim match old @playing {
+    some(earlier) if earlier.can_take_mulligan() => @playing?.offer == earlier.offer
+      and @playing?.round.card == earlier.round.card[..earlier.round.card.size - 1]
+    else => identical(@playing, old @playing)
+  }
+
   if edit @playing is some(now) { now.take_mulligan() }
 }
 

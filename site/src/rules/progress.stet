@@ -2,7 +2,7 @@
 // tees when it's opened, so nothing in storage can put a ball where it didn't roll.
 import json { Json }
 import ./awards { Award }
-import ./round { replay }
+import ./round { ball_count, outlasts_mulligan, played_alone, replay }
 import ./scoring
 import ./session { Session }
 import ./stroke { Stroke }
@@ -140,6 +140,12 @@ pub fn Progress.record(edit self, number: SetNumber, session: Session) -> Bool {
     }
   }
 
+  // Its mulligan is used just if this tab or the save says so.
+  claim if result {
+    (@tips(number).mulligan is none)
+      == (session.tips.mulligan is none and (old self).tips(number).mulligan is none)
+  }
+
   // The roadie's route is saved for as long as the round keeps to it.
   claim if result and tip.leads_home(session.round, session.tips.route) {
     @tips(number).route == session.tips.route
@@ -185,11 +191,53 @@ pub fn Progress.record(edit self, number: SetNumber, session: Session) -> Bool {
 // Saves the round as the session's mulligan will leave it. Returns false, and changes nothing, if
 // there's none to be had, or the saved round has moved on without the session.
 pub fn Progress.take_mulligan(edit self, number: SetNumber, session: Session) -> Bool {
+  spec card = session.round.card
+  spec is_new_round = (old self).tips(number).clearings > session.tips.clearings
+    and not (old self).has_lost(number, session)
+  claim result
+    == (session.can_take_mulligan()
+      and (old self).tips(number).mulligan is none
+      and card.starts_with((old self).card(number))
+      and not is_new_round)
+  claim if not result { identical(self, old self) }
+  claim if result {
+    @last_set == number
+      and @cards.get(number) == card[..card.size - 1]
+      and @tips(number).mulligan == card.size
+      and not @cut_short.has(number)
+  }
+
+  // Whoever had arrived on the saved card still has, on the same stroke.
+  claim every i in 0..ball_count {
+    before = played_alone(session.offer.greens[i], (old self).card(number))
+    if before is :arrived(_) {
+      played_alone(session.offer.greens[i], @card(number)) == before
+    }
+  }
+
+  // No tip is taken back, whether this tab or the save knew of it, and none is added.
+  claim if result {
+    every moves: Size {
+      @tips(number).shown_after.has(moves)
+        == (session.tips.shown_after.has(moves) or (old self).tips(number).shown_after.has(moves))
+    }
+  }
+
+  claim @bests == old @bests
+  claim every set: Int {
+    if set != number {
+      @cards.get(set) == (old @cards).get(set)
+        and identical(@tallies.get(set), (old @tallies).get(set))
+        and @cut_short.has(set) == (old @cut_short).has(set)
+    }
+  }
+
   if not session.can_take_mulligan() or @is_ahead_of(number, session) { return false }
 
   // A tally can outlast its card, so even a lost card may have had its mulligan.
   if @tips(number).mulligan is not none { return false }
   round = session.round
+  proof outlasts_mulligan(round, @card(number))
   var tips = session.tips.merged(@tips(number), round)
   tips.take_mulligan(round)
   @put_round(number, round.card[..round.card.size - 1], tips)

@@ -106,6 +106,26 @@ pub fn Round.before_latest_stroke(self) -> Round {
   replay(@greens, @card[..@card.size - 1])
 }
 
+// Whoever had arrived at any point in the round still has, once its latest stroke is taken back.
+pub proof fn outlasts_mulligan(round: Round, start: [Stroke]) {
+  require round.can_take_back() and round.card.starts_with(start)
+  claim every i in 0..ball_count {
+    before = played_alone(round.greens[i], start)
+    if before is :arrived(_) {
+      played_alone(round.greens[i], round.card[..round.card.size - 1]) == before
+    }
+  }
+
+  prove every i in 0..ball_count {
+    before = played_alone(round.greens[i], start)
+    if before is :arrived(_) { round.balls[i] == before }
+  } by {
+    if played_alone(round.greens[i], start) is :arrived(_) {
+      stays_arrived(round.greens[i], round.card, start.size)
+    }
+  }
+}
+
 // The way that each ball would roll, or none for one that has arrived.
 pub fn Round.paths(self, stroke: Stroke) -> List<Path?> {
   claim result.size == ball_count

@@ -47,6 +47,14 @@ pub type Session {
     every strokes in old @tips.shown_after { @tips.shown_after.has(strokes) }
   }
   claim every method except [hear_roadie, share_tips, take_mulligan] { identical(@tips, old @tips) }
+  // A mulligan that has been used stays used, and no stroke comes off the card without using it.
+  claim every method {
+    if (old @tips).mulligan is not none { @tips.mulligan == (old @tips).mulligan }
+  }
+  claim every method {
+    @round.card.starts_with(old @round.card)
+      or ((old @tips).mulligan is none and @tips.mulligan is not none)
+  }
   claim every method { @offer == old @offer }
   // Only a putt or a mulligan changes the player's round, and neither brings an arrived ball back.
   claim every method except [putt, take_mulligan] { @round == old @round }
@@ -115,14 +123,47 @@ pub fn Session.putt(edit self, stroke: Stroke) {
 }
 
 pub fn Session.can_take_mulligan(self) -> Bool {
+  spec brought_nobody_in = every i in 0..ball_count {
+    @round.balls[i] != :arrived(@round.card.size)
+  }
+
+  claim result
+    == (@round.card.size > 0
+      and brought_nobody_in
+      and @tips.mulligan is none
+      and @shot is none
+      and @demonstration is none)
+
   @can_putt() and @tips.mulligan is none and @round.can_take_back()
 }
 
 pub fn Session.take_mulligan(edit self) {
+  spec strokes = old @round.card.size
+  claim if old @can_take_mulligan() {
+    @round.card == (old @round.card)[..strokes - 1]
+      and @tips.mulligan == strokes
+      and @roadie is :idle
+      and @can_putt()
+  } else {
+    identical(self, old self)
+  }
+
+  claim identical(@tips.shown_after, (old @tips).shown_after)
+
   if not @can_take_mulligan() { return }
   @tips.take_mulligan(@round)
   @round = @round.before_latest_stroke()
   @roadie = :idle
+}
+
+// A mulligan undoes the putt before it exactly.
+pub proof fn mulligan_restores_round(earlier: Round, stroke: Stroke) {
+  require not earlier.is_finished()
+  claim if earlier.after(stroke) returns later
+      and later.can_take_back()
+      and later.before_latest_stroke() returns restored {
+    restored == earlier
+  }
 }
 
 pub fn Session.ask_roadie(edit self) {
@@ -185,6 +226,7 @@ pub proof fn tip_is_repeated(session: Session, advice: Tip) {
 // Takes in the tips and the mulligan that another tab has had on this round.
 pub fn Session.share_tips(edit self, others: Tally) {
   claim every strokes in others.shown_after { @tips.shown_after.has(strokes) }
+  claim (@tips.mulligan is none) == ((old @tips).mulligan is none and others.mulligan is none)
 
   if @tips.mulligan is none and others.mulligan is not none { @roadie = :idle }
   @tips = @tips.merged(others, @round)

@@ -50,7 +50,8 @@ pub fn Tally.merged(self, other: Tally, round: Round) -> Tally {
   }
 
   spec is_other_stale = @mulligan is not none and other.mulligan is none
-  claim result.route == if tip.leads_home(round, @route) or is_other_stale { @route } else { other.route }
+  claim result.route
+    == if tip.leads_home(round, @route) or is_other_stale { @route } else { other.route }
   claim result.count() >= max(@count(), other.count())
   claim result.clearings == max(@clearings, other.clearings)
   claim result.mulligan == if @mulligan is none { other.mulligan } else { @mulligan }
@@ -69,7 +70,11 @@ pub fn Tally.merged(self, other: Tally, round: Round) -> Tally {
 // What the next round begins with.
 pub fn Tally.cleared(self) -> Tally {
   is_blank = @count() == 0 and @mulligan is none
-  Tally { clearings: if is_blank { @clearings } else { @clearings + 1 }, earlier_route: [], mulligan: none }
+  Tally {
+    clearings: if is_blank { @clearings } else { @clearings + 1 },
+    earlier_route: [],
+    mulligan: none,
+  }
 }
 
 // Gives ", 2 tips" or the like, or nothing if there are none.

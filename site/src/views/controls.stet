@@ -38,7 +38,9 @@ pub view Controls(has_begun: Bool) {
         <button id="putt" class="primary" aria-disabled={not game.can_putt} on.click={game.putt()}>
           "Putt"
         </button>
-        <button disabled={not game.can_take_mulligan} on.click={game.take_mulligan()}>"Mulligan"</button>
+        <button disabled={not game.can_take_mulligan} on.click={game.take_mulligan()}>
+          "Mulligan"
+        </button>
         <button aria-disabled={not game.can_putt} on.click={game.ask_roadie()}>
           "Ask the roadie"
         </button>
