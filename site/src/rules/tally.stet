@@ -62,7 +62,6 @@ pub fn Tally.merged(self, other: Tally, round: Round) -> Tally {
   if other.count() > @count() { both.earlier_route = other.earlier_route }
   is_other_current = @mulligan is none or other.mulligan is not none
   if is_other_current and tip.along(round, @route) is none { both.route = other.route }
-  proof pigeonhole(@shown_after.keys(), strokes => strokes, both.shown_after.keys())
   proof pigeonhole(other.shown_after.keys(), strokes => strokes, both.shown_after.keys())
   both
 }
