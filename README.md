@@ -45,9 +45,9 @@ site/src/rules.
 - **A stroke counts once.** A putt does nothing while the balls are rolling, while the builder is being
   watched, or after everyone has arrived. At any other time, it adds its one stroke to the card
   (round.stet, session.stet). If another tab has already played on, its card then takes over.
-- **An arrived ball stays arrived** for the rest of the round, on the same stroke. A round that's
-  rebuilt from its card, as in a reload or a second tab, is the same round (round.stet, session.stet).
-  No proof says that the browser keeps that card.
+- **An arrived ball stays arrived** for the rest of the round, on the same stroke, even through a mulligan.
+  A round that's rebuilt from its card, as in a reload or a second tab, is the same round (round.stet,
+  session.stet). No proof says that the browser keeps that card.
 - **Greens are offered only after a replay has finished all five.** The replay is a check that's run
   each time a set is built. What's proved is that every offer has such a route, no longer than par, and
   that the player's round is always on an offer's greens (offer.stet, session.stet).
@@ -62,27 +62,37 @@ site/src/rules.
   on every call. What's proved is that a plan passes just if it has at most fifteen strokes and its last
   brings in the last ball, and that a tip always has such a plan for the round as it stands (tip.stet,
   session.stet).
-- Until the next stroke, asking again gives the same tip. Once it's played, the next is the rest of its
-  plan, in any session that has the saved route. That's for a builder's route of at most fifteen strokes,
-  and the builder stops at nine. Getting the route to a reloaded page or another tab is only tested
-  (session.stet).
-- **Asking never moves a ball or counts a stroke.** A tip that's shown has been counted, at most one for
-  each stroke, and no putt or later tip takes one back. With no plan, or once a putt or watching the
-  builder has called off the search, nothing is counted (session.stet).
+- Until the next stroke or mulligan, asking again gives the same tip. Once it's played, the next is the rest
+  of its plan, in any session that has the saved route. That's for a builder's route of at most fifteen
+  strokes, and the builder stops at nine. Getting the route to a reloaded page or another tab, or back
+  after a mulligan, is only tested (session.stet).
+- **Asking never moves a ball or counts a stroke.** A tip that's shown has been counted, and asking adds
+  one at most. No putt, mulligan or later tip takes one back. With no plan, or once a putt, a mulligan or
+  watching the builder has called off the search, nothing is counted (session.stet). That asking twice
+  counts once, and that a tip after the mulligan is a new one, are only tested.
+- **A round has one mulligan at most.** There's one to be had just when it's unused, the balls are at rest,
+  the builder isn't being watched, and there's a latest stroke that brought nobody in. It leaves the balls
+  and the card just as they were before that stroke. Nothing else in a session takes a stroke off the card,
+  and a mulligan that's been used stays used (round.stet, session.stet).
+- Saving a mulligan is refused just when there's none to be had, the save has had one, or recording the
+  round would be refused. Otherwise it saves the shorter card and the used mulligan. **It keeps every tip**
+  that this tab or the save knew of, every arrival on the saved card and every best, and touches no other
+  set (progress.stet).
 - Par follows the rule below. Matching the builder with no tips earns platinum, and otherwise making par
   with three at most earns gold (offer.stet, awards.stet).
-- Recording a round never loses a saved stroke or tip. It's refused just when the saved card isn't the
-  start of the round's, or isn't lost and has since had its tips cleared by a fresh start. Otherwise it
-  keeps the whole card, and touches no other set's card, tips or best. A finished round becomes the best
-  unless there's one at least as good, and an unfinished one never does (progress.stet).
+- Recording a round never loses a saved stroke, tip or mulligan. It's refused just when the saved card isn't
+  the start of the round's, or isn't lost and has had a mulligan that this tab missed, or a fresh start
+  that cleared tips or a mulligan. Otherwise it keeps the whole card, and touches no other set's card, tips
+  or best. A finished round becomes the best unless there's one at least as good, and an unfinished one
+  never does. A mulligan makes no difference to its score (progress.stet).
 - **A best never has a record that its tips rule out,** whether they're in this tab or only in the save
   (progress.stet). That the result on the page shows the same record is only tested.
 - A saved card counts as lost just when it's missing, or is marked as cut short and is a start of the
   open round. A lost card never refuses a putt or a fresh start. Either one clears that set's mark, and
   no other's (progress.stet).
-- Starting over empties a saved card only if it's that of the round that's being given up, or counts as
-  lost. It clears that set's tips, and keeps every best. Progress that's written as text reads back the
-  same (progress.stet).
+- Starting over empties a saved card only if it's that of the round that's being given up, with no mulligan
+  missed, or counts as lost. It clears that set's tips and mulligan, and keeps every best. Progress that's
+  written as text reads back the same (progress.stet).
 
 These are proved of all the page's handlers and tasks, in site/src/app.stet, game.stet and
 current.stet. They assume that the page behaves as Stet's experimental model of one says, and they rely
@@ -93,7 +103,8 @@ on current.stet gaining no other code that changes its var.
 - A tab follows a save only after asking whether that set's card is lost, and hearing no. That it asks
   about its own round and the latest save is only tested.
 - Your strokes come only from the controls, a key or a pull.
-- Only a putt, a tip, a fresh start and the sound button write to storage.
+- A mulligan comes only from the controls, and is taken only after the saved progress has accepted it.
+- Only a putt, a tip, a mulligan, a fresh start and the sound button write to storage.
 
 ## What's only tested
 
@@ -119,13 +130,15 @@ on current.stet gaining no other code that changes its var.
   what's kept of damaged progress, and which cards it marks as cut short. So is the roadie's part: that a
   tip is the rest of the builder's route while the card keeps to that; that it sets the aim, and is saved
   before it's shown; that a fresh start, a change of set or another tab's stroke calls off a search; and
-  that tabs share tips, and keep those that the save has lost. Two tabs that are used at once are
-  compared with a plain model, also while their progress is being erased and spoiled.
+  that tabs share tips, and keep those that the save has lost. So is the mulligan's: that it sets the aim
+  and the news, that it's still used after a reload, in another tab or once the save is lost, and that a
+  tab which follows one keeps its tips. Two tabs that are used at once are compared with a plain model,
+  also while their progress is being erased and spoiled.
 - **What the page shows:** the drawing, the trails, the figures, a tip's words and who's parked,
   dragging, touch, keys, and the fit on the screen. At 844x390, 667x375 and 360x640, the greens are at
-  least 100 pixels wide, and are in sight with the sliders, Putt, Ask the roadie, Sets and a tip. Nothing
-  overlaps or scrolls sideways on nine small screens, down to 320 wide. No real phone has been tried. The
-  sound is run in a test, but nobody has listened to it.
+  least 100 pixels wide, and are in sight with the sliders, Putt, Mulligan, Ask the roadie, Sets and a tip.
+  Nothing overlaps or scrolls sideways on nine small screens, down to 320 wide, and all of How to play is in
+  sight at 1366x768. No real phone has been tried. The sound is run in a test, but nobody has listened to it.
 
 ## Where the brief was silent
 
@@ -133,6 +146,11 @@ on current.stet gaining no other code that changes its var.
 - Water puts a ball back where it was struck. There's no penalty, since a stroke counts only once.
 - A ball that's going too fast skips over the cup.
 - Par is the builder's strokes and half as many again, rounded down, but at least two more.
+- **There's no mulligan for a stroke that brought someone in,** and so none after the reunion. The ticket
+  says "the latest stroke", but the brief says that an arrived ball stays arrived. The mulligan keeps for a
+  later stroke.
+- A mulligan's news shows after a reload and in another tab too, but only the tab that took it gets the aim.
+  The roadie goes back to the plan from before the stroke, so as not to advise the same slip.
 - A stroke is saved as it's struck, so a reload doesn't take it back. Start over begins a new round.
   Two tabs on the same set share one round. If one has missed the other's strokes or mulligan, its putt,
   tip, mulligan or fresh start doesn't count: it says so, and catches up.
@@ -149,10 +167,11 @@ on current.stet gaining no other code that changes its var.
 - A ball is parked if it rests at most one square from where it lay, in a straight line, however far it
   rolled in between.
 - A tip that comes during a pull ends the pull, so that letting go can't play a stroke that wasn't aimed.
-- A tab that has missed a fresh start which cleared tips is refused a putt or a tip, and catches up.
-  Otherwise it could finish the old round without a tip that it had also missed.
-- A tip saves the whole card, as a putt does. A card that's lost or cut short keeps its tips. Of damaged
-  tips, those that can be read are kept, and a best whose tips can't be read shows none.
+- A tab that has missed a fresh start which cleared tips or a mulligan is refused a putt, a tip or a mulligan,
+  and catches up. Otherwise it could finish the old round without a tip or mulligan that it had also missed.
+- A tip or a mulligan saves the whole card, as a putt does. A card that's lost or cut short keeps its tips and
+  its mulligan. Of damaged tips, those that can be read are kept, and a best whose tips can't be read shows
+  none. A mulligan whose number can't be read counts as used.
 - A round still counts for a record if you've watched the builder first.
 - A set is rebuilt from its number, and a saved round from its strokes. So a change to the builder or
   the physics changes what old links and saved rounds mean.
@@ -163,10 +182,11 @@ on current.stet gaining no other code that changes its var.
   tab begins a new round on the set after an erasure, or plays on from what damage has left, that
   replaces the round that was kept. A card that's edited into other possible strokes, or fewer, can't be
   told from another tab's, and is followed too.
-- **Tips that the save has lost, or had no room for, are known only to the tabs that were open.** Until
-  one of those putts or asks, a reload or a new tab goes on without them, and can earn a record that they
-  would rule out. After an erasure, an old tab that's still on the tees may also keep a tip that a new
-  tab's Start over has cleared.
+- **Tips or a mulligan that the save has lost, or had no room for, are known only to the tabs that were
+  open.** Until one of those saves, a reload or a new tab goes on without them. It can then earn a record that
+  the tips would rule out, or take another mulligan. After an erasure, an old tab that's still on the tees may
+  also keep a tip or a used mulligan that a new tab's Start over has cleared.
+- **If a tab misses a mulligan and the saved card is then lost,** it keeps the stroke that was taken back.
 - **All progress is saved under one key,** and a browser has no lock on its storage. If two tabs save
   within a few milliseconds, even on different sets, one of the strokes may be taken back.
 - **Bests are taken on trust.** One that's edited by hand to -5 strokes is shown, and can't be beaten.
@@ -178,5 +198,6 @@ searches for routes and plans. current.stet holds the session, game.stet and the
 the page's state, and views/ draws it.
 
 The page uses Stet's look, data table, dialogs, toasts, shortcuts and icons. It leaves out extra/undo,
-since taking a stroke back would let an arrived ball leave, and extra/gestures, which is for panning
-and zooming, where a pull needs only one pointer's start and end.
+since a mulligan is a single step that's replayed from the saved card, and so needs no history. It leaves
+out extra/gestures too, which is for panning and zooming, where a pull needs only one pointer's start and
+end.
