@@ -37,74 +37,94 @@ been tried in Chromium.
 
 ## The rules, and what's proved
 
-These are proved for all greens and strokes, of any call that returns. The claims are in
-site/src/rules.
+The rules below are proved for all greens and strokes, of any call that returns. Their claims are in
+site/src/rules, in the files that are named. Two gaps apply to all of them:
+
+- **The proofs cover one open round, and one save at a time.** That the browser keeps a save, and that a
+  reload or a second tab picks the round up from it, is only tested. [Limits](#limits) says where that fails.
+- **How many tips a round has had is only tested.** The proofs say that a tip is noted and never taken back,
+  and what a given number of tips earns. They don't say that each new tip adds one to that number, or that
+  asking twice counts once.
+
+### Strokes and the card
 
 - **Every ball in play gets the identical stroke.** Each ball is always just where it would be if it
   had played the strokes on the card alone (round.stet).
 - **A stroke counts once.** A putt does nothing while the balls are rolling, while the builder is being
   watched, or after everyone has arrived. At any other time, it adds its one stroke to the card
-  (round.stet, session.stet). If another tab has already played on, its card then takes over.
+  (round.stet, session.stet).
 - **An arrived ball stays arrived** for the rest of the round, on the same stroke, even through a mulligan.
-  A round that's rebuilt from its card, as in a reload or a second tab, is the same round (round.stet,
-  session.stet). No proof says that the browser keeps that card.
-- **Greens are offered only after a replay has finished all five.** The replay is a check that's run
-  each time a set is built. What's proved is that every offer has such a route, no longer than par, and
-  that the player's round is always on an offer's greens (offer.stet, session.stet).
-- The builder's demonstration plays the offer's route, in order, on the offer's greens, and doesn't
-  change your round (session.stet).
-- The paths of rolling balls are those of the stroke that was just counted. Each starts at its ball,
-  and comes to the same rest, drop or splash as the counted roll (session.stet, round.stet,
-  rolling.stet).
+  A round that's rebuilt from its card is the same round (round.stet, session.stet).
+- **Greens are offered only after a replay has finished all five.** That's checked each time a set is
+  built. It's proved that every offer has such a route, no longer than par, and that you play only on an
+  offer's greens (offer.stet, session.stet).
+- The builder's demonstration plays that route, in order, on those greens, and doesn't change your round
+  (session.stet).
+- A rolling ball's path is that of the stroke that was just counted. It starts at the ball, and ends in the
+  same rest, drop or splash (session.stet, round.stet, rolling.stet).
 - Each line of the card has its ball's stroke of arrival, and a wait that runs from then to the
   latest stroke. The total wait is their sum (scoring.stet).
-- **The roadie's promise is true.** Each plan is replayed from where the balls lie, in a check that's run
-  on every call. What's proved is that a plan passes just if it has at most fifteen strokes and its last
-  brings in the last ball, and that a tip always has such a plan for the round as it stands (tip.stet,
-  session.stet).
-- Until the next stroke or mulligan, asking again gives the same tip. Once it's played, the next is the rest
-  of its plan, in any session that has the saved route. That's for a builder's route of at most fifteen
-  strokes, and the builder stops at nine. Getting the route to a reloaded page or another tab, or back
-  after a mulligan, is only tested (session.stet).
-- **Asking never moves a ball or counts a stroke.** A tip that's shown has been counted, and asking adds
-  one at most. No putt, mulligan or later tip takes one back. With no plan, or once a putt, a mulligan or
-  watching the builder has called off the search, nothing is counted (session.stet). That asking twice
-  counts once, and that a tip after the mulligan is a new one, are only tested.
-- **A round has one mulligan at most.** There's one to be had just when it's unused, the balls are at rest,
-  the builder isn't being watched, and there's a latest stroke that brought nobody in. It leaves the balls
-  and the card just as they were before that stroke. Nothing else in a session takes a stroke off the card,
-  and a mulligan that's been used stays used (round.stet, session.stet).
-- Saving a mulligan is refused just when there's none to be had, the save has had one, or recording the
-  round would be refused. Otherwise it saves the shorter card and the used mulligan. **It keeps every tip**
-  that this tab or the save knew of, every arrival on the saved card and every best, and touches no other
-  set (progress.stet).
-- Par follows the rule below. Matching the builder with no tips earns platinum, and otherwise making par
-  with three at most earns gold (offer.stet, awards.stet).
-- Recording a round never loses a saved stroke, tip or mulligan. It's refused just when the saved card isn't
-  the start of the round's, or isn't lost and has had a mulligan that this tab missed, or a fresh start
-  that cleared tips or a mulligan. Otherwise it keeps the whole card, and touches no other set's card, tips
-  or best. A finished round becomes the best unless there's one at least as good, and an unfinished one
-  never does. A mulligan makes no difference to its score (progress.stet).
-- **A best never has a record that its tips rule out,** whether they're in this tab or only in the save
-  (progress.stet). That the result on the page shows the same record is only tested.
-- A saved card counts as lost just when it's missing, or is marked as cut short and is a start of the
-  open round. A lost card never refuses a putt or a fresh start. Either one clears that set's mark, and
-  no other's (progress.stet).
-- Starting over empties a saved card only if it's that of the round that's being given up, with no mulligan
-  missed, or counts as lost. It clears that set's tips and mulligan, and keeps every best. Progress that's
-  written as text reads back the same (progress.stet).
+- Par is the builder's strokes and half as many again, rounded down, but at least two more. Matching the
+  builder with no tips earns platinum. Otherwise, making par with three tips at most earns gold
+  (offer.stet, awards.stet).
+
+### The roadie
+
+- **The roadie's promise is true.** Every tip has a plan of at most fifteen strokes, from where the balls
+  lie, whose last stroke brings in the last ball. That's checked on every call by replaying the plan, and
+  it's proved that the check passes just such plans (tip.stet, session.stet).
+- Until the next stroke or mulligan, asking again gives the same tip. Once you've played it, the next tip is
+  the rest of its plan. The proof assumes that the builder's route has at most fifteen strokes, and the
+  builder stops at nine. Getting a plan back after a mulligan is only tested (session.stet).
+- **Asking never moves a ball or counts a stroke.** A tip that's shown has been noted, and no putt, mulligan
+  or later tip takes it back. Nothing is noted if there's no plan, or if a putt, a mulligan or watching the
+  builder has called off the search (session.stet).
+
+### The mulligan
+
+- **An open round has one mulligan at most.** You can take it just when it's unused, the balls are at rest,
+  the builder isn't being watched, and there's a latest stroke that brought nobody in
+  (round.stet, session.stet).
+- It leaves the balls and the strokes on the card just as they were before that stroke. No other move in
+  the round takes a stroke off the card (round.stet, session.stet).
+- **Saving it keeps every tip** that this tab or the save knew of, every saved arrival and every best. It
+  saves the shorter card, marks the mulligan as used, and touches no other set. It's refused just when you
+  can't take one, the save has already had one, or this tab is behind, as below (progress.stet).
+
+### Saving
+
+These are all in progress.stet.
+
+- A saved card is *lost* just when it's missing, or damage has cut it to a start of the open round. A lost
+  card never stops a putt or a fresh start. Either one clears the mark of damage on that set, and no other.
+- A tab is *behind* when the saved card isn't a start of its own. Unless the card is lost, it's also behind
+  when it has missed a mulligan, or a fresh start that cleared tips or a mulligan.
+- **Saving a putt or a tip never loses a saved stroke, tip or mulligan.** It's refused just when the tab is
+  behind. Otherwise it saves the whole card, and touches no other set.
+- A finished round becomes the best unless there's one at least as good, and an unfinished one never does.
+  A mulligan makes no difference to its score.
+- **A new best never has a record that its tips rule out,** counting those in this tab and in the save.
+  That the result on the page shows the same record is only tested.
+- Starting over empties a saved card only if it's lost, or is the round in front of you with no mulligan
+  missed. It clears that set's tips and mulligan, and keeps every best.
+- Progress that's written as text reads back the same.
+
+### The page
 
 These are proved of all the page's handlers and tasks, in site/src/app.stet, game.stet and
-current.stet. They assume that the page behaves as Stet's experimental model of one says, and they rely
-on current.stet gaining no other code that changes its var.
+current.stet. They assume that the page behaves as Stet's experimental model of one says, and that
+current.stet gains no other code that changes its var.
 
 - A round is replaced only by opening a set or following another tab, which both begin from a saved
-  card, or by starting over. Starting over needs your yes, unless the round is finished.
-- A tab follows a save only after asking whether that set's card is lost, and hearing no. That it asks
-  about its own round and the latest save is only tested.
+  card, or by starting over.
+- Starting over needs your yes, unless the round is finished. The yes isn't tied to a round: if another tab
+  changes the round while the question is open, it's that one that is torn up.
+- A tab follows a save only after checking that the set's card isn't lost. That it checks its own round
+  against the latest save is only tested.
 - Your strokes come only from the controls, a key or a pull.
-- A mulligan comes only from the controls, and is taken only after the saved progress has accepted it.
-- Only a putt, a tip, a mulligan, a fresh start and the sound button write to storage.
+- A mulligan comes only from the controls, and only after the saving code has agreed to it. That this code
+  applies the rule above, and saves the mulligan, is only tested. It agrees even when storage is full.
+- Only a putt, a tip, a mulligan, a fresh start and the sound button save anything.
 
 ## What's only tested
 
