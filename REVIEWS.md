@@ -41,3 +41,44 @@ I saw each of these. README.md names the first six, so they look deliberate.
    was showing behind the question.
 8. **A tab that missed a fresh start can put the old round back,** if that round had no tip or mulligan and
    the new card is a start of the old one. Its putt is accepted. I saw this only by writing the save by hand.
+
+## 2027-01-08, at c3d0064 (a second look)
+
+**No bug found.**
+
+### What I tried
+
+I looked where the review above didn't, and didn't try its eight gaps again.
+
+- **The site as it ships.** `stet release` passed. On its site, in Chromium, 1,260 random steps in two tabs
+  agreed with a plain model of the cards, tips, mulligans and promises. They moved among three sets, with Back,
+  Forward, reloads and watching the builder, and finished 55 rounds.
+- **Saves that older builds really wrote,** from four earlier commits. Each opened with the same lies, card and
+  best. A tab that's still on an old build can't save over a tip or a mulligan. The one from before the
+  mulligan says that it couldn't save.
+- **A browser that's less willing:** storage blocked, the network lost after loading, a worker that's missing
+  or whose script is wrong, and a processor six times slower. Also Today's set in four time zones and
+  languages, Share with a real clipboard, large text, and high contrast.
+- **One thing landing on another:** a double click or tap on six buttons that give way to other controls, at
+  seven sizes; Back while Start over is asking; a tip that comes behind a dialog; a slider dragged back to
+  where it began; and the dial let go outside itself.
+- **Long rounds.** From 3,040 lies on about 100 sets, after 20 to 80 random strokes, a search of my own got
+  every ball to its cup. None of 48,603 rolls was cut off by the limit of eight seconds.
+
+There was still no real phone, and no browser but Chromium.
+
+### For the owner to decide
+
+1. **The roadie can give up with one ball left and a short way home.** In set 20270121, putt these angles and
+   strengths, where a minus is left: -81 70, 18 25, 27 70, -171 70, -63 53, -36 70, -162 70, 37 46, -67 60,
+   109 98. Only Marge is out, in sand, and the roadie "can't see a way from here". Yet -170, -110 and -140, each
+   at 100%, bring her in. Playing a stroke and asking again doesn't always help: in a generated round on set
+   20270129, with one ball left, it found no plan eleven times running.
+2. **It gives up most on set 9, where README.md names set 6.** In a fresh set 9, one putt of 100° right at 60%
+   is enough. After one to ten random strokes, it found no plan for 32 lies of 1,000 on set 9, 21 on set 6, 3 on
+   set 7 and none on the rest. That's 0.6 in a hundred for the tour, and every set is within the five that
+   were asked for.
+3. **With light high-contrast colors, the Sound button can hardly be seen** while the sound is on, since it's
+   cream on white. The scorecard's Journey column loses its marks for strokes too.
+4. **With larger text, a tip runs off a small phone.** In the ticket's case 7 at 360x640, with the browser's text
+   at 20 pixels in place of 16, the greens and buttons are in sight, but only the tip's first line is.
