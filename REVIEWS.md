@@ -82,3 +82,6 @@ There was still no real phone, and no browser but Chromium.
    cream on white. The scorecard's Journey column loses its marks for strokes too.
 4. **With larger text, a tip runs off a small phone.** In the ticket's case 7 at 360x640, with the browser's text
    at 20 pixels in place of 16, the greens and buttons are in sight, but only the tip's first line is.
+5. **On a phone, a second tap can land on what has just appeared.** A double tap on Back to my round moves the
+   Angle slider, so the aim is lost. At 390x844, Ask the roadie appears under Play again. A second tap within half
+   a second was ignored, but one after 0.7 seconds counted a tip, which rules out platinum for the new round.
