@@ -8,8 +8,13 @@ import ./rules/stroke { Stroke }
 pub const tees: List<Text> = ["250 550", "350 550", "250 550", "250 550", "250 550"]
 
 // The sound is off, which lets a test stay in the simulated browser.
-pub fn open_game(address: Str = "/", progress: Str? = none, has_touch: Bool = false) -> BrowserTab {
-  tab = open_blank_tab()
+pub fn open_game(
+  address: Str = "/",
+  progress: Str? = none,
+  has_touch: Bool = false,
+  browser: Str = "tab",
+) -> BrowserTab {
+  tab = open_blank_tab(browser: browser)
   tab.store(:local, "sound", "false")
   if progress is some(text) { tab.store(:local, "progress", text) }
   if has_touch { tab.add_touch_screen() }
@@ -94,4 +99,13 @@ pub fn start_over(tab: BrowserTab) {
 pub fn reload(tab: BrowserTab) {
   tab.reload()
   wait(100ms)
+}
+
+// Plays in a second tab, whose saves the first doesn't hear of. That one may have been frozen, or
+// in the browser's cache. It returns the second tab, which has a storage of its own.
+pub fn unheard_by(tab: BrowserTab, play: fn(BrowserTab)) -> BrowserTab {
+  other = open_game(tab.address(), progress: tab.stored(:local, "progress"), browser: "other")
+  play(other)
+  tab.store(:local, "progress", other.stored(:local, "progress"), is_heard: false)
+  other
 }
