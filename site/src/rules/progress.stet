@@ -146,6 +146,11 @@ pub fn Progress.record(edit self, number: SetNumber, session: Session) -> Bool {
       == (session.tips.mulligan is none and (old self).tips(number).mulligan is none)
   }
 
+  // It doesn't forget a fresh start, which would let the round before that one back in.
+  claim if result {
+    @tips(number).clearings == max(session.tips.clearings, (old self).tips(number).clearings)
+  }
+
   // The roadie's route is saved for as long as the round keeps to it.
   claim if result and tip.leads_home(session.round, session.tips.route) {
     @tips(number).route == session.tips.route
@@ -215,6 +220,11 @@ pub fn Progress.take_mulligan(edit self, number: SetNumber, session: Session) ->
     }
   }
 
+  // It doesn't forget a fresh start, which would let the round before that one back in.
+  claim if result {
+    @tips(number).clearings == max(session.tips.clearings, (old self).tips(number).clearings)
+  }
+
   // No tip is taken back, whether this tab or the save knew of it, and none is added.
   claim if result {
     every moves: Size {
@@ -264,6 +274,16 @@ pub fn Progress.tear_up(edit self, number: SetNumber, session: Session) -> Bool 
     @cards.get(set) == card
       or (set == number and replay(session.offer.greens, card) == session.round)
       or (set == number and (old @cut_short).has(set) and session.round.card.starts_with(card))
+  }
+
+  // The round is gone for good. Any tab that still has it, or an earlier one, is now behind,
+  // whatever is on its card.
+  claim if result {
+    every stale: Session {
+      if stale.tips.clearings <= max(session.tips.clearings, (old self).tips(number).clearings) {
+        @is_ahead_of(number, stale)
+      }
+    }
   }
 
   claim every set: Int {
