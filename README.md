@@ -98,7 +98,7 @@ These are all in progress.stet.
 - A saved card is *lost* just when it's missing, or damage has cut it to a start of the open round. A lost
   card never stops a putt or a fresh start. Either one clears the mark of damage on that set, and no other.
 - A tab is *behind* when the saved card isn't a start of its own. Unless the card is lost, it's also behind
-  when it has missed a mulligan, or a fresh start that cleared tips or a mulligan.
+  when it has missed a mulligan or a fresh start.
 - **Saving a putt or a tip never loses a saved stroke, tip or mulligan.** It's refused just when the tab is
   behind. Otherwise it saves the whole card, and touches no other set.
 - A finished round becomes the best unless there's one at least as good, and an unfinished one never does.
@@ -106,7 +106,10 @@ These are all in progress.stet.
 - **A new best never has a record that its tips rule out,** counting those in this tab and in the save.
   That the result on the page shows the same record is only tested.
 - Starting over empties a saved card only if it's lost, or is the round in front of you with no mulligan
-  missed. It clears that set's tips and mulligan, and keeps every best.
+  or fresh start missed. It clears that set's tips and mulligan, and keeps every best.
+- **A round that's been torn up never comes back over a sound save.** Starting over marks the save as later
+  than that round, which leaves any tab that still has it behind, and no putt, tip or mulligan takes the
+  mark off. That the page gives each round its mark is only tested.
 - Progress that's written as text reads back the same.
 
 ### The page
@@ -172,8 +175,8 @@ current.stet gains no other code that changes its var.
 - A mulligan's news shows after a reload and in another tab too, but only the tab that took it gets the aim.
   The roadie goes back to the plan from before the stroke, so as not to advise the same slip.
 - A stroke is saved as it's struck, so a reload doesn't take it back. Start over begins a new round.
-  Two tabs on the same set share one round. If one has missed the other's strokes or mulligan, its putt,
-  tip, mulligan or fresh start doesn't count: it says so, and catches up.
+  Two tabs on the same set share one round. If one has missed the other's strokes, mulligan or fresh
+  start, its own putt, tip, mulligan or fresh start doesn't count: it says so, and catches up.
 - An impossible stroke in saved progress cuts its own card short there. A card or a best that can't be
   read costs no other. Text that isn't JSON at all is set aside under `progress.unread`, and counts
   as erased.
@@ -187,8 +190,6 @@ current.stet gains no other code that changes its var.
 - A ball is parked if it rests at most one square from where it lay, in a straight line, however far it
   rolled in between.
 - A tip that comes during a pull ends the pull, so that letting go can't play a stroke that wasn't aimed.
-- A tab that has missed a fresh start which cleared tips or a mulligan is refused a putt, a tip or a mulligan,
-  and catches up. Otherwise it could finish the old round without a tip or mulligan that it had also missed.
 - A tip or a mulligan saves the whole card, as a putt does. A card that's lost or cut short keeps its tips and
   its mulligan. Of damaged tips, those that can be read are kept, and a best whose tips can't be read shows
   none. A mulligan whose number can't be read counts as used.
@@ -204,9 +205,10 @@ current.stet gains no other code that changes its var.
   told from another tab's, and is followed too.
 - **Tips or a mulligan that the save has lost, or had no room for, are known only to the tabs that were
   open.** Until one of those saves, a reload or a new tab goes on without them. It can then earn a record that
-  the tips would rule out, or take another mulligan. After an erasure, an old tab that's still on the tees may
-  also keep a tip or a used mulligan that a new tab's Start over has cleared.
+  the tips would rule out, or take another mulligan.
 - **If a tab misses a mulligan and the saved card is then lost,** it keeps the stroke that was taken back.
+  If it misses a fresh start that's then lost, it keeps the old round, as it would any whose save was lost.
+  It can save that over a new tab's round, as long as that one's card is a start of its own.
 - **All progress is saved under one key,** and a browser has no lock on its storage. If two tabs save
   within a few milliseconds, even on different sets, one of the strokes may be taken back.
 - **Bests are taken on trust.** One that's edited by hand to -5 strokes is shown, and can't be beaten.

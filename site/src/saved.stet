@@ -48,5 +48,6 @@ pub fn take_mulligan(number: SetNumber, session: Session) -> Bool {
 }
 
 pub fn tear_up(number: SetNumber, session: Session) -> Bool {
-  @slot.change(it => it.tear_up(number, session))
+  now = Clock.now()
+  @slot.change(it => it.tear_up(number, session, now))
 }

@@ -168,7 +168,7 @@ test "a tip that a tab has missed still costs its round the record" {
 
 test "a tab that has missed a tip and then a fresh start can't finish the round without that tip" {
   tab = open_game(progress: progress_with(first_route[..3]))
-  save_unheard(tab, [], Tally { shown_after: Set.of([3]) }.cleared())
+  save_unheard(tab, [], Tally { shown_after: Set.of([3]) }.cleared(Clock.now()))
   aim(tab, -126, 53)
   tab.click("Putt")
   expect tab.is_visible(refusal) and totals(tab) == no_tips

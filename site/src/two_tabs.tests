@@ -59,11 +59,9 @@ fn Model.write(edit self, set: Int, card: List<Stroke>, help: Set<Help>) {
 }
 
 fn Model.start_over(edit self, set: Int) {
-  had_help =
-    not @help[set].is_empty() or @seats.any(seat => seat.set == set and not seat.help.is_empty())
   @help[set] = Set()
   for edit seat in @seats {
-    if seat.set == set and had_help { seat = Seat { tab: seat.tab, set } }
+    if seat.set == set { seat = Seat { tab: seat.tab, set } }
   }
 
   @write(set, [], Set())

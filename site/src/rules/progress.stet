@@ -57,10 +57,9 @@ pub fn Progress.has_lost(self, number: SetNumber, session: Session) -> Bool {
   @cut_short.has(number) and session.round.card.starts_with(card)
 }
 
-// Whether another tab has started over, and cleared tips or a mulligan, since the session's round
-// began.
+// Whether another tab has started over since the session's round began.
 fn Progress.has_cleared(self, number: SetNumber, session: Session) -> Bool {
-  @tips(number).clearings > session.tips.clearings
+  @tips(number).started_at > session.tips.started_at
 }
 
 // Whether the saved round is the session's, though another tab may have played on. After a
@@ -75,24 +74,22 @@ pub fn Progress.carries_on(self, number: SetNumber, session: Session) -> Bool {
   @card(number).starts_with(card[..standing]) and not @has_cleared(number, session)
 }
 
-// The cards can't show this, since a mulligan leaves one that the round has had before.
-fn Progress.has_unseen_mulligan(self, number: SetNumber, session: Session) -> Bool {
-  @tips(number).mulligan is not none
-    and (session.tips.mulligan is none or @has_cleared(number, session))
+// Whether the session has missed a fresh start or a mulligan. The cards can't show this, since
+// either leaves one that the round has had before.
+fn Progress.has_gone_back(self, number: SetNumber, session: Session) -> Bool {
+  @has_cleared(number, session)
+    or (@tips(number).mulligan is not none and session.tips.mulligan is none)
 }
 
-// Whether the session has missed another tab's strokes or mulligan, or a fresh start that cleared
-// the tally. If it could put its round back after that, the round would be rid of any tip or
-// mulligan that it had missed too.
+// Whether the session has missed another tab's strokes, mulligan or fresh start.
 pub fn Progress.is_ahead_of(self, number: SetNumber, session: Session) -> Bool {
-  has_missed_tally = @has_cleared(number, session) or @has_unseen_mulligan(number, session)
   not session.round.card.starts_with(@card(number))
-    or (has_missed_tally and not @has_lost(number, session))
+    or (@has_gone_back(number, session) and not @has_lost(number, session))
 }
 
 // Returns false, and changes nothing, if the saved round has moved on without the session.
 pub fn Progress.record(edit self, number: SetNumber, session: Session) -> Bool {
-  spec is_new_round = (old self).tips(number).clearings > session.tips.clearings
+  spec is_new_round = (old self).tips(number).started_at > session.tips.started_at
   spec missed_mulligan =
     (old self).tips(number).mulligan is not none and session.tips.mulligan is none
   spec is_behind = (is_new_round or missed_mulligan) and not (old self).has_lost(number, session)
@@ -148,7 +145,7 @@ pub fn Progress.record(edit self, number: SetNumber, session: Session) -> Bool {
 
   // It doesn't forget a fresh start, which would let the round before that one back in.
   claim if result {
-    @tips(number).clearings == max(session.tips.clearings, (old self).tips(number).clearings)
+    @tips(number).started_at == max(session.tips.started_at, (old self).tips(number).started_at)
   }
 
   // The roadie's route is saved for as long as the round keeps to it.
@@ -197,7 +194,7 @@ pub fn Progress.record(edit self, number: SetNumber, session: Session) -> Bool {
 // there's none to be had, or the saved round has moved on without the session.
 pub fn Progress.take_mulligan(edit self, number: SetNumber, session: Session) -> Bool {
   spec card = session.round.card
-  spec is_new_round = (old self).tips(number).clearings > session.tips.clearings
+  spec is_new_round = (old self).tips(number).started_at > session.tips.started_at
     and not (old self).has_lost(number, session)
   claim result
     == (session.can_take_mulligan()
@@ -222,7 +219,7 @@ pub fn Progress.take_mulligan(edit self, number: SetNumber, session: Session) ->
 
   // It doesn't forget a fresh start, which would let the round before that one back in.
   claim if result {
-    @tips(number).clearings == max(session.tips.clearings, (old self).tips(number).clearings)
+    @tips(number).started_at == max(session.tips.started_at, (old self).tips(number).started_at)
   }
 
   // No tip is taken back, whether this tab or the save knew of it, and none is added.
@@ -256,13 +253,13 @@ pub fn Progress.take_mulligan(edit self, number: SetNumber, session: Session) ->
 
 // Empties the card and the tally of the session that the player is giving up. Returns false, and
 // changes nothing, if the saved round is a different one.
-pub fn Progress.tear_up(edit self, number: SetNumber, session: Session) -> Bool {
+pub fn Progress.tear_up(edit self, number: SetNumber, session: Session, now: Moment) -> Bool {
   spec saved = replay(session.offer.greens, (old @cards).get(number) else [])
-  spec missed_mulligan = (old self).tips(number).mulligan is not none
-    and (session.tips.mulligan is none
-      or (old self).tips(number).clearings > session.tips.clearings)
-  claim result
-    == ((saved == session.round and not missed_mulligan) or (old self).has_lost(number, session))
+  spec is_new_round = (old self).tips(number).started_at > session.tips.started_at
+  spec missed_mulligan =
+    (old self).tips(number).mulligan is not none and session.tips.mulligan is none
+  spec is_as_seen = saved == session.round and not is_new_round and not missed_mulligan
+  claim result == (is_as_seen or (old self).has_lost(number, session))
   claim if result {
     @last_set == number and @cards.get(number)?.size == 0 and not @cut_short.has(number)
   } else {
@@ -277,10 +274,11 @@ pub fn Progress.tear_up(edit self, number: SetNumber, session: Session) -> Bool 
   }
 
   // The round is gone for good. Any tab that still has it, or an earlier one, is now behind,
-  // whatever is on its card.
+  // whatever is on its card. So is one whose round began before now, and has since been erased.
   claim if result {
+    known = max(session.tips.started_at, (old self).tips(number).started_at)
     every stale: Session {
-      if stale.tips.clearings <= max(session.tips.clearings, (old self).tips(number).clearings) {
+      if stale.tips.started_at <= known or stale.tips.started_at < now.ms() {
         @is_ahead_of(number, stale)
       }
     }
@@ -302,9 +300,9 @@ pub fn Progress.tear_up(edit self, number: SetNumber, session: Session) -> Bool 
 
   // Any strokes after the reunion are on no session's card, and mustn't block a fresh start.
   is_same_round = replay(session.offer.greens, @card(number)) == session.round
-    and not @has_unseen_mulligan(number, session)
+    and not @has_gone_back(number, session)
   if not is_same_round and not @has_lost(number, session) { return false }
-  @put_round(number, [], session.tips.merged(@tips(number), session.round).cleared())
+  @put_round(number, [], session.tips.merged(@tips(number), session.round).cleared(now))
   true
 }
 
@@ -362,7 +360,7 @@ fn salvage_tally(saved: json.Node) -> Tally {
   var tips = Tally {
     route: part<List<Stroke>>(saved.at("route")) else [],
     earlier_route: part<List<Stroke>>(saved.at("earlier_route")) else [],
-    clearings: part<Size>(saved.at("clearings")) else 0,
+    started_at: part<Size>(saved.at("clearings")) else 0,
   }
 
   // An unused mulligan isn't written at all, so one whose number is spoiled has still been used.

@@ -7,7 +7,11 @@ fn after(strokes: [Stroke], tips: Size = 0) -> Session {
 }
 
 fn play_again(edit progress: Progress, strokes: [Stroke], tips: Size = 0) {
-  expect progress.tear_up(3, after(progress.card(3)))
+  expect progress.tear_up(
+    3,
+    Session(after([]).offer, card: progress.card(3), tips: progress.tips(3)),
+    Clock.now(),
+  )
 
   // As on the page, the new round begins from what the fresh start has saved.
   var session = after(strokes, tips: tips)
@@ -64,7 +68,7 @@ test "a session that has missed a mulligan can't putt, take another or start ove
   var progress = copy saved
   stale = after(each([slip][..], [slip, slip][..], [slip, slip, slip][..]))
   expect not progress.record(3, stale) and not progress.take_mulligan(3, stale)
-  expect not progress.tear_up(3, stale) and progress == saved
+  expect not progress.tear_up(3, stale, Clock.now()) and progress == saved
 }
 
 test "a session that has missed a stroke can't take back that one, or its own" {
@@ -83,10 +87,29 @@ test "a lost card allows a mulligan, unless the tally that's left has had one" {
 
 test "a fresh start gives a new mulligan, but not to the round that was given up" {
   var progress = after_mulligan_on([slip, slip])
-  expect progress.tear_up(3, Session(after([]).offer, card: [slip], tips: progress.tips(3)))
+  expect progress.tear_up(
+    3,
+    Session(after([]).offer, card: [slip], tips: progress.tips(3)),
+    Clock.now(),
+  )
   expect not progress.take_mulligan(3, after([slip, slip]))
   expect not progress.record(3, after([slip, slip, slip]))
   expect progress.take_mulligan(3, Session(after([]).offer, card: [slip], tips: progress.tips(3)))
+}
+
+test "a session that has missed a fresh start can't tear up the new round, though it's the same" {
+  var progress = Progress {}
+  expect progress.record(3, after([slip]))
+  play_again(edit progress, [slip])
+  expect not progress.tear_up(3, after([slip]), Clock.now()) and progress.card(3) == [slip]
+}
+
+test "a fresh start is noticed after the clock has been put back" {
+  var progress = Progress {}
+  expect progress.tear_up(3, after([]), Clock.now() + 24h)
+  stale = Session(after([]).offer, card: [slip], tips: progress.tips(3))
+  expect progress.record(3, stale) and progress.tear_up(3, stale, Clock.now())
+  expect not progress.record(3, stale)
 }
 
 const three_strokes: List<Stroke> = [nudge, Stroke { angle: 77, strength: 55 }, nudge]

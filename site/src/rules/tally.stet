@@ -12,14 +12,15 @@ pub data Tally {
   route: List<Stroke> = [],
   // The route as it was before that tip, for a mulligan to go back to.
   earlier_route: List<Stroke> = [],
-  // How often a fresh start has cleared this set's tips or mulligan. Another tab can't otherwise
-  // tell what was cleared from what was lost, since the card may be empty before and after.
-  clearings: Size = 0,
+  // When the round's fresh start was made, in milliseconds, or 0 if none is known. It tells one
+  // round from the next, which the cards can't. A mere count would begin again after an erasure.
+  started_at: Size = 0,
   // The number of the stroke that was taken back, once the mulligan has been used.
   mulligan: Size? = none,
 }
 
-pub Tally is Json
+// Older saves have a count under this name, which is less than any time.
+pub Tally is Json { started_at as "clearings" }
 
 pub fn Tally.count(self) -> Size { @shown_after.size }
 
@@ -53,10 +54,10 @@ pub fn Tally.merged(self, other: Tally, round: Round) -> Tally {
   claim result.route
     == if tip.leads_home(round, @route) or is_other_stale { @route } else { other.route }
   claim result.count() >= max(@count(), other.count())
-  claim result.clearings == max(@clearings, other.clearings)
+  claim result.started_at == max(@started_at, other.started_at)
   claim result.mulligan == if @mulligan is none { other.mulligan } else { @mulligan }
 
-  var both = Tally { ..copy self, clearings: max(@clearings, other.clearings) }
+  var both = Tally { ..copy self, started_at: max(@started_at, other.started_at) }
   for strokes in other.shown_after { both.shown_after.add(strokes) }
   if @mulligan is none { both.mulligan = other.mulligan }
   if other.count() > @count() { both.earlier_route = other.earlier_route }
@@ -66,14 +67,9 @@ pub fn Tally.merged(self, other: Tally, round: Round) -> Tally {
   both
 }
 
-// What the next round begins with.
-pub fn Tally.cleared(self) -> Tally {
-  is_blank = @count() == 0 and @mulligan is none
-  Tally {
-    clearings: if is_blank { @clearings } else { @clearings + 1 },
-    earlier_route: [],
-    mulligan: none,
-  }
+// What the next round begins with. It starts later than this one, even if the clock has gone back.
+pub fn Tally.cleared(self, now: Moment) -> Tally {
+  Tally { started_at: max(@started_at + 1, now.ms()), earlier_route: [], mulligan: none }
 }
 
 // Gives ", 2 tips" or the like, or nothing if there are none.
