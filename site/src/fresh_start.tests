@@ -1,7 +1,7 @@
 // Starting over, when another tab has the same round open.
 import test_tabs { BrowserTab, wait }
 import ./player {
-  aim, balls, first_route, open_game, progress_with, putt, refusal, reload, start_over, tees,
+  aim, ask, balls, first_route, open_game, progress_with, putt, refusal, reload, start_over, tees,
   totals, unheard_by,
 }
 
@@ -66,4 +66,62 @@ test "a round stays torn up though the tab that did it had opened a save with no
   _ = unheard_by(tab, start_over)
   tab.click("Putt")
   expect tab.is_visible(refusal) and totals(tab) == on_tees
+}
+
+fn with_question_open() -> BrowserTab {
+  tab = open_game()
+  putt(tab, 0, 25)
+  tab.click("Start over")
+  tab
+}
+
+test "a yes doesn't tear up a round that another tab has begun since the question" {
+  (tab, other) = (with_question_open(), open_game())
+  start_over(other)
+  putt(other, -45, 70)
+  putt(other, -63, 70)
+  tab.click("Tear up the card")
+  expect tab.is_visible(refusal)
+  for either in [tab, other] {
+    expect totals(either) == "2 strokes · par 6 · total wait 1"
+    expect balls(either).map(ball => ball == "gone") == [false, false, true, false, true]
+  }
+
+  start_over(tab)
+  expect [tab, other].map(totals) == [on_tees; 2]
+}
+
+test "a yes is refused after another tab's putt, or its new round with the same card" {
+  (tab, other) = (with_question_open(), open_game())
+  is_new_round = each(false, true)
+  if is_new_round { start_over(other) }
+  if is_new_round { putt(other, 0, 25) } else { putt(other, 90, 40) }
+  tab.click("Tear up the card")
+  card = if is_new_round { one_stroke } else { "2 strokes · par 6 · total wait 0" }
+  expect tab.is_visible(refusal) and [tab, other].map(totals) == [card; 2]
+}
+
+type Aside = tip | other_set | erasure
+
+test "a tip, play on another set or a lost save doesn't stop a yes" {
+  (tab, other) = (with_question_open(), open_game())
+  match each(Aside.all) {
+    :tip => ask(other)
+    :other_set => putt(open_game("/?set=3"), 0, 25)
+    :erasure => tab.store(:local, "progress", none)
+  }
+
+  tab.click("Tear up the card")
+  expect not tab.is_visible(refusal) and [tab, other].map(totals) == [on_tees; 2]
+}
+
+test "a yes is refused if all that's left of another tab's fresh start is its tally" {
+  tab = with_question_open()
+  other = unheard_by(tab, start_over)
+  text = other.stored(:local, "progress") else panic("nothing was saved")
+  tab.store(:local, "progress", text.replace(`"cards"`, `"carts"`), is_heard: each(true, false))
+  tab.click("Tear up the card")
+  expect tab.is_visible(refusal)
+  start_over(tab)
+  expect totals(tab) == on_tees
 }
