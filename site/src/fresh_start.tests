@@ -1,4 +1,5 @@
 // Starting over, when another tab has the same round open.
+import random
 import test_tabs { BrowserTab, wait }
 import ./player {
   aim, ask, balls, first_route, open_game, progress_with, putt, refusal, reload, start_over, tees,
@@ -124,4 +125,64 @@ test "a yes is refused if all that's left of another tab's fresh start is its ta
   expect tab.is_visible(refusal)
   start_over(tab)
   expect totals(tab) == on_tees
+}
+
+// A tap brings nobody in, so it can be taken back.
+table Move | button: Str      | changes_round: Bool {
+  tap      | "Putt"           | true
+  mulligan | "Mulligan"       | true
+  restart  | "Start over"     | true
+  tip      | "Ask the roadie" | false
+  reload   | ""               | false
+}
+
+// Returns false if the page doesn't allow the move just now.
+fn make(tab: BrowserTab, move: Move) -> Bool {
+  if move != :reload and tab.is_disabled(move.button) { return false }
+  match move {
+    :tap => putt(tab, 180, 1)
+    :mulligan => tab.click(move.button)
+    :restart => start_over(tab)
+    :tip => ask(tab)
+    :reload => reload(tab)
+  }
+
+  true
+}
+
+test "whatever another tab does meanwhile, a yes counts just if the round stands as it did" {
+  set_time_limit(240s)
+  var rng = random.new(26)
+  (tab, other) = (open_game(), open_game(browser: "other"))
+  var answers = Set<(Bool, Bool, Bool)>()
+  for _ in 0..24 {
+    putt(tab, 180, 1)
+    other.store(:local, "progress", tab.stored(:local, "progress"))
+    tab.click("Start over")
+    (is_heard, is_erased) = (rng.chance(0.5), rng.chance(0.3))
+    var has_changed = false
+    for _ in 0..rng.between(1, 3) {
+      move = Move.all[rng.below(Move.all.size)]
+      if make(other, move) and move.changes_round { has_changed = true }
+      tab.store(:local, "progress", other.stored(:local, "progress"), is_heard: is_heard)
+    }
+
+    // Nobody could know of a move that was both missed and erased.
+    if is_erased and (is_heard or not has_changed) {
+      tab.store(:local, "progress", none, is_heard: is_heard)
+    }
+
+    before = tab.stored(:local, "progress")
+    tab.click("Tear up the card")
+    expect tab.is_visible(refusal) == has_changed
+    expect totals(tab) == if has_changed { totals(other) } else { on_tees }
+    expect (tab.stored(:local, "progress") == before) == has_changed
+    answers.add((has_changed, is_heard, before is none))
+
+    // The message goes.
+    wait(1m)
+  }
+
+  // Otherwise these moves are too few to try what they're for.
+  expect answers.size == 7
 }
