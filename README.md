@@ -120,8 +120,10 @@ current.stet gains no other code that changes its var.
 
 - A round is replaced only by opening a set or following another tab, which both begin from a saved
   card, or by starting over.
-- Starting over needs your yes, unless the round is finished. The yes isn't tied to a round: if another tab
-  changes the round while the question is open, it's that one that is torn up.
+- Starting over needs your yes, unless the round is finished.
+- **A round is torn up only after a check that it stands as it did,** and after the saving code has agreed.
+  That the check is against the round that you were asked about, that any putt, mulligan or fresh start since
+  then fails it, and that a tip, play on another set or a lost save doesn't, is only tested.
 - A tab follows a save only after checking that the set's card isn't lost. That it checks its own round
   against the latest save is only tested.
 - Your strokes come only from the controls, a key or a pull.

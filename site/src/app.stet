@@ -26,6 +26,10 @@ claim before game.start_over() {
   dialog.confirm returned true or game.is_finished returned true
 }
 
+// A round is torn up only if it stands as it did when it was given up, and the save agrees.
+claim before saved.tear_up(_, torn_up) { Session.stands_as(torn_up, _) returned true }
+claim before current.start_over() { saved.tear_up returned true }
+
 // Every stroke goes through `game.putt`, and comes from the controls, a key or a pull.
 claim never uses current.putt except [game.putt]
 claim never uses game.putt except [Controls, keys.press, pulling.release]

@@ -155,11 +155,11 @@ test "whatever another tab does meanwhile, a yes counts just if the round stands
   var rng = random.new(26)
   (tab, other) = (open_game(), open_game(browser: "other"))
   var answers = Set<(Bool, Bool, Bool)>()
-  for _ in 0..24 {
+  for turn in 0..32 {
     putt(tab, 180, 1)
     other.store(:local, "progress", tab.stored(:local, "progress"))
     tab.click("Start over")
-    (is_heard, is_erased) = (rng.chance(0.5), rng.chance(0.3))
+    (is_heard, is_erased) = (turn % 2 == 0, turn % 4 < 2)
     var has_changed = false
     for _ in 0..rng.between(1, 3) {
       move = Move.all[rng.below(Move.all.size)]

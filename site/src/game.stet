@@ -9,6 +9,7 @@ import ./current
 import ./rules/music
 import ./rules/rolling { ticks_a_second }
 import ./rules/scoring
+import ./rules/session { Session }
 import ./rules/stroke { Stroke }
 import ./rules/tip
 import ./rules/tour { SetNumber }
@@ -159,9 +160,16 @@ fn hear_roadie(found: [Stroke]) {
   current.hear_roadie(found)
 }
 
-pub fn start_over() {
-  playing = current.playing else return
-  if saved.tear_up(@set_number, playing) {
+// A tally can outlast its card, and is then the only sign of another tab's mulligan or fresh start.
+pub fn session_with_saved_tally() -> Session? {
+  _ = keep_up_with_save()
+  current.playing
+}
+
+// `given_up` is the round as it stood when the player was asked.
+pub fn start_over(given_up: Session) {
+  playing = session_with_saved_tally() else return
+  if playing.stands_as(given_up) and saved.tear_up(@set_number, playing) {
     leave_round()
     current.start_over()
     take_saved_tips()
@@ -176,7 +184,8 @@ fn explain_refusal() {
 }
 
 pub fn play_again() {
-  if is_finished() { start_over() }
+  playing = session_with_saved_tally() else return
+  if is_finished() { start_over(playing) }
 }
 
 fn is_finished() -> Bool {

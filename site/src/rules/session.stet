@@ -90,6 +90,14 @@ pub proof fn card_restores_round(earlier: Session) {
   claim Session(earlier.offer, card: earlier.round.card).round == earlier.round
 }
 
+// Whether there's been no putt, mulligan or fresh start since `earlier`. The card alone can't say,
+// since the last two can bring the same one round again.
+pub fn Session.stands_as(self, earlier: Session) -> Bool {
+  @round == earlier.round
+    and @tips.mulligan == earlier.tips.mulligan
+    and @tips.started_at == earlier.tips.started_at
+}
+
 pub fn Session.shown(self) -> Round {
   spec counted = @demonstration else @round
   claim result.greens == @offer.greens

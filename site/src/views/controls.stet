@@ -54,11 +54,12 @@ pub view Controls(has_begun: Bool) {
 action offer_to_start_over() {
   skip if running
 
+  in_question = game.session_with_saved_tally() else return
   is_sure = await dialog.confirm(
     "Start a new round?",
     detail: "All five balls go back to their tees.",
     accept: "Tear up the card",
     decline: "Keep playing",
   )
-  if is_sure { game.start_over() }
+  if is_sure { game.start_over(in_question) }
 }
