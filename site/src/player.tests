@@ -85,6 +85,13 @@ pub fn ask(tab: BrowserTab) {
   wait(100ms)
 }
 
+// How many strokes the news says will do it.
+pub fn promise(tab: BrowserTab) -> Int {
+  words = "One Two Three Four Five Six Seven Eight Nine Ten Eleven Twelve Thirteen Fourteen Fifteen"
+  at = words.split(' ').list().find_where(word => news(tab).starts_with("{word} more stroke"))
+  1 + (at else panic("there's no tip"))
+}
+
 pub fn play_tip(tab: BrowserTab) {
   ask(tab)
   tab.click("Putt")

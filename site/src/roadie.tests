@@ -1,10 +1,14 @@
 // Asking the roadie, and what the page then shows.
+import json
 import test_tabs { BrowserTab, css, wait }
 import ./builder/builder
 import ./game { Patience }
 import ./player {
-  aim, ask, balls, let_balls_stop, news, open_game, play_tip, putt, shown_aim, tees, totals,
+  aim, ask, balls, let_balls_stop, news, open_game, play_tip, promise, putt, shown_aim, tees,
+  totals,
 }
+import ./rules/progress { Progress }
+import ./rules/stroke { Angle, Strength, Stroke }
 import ./rules/tour { SetNumber }
 
 with test_tabs
@@ -142,4 +146,33 @@ test "with no plan the roadie says so, and the aim and the card stay" with Patie
   expect shown_aim(tab) == "straight down 1%" and totals(tab) == "2 strokes · par 6 · total wait 1"
   putt(tab, 180, 1)
   expect news(tab) == "Stroke 3. Four are still on the road."
+}
+
+fn with_card(number: SetNumber, card: [(Angle, Strength)]) -> BrowserTab {
+  var progress = Progress {}
+  progress.cards[number] = card.map(((angle, strength)) => Stroke { angle, strength })
+  open_game("/?set={number}", progress: json.encode(progress))
+}
+
+const ola_is_out: List<(Angle, Strength)> = [
+  (136, 60), (-141, 95), (73, 47), (22, 58), (67, 73), (113, 78), (60, 98), (-73, 93), (-74, 33),
+]
+
+const marge_is_out: List<(Angle, Strength)> = [
+  (-81, 70), (18, 25), (27, 70), (-171, 70), (-63, 53), (-36, 70), (-162, 70), (37, 46), (-67, 60),
+  (109, 98),
+]
+
+test "there's a tip for a last ball that's awkwardly placed, and its promise is kept" {
+  set_time_limit(120s)
+  (tab, card) = match each(6, 20270121) {
+    6 => (with_card(6, ola_is_out), "9 strokes · par 12 · total wait 14 · 1 tip")
+    daily => (with_card(daily, marge_is_out), "10 strokes · par 12 · total wait 20 · 1 tip")
+  }
+
+  expect balls(tab).count(ball => ball != "gone") == 1
+  ask(tab)
+  expect totals(tab) == card
+  for _ in 0..promise(tab) { play_tip(tab) }
+  expect balls(tab) == ["gone"; 5]
 }

@@ -2,7 +2,7 @@
 import json
 import test_tabs { BrowserTab, css, wait }
 import ./player {
-  aim, ask, balls, finish_first_set, first_route, news, open_game, play_tip, progress_with, putt,
+  aim, ask, balls, finish_first_set, first_route, news, open_game, play_tip, progress_with, promise, putt,
   refusal, reload, saved_card, shown_aim, start_over, tees, totals,
 }
 import ./rules/progress { Progress }
@@ -13,13 +13,6 @@ with test_tabs
 
 const no_tips = "0 strokes · par 6 · total wait 0"
 const one_tip = "0 strokes · par 6 · total wait 0 · 1 tip"
-
-// How many strokes the news says will do it.
-fn promise(tab: BrowserTab) -> Int {
-  words = "One Two Three Four Five Six Seven Eight Nine Ten Eleven Twelve Thirteen Fourteen Fifteen"
-  at = words.split(' ').list().find_where(word => news(tab).starts_with("{word} more stroke"))
-  1 + (at else panic("there's no tip"))
-}
 
 test "asking again is free, even after a reload, and Start over clears the tip" {
   tab = open_game()
