@@ -116,3 +116,28 @@ test "after one to ten random strokes on a tour set, at most five lies in a hund
 fn random_stroke(edit rng: Rng) -> Stroke {
   Stroke { angle: rng.between(-179, 180), strength: rng.between(1, 100) }
 }
+
+// Lies with one ball left. Each round follows the builder for a while, and then goes on at random.
+fn last_ball_lies(number: SetNumber, count: Int) -> List<Round> {
+  set = build(number) else panic("nothing was built")
+  var rng = random.new(number)
+  var lies = List<Round>()
+  while lies.size < count {
+    var played = replay(set.greens, set.route[..rng.below(set.route.size)])
+    enough = min(lies.size + 5, count)
+    while lies.size < enough and not played.is_finished() {
+      played.play(random_stroke(edit rng))
+      if played.balls.count(ball => ball is :in_play(_)) == 1 { lies.push(played) }
+    }
+  }
+
+  lies
+}
+
+test "with one ball left there's always a plan, in 1,200 lies on tour and daily sets" {
+  set_time_limit(240s)
+  number =
+    each(1, 2, 3, 4, 5, 6, 7, 8, 9, 20270108, 20270121, 20270129, 20270214, 20270301, 20271225)
+  lies = last_ball_lies(number, 80)
+  expect lies.count(lie => tip.check(lie, search.plan(lie, tip.longest_plan) else []) is none) == 0
+}
