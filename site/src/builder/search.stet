@@ -1,5 +1,6 @@
 // Looks for strokes that bring all five balls home. It only proposes them, and offer.check or
 // tip.check decides.
+import ./last_ball
 import ../rules/green { Green, Spot, cell_at, cell_size }
 import ../rules/round { Round, ball_count }
 import ../rules/stroke { Strength, Stroke }
@@ -20,10 +21,17 @@ const cost_of_being_out = 3.0
 const cost_of_sand = 1.0
 
 // Returns none if it finds no route that's short enough to be fun.
-pub fn route(greens: [Green; ball_count]) -> List<Stroke>? { plan(Round(greens), longest_route) }
+pub fn route(greens: [Green; ball_count]) -> List<Stroke>? {
+  follow_leaders(Round(greens), longest_route)
+}
 
 // At most this many more strokes that finish the round, from where its balls lie.
 pub fn plan(round: Round, longest: Int) -> List<Stroke>? {
+  follow_leaders(round, longest) else last_ball.plan(round, longest)
+}
+
+// It's quick, but may circle round a lie that looks near the cup and leads nowhere.
+fn follow_leaders(round: Round, longest: Int) -> List<Stroke>? {
   var leaders: List<Round> = [round]
   for _ in 0..longest {
     leaders = ranked_sequels(leaders)
