@@ -160,7 +160,7 @@ current.stet gains no other code that changes its var.
   tab which follows one keeps its tips. Two tabs that are used at once are compared with a plain model,
   also while their progress is being erased and spoiled.
 - **What the page shows:** the drawing, the trails, the figures, a tip's words and who's parked,
-  dragging, touch, keys, and the fit on the screen. At 844x390, 667x375 and 360x640, the greens are at
+  dragging, touch, double taps, keys, and the fit on the screen. At 844x390, 667x375 and 360x640, the greens are at
   least 100 pixels wide, and are in sight with the sliders, Putt, Mulligan, Ask the roadie, Sets and a tip.
   Nothing overlaps or scrolls sideways on nine small screens, down to 320 wide, and all of How to play is in
   sight at 1366x768. No real phone has been tried. The sound is run in a test, but nobody has listened to it.
@@ -191,6 +191,8 @@ current.stet gains no other code that changes its var.
   counts it, and asking shows it again for nothing. Watching the builder only hides it for the while.
 - A ball is parked if it rests at most one square from where it lay, in a straight line, however far it
   rolled in between.
+- When a press makes way for other controls, or opens or closes a dialog, a second one in the same place does
+  nothing for half a second. The same place is within 32 pixels for a finger, and 8 for a mouse.
 - A tip that comes during a pull ends the pull, so that letting go can't play a stroke that wasn't aimed.
 - A tip or a mulligan saves the whole card, as a putt does. A card that's lost or cut short keeps its tips and
   its mulligan. Of damaged tips, those that can be read are kept, and a best whose tips can't be read shows

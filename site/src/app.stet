@@ -7,6 +7,7 @@ import ./pulling
 import ./rules/commentary
 import ./rules/session { Session }
 import ./saved
+import ./second_press
 import ./speaker
 import ./views/clubhouse { Clubhouse }
 import ./views/controls { Controls }
@@ -58,7 +59,7 @@ claim never uses Storage.set except [
 with game.Patience = game.UsualPatience {}
 
 view Page() {
-  <main class="dark" on.keydown={keys.press(event)}>
+  <main class="dark" on.keydown={keys.press(event)} on.mount={second_press.listen()}>
     <header class="sky">
       <Masthead/>
       <Clubhouse present={game.present}/>

@@ -2,8 +2,8 @@
 import json
 import test_tabs { BrowserTab, css, wait }
 import ./player {
-  aim, ask, balls, finish_first_set, first_route, news, open_game, play_tip, progress_with, promise, putt,
-  refusal, reload, saved_card, shown_aim, start_over, tees, totals,
+  aim, ask, balls, finish_first_set, first_route, news, open_game, play_tip, progress_with, promise,
+  putt, refusal, reload, saved_card, shown_aim, start_over, tees, totals,
 }
 import ./rules/progress { Progress }
 import ./rules/stroke { Stroke }

@@ -67,6 +67,10 @@ fn Model.start_over(edit self, set: Int) {
   @write(set, [], Set())
 }
 
+// For a button that makes way for others. If it were clicked, the page would ask where the next
+// quick click is, which only Chromium can say.
+fn choose(tab: BrowserTab, button: Str) { tab.press_in(button, "enter") }
+
 // Makes the move in both the tab and the model, unless the page has no control for it just now.
 fn Model.make(edit self, who: Int, move: Move) {
   Seat { tab, set, card, doing, help } = copy @seats[who]
@@ -102,12 +106,12 @@ fn Model.make(edit self, who: Int, move: Move) {
       }
     }
     :start_over => if doing != :watching and not (card.is_empty() and help.is_empty()) {
-      tab.click(if shows_result { "Play again" } else { "Start over" })
-      if not shows_result { tab.click("Tear up the card") }
+      choose(tab, if shows_result { "Play again" } else { "Start over" })
+      if not shows_result { choose(tab, "Tear up the card") }
       @start_over(set)
     }
     :watch => {
-      tab.click(if doing == :watching { "Back to my round" } else { "Watch the builder" })
+      choose(tab, if doing == :watching { "Back to my round" } else { "Watch the builder" })
       @seats[who].doing = if doing == :watching { :aiming } else { :watching }
     }
     :reload => {
@@ -116,8 +120,8 @@ fn Model.make(edit self, who: Int, move: Move) {
       @seats[who] = Seat { tab, set, card: @cards[set], help: @help[set] }
     }
     :change_set => {
-      tab.click("Sets")
-      tab.click(["Set 2: Garage Days", "Set 1: Sound Check"][set])
+      choose(tab, "Sets")
+      choose(tab, ["Set 2: Garage Days", "Set 1: Sound Check"][set])
       wait(100ms)
       @seats[who] = Seat { tab, set: 1 - set, card: @cards[1 - set], help: @help[1 - set] }
     }
