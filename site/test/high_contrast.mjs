@@ -98,6 +98,32 @@ async function checkJourney(tab, expect) {
   }
 }
 
+// Every button that can be pressed is legible, and so is whatever is current in a list, which also
+// stands out from the rest.
+async function checkScreen(tab, expect, within) {
+  // With no more frames, the builder stays on its first stroke.
+  await tab.run(() => void (window.requestAnimationFrame = () => 0));
+  for (const part of await look(tab, `${within} :is(button:enabled, [aria-current=true])`)) {
+    expect(isLegible(part), `"${part.name}" is legible`);
+  }
+
+  const isListed = (selector) => document.querySelector(selector) !== null;
+  if (!(await tab.run(isListed, `${within} [aria-current=true]`))) return;
+  const [current] = await look(tab, `${within} [aria-current=true]`);
+  const [other] = await look(tab, `${within} ol > li:last-child`);
+  expect(contrast(current.ground, other.ground) >= forShapes, `"${current.name}" stands out`);
+}
+
+// Each has how many strokes have been played, and the button that leads to it.
+const screens = [
+  { strokes: 2, within: "main" },
+  { strokes: 4, within: "main" },
+  { strokes: 2, button: "Watch the builder", within: "main" },
+  { strokes: 2, button: "Start over", within: "dialog" },
+  { strokes: 2, button: "Sets", within: "dialog" },
+  { strokes: 2, button: "How to play", within: "dialog" },
+];
+
 await withChromium(process.env.SITE, async (openTab) => {
   for (const scheme of ["light", "dark"]) {
     function expect(isTrue, what) {
@@ -109,5 +135,10 @@ await withChromium(process.env.SITE, async (openTab) => {
     const tab = await openGame(openTab, scheme, 2);
     await checkJourney(tab, expect);
     await checkSound(tab, expect);
+    for (const { strokes, button, within } of screens) {
+      const tab = await openGame(openTab, scheme, strokes);
+      if (button) await press(tab, button);
+      await checkScreen(tab, expect, within);
+    }
   }
 });
