@@ -11,7 +11,7 @@ been tried in Chromium.
 
     stet run --watch    # serves it, and prints its address (needs Node 22.15 or later)
     stet prove          # proves the rules
-    stet test           # runs the tests, some of them in Chromium
+    stet test --scripts # runs the tests, some of them in Chromium
     stet release        # writes the site to site/dist
 
 ## How to play
@@ -163,7 +163,8 @@ current.stet gains no other code that changes its var.
   dragging, touch, double taps, keys, and the fit on the screen. At 844x390, 667x375 and 360x640, the greens are at
   least 100 pixels wide, and are in sight with the sliders, Putt, Mulligan, Ask the roadie, Sets and a tip.
   Nothing overlaps or scrolls sideways on nine small screens, down to 320 wide, and all of How to play is in
-  sight at 1366x768. No real phone has been tried. The sound is run in a test, but nobody has listened to it.
+  sight at 1366x768. In light and dark high contrast, a script checks that the buttons, the Journey's marks and
+  the current set or builder's stroke can be seen. No real phone has been tried. The sound is run in a test, but nobody has listened to it.
 
 ## Where the brief was silent
 

@@ -39,9 +39,18 @@ main { min-height: 100dvh; padding-bottom: 12px }
 }
 
 dialog { --border: #fff2; background: var(--panel) }
-.buttons > button:not(.primary, .ghost) { background: #ffffff1c; color: var(--paper) }
-.buttons > button:not(.primary, .ghost):enabled:hover { background: #fff3 }
 dialog h2 { font: 700 1.4rem var(--font-heading) }
+
+/* In high contrast, Stet's look highlights a button that's pressed or current. The browser leaves
+   that one's colors alone, so ours mustn't apply. */
+@media not (forced-colors: active) {
+  .buttons > button:not(.primary, .ghost) { background: #ffffff1c; color: var(--paper) }
+  .buttons > button:not(.primary, .ghost):enabled:hover { background: #fff3 }
+}
+
+@media (forced-colors: active) {
+  button:is([aria-pressed="true"], [aria-current="true"]) { border-color: ButtonText; outline-color: ButtonText }
+}
 
 .buttons { display: flex; flex-wrap: wrap; gap: 8px; margin-top: 4px }
 .news { margin: 0; color: var(--paper); font: italic 1.05rem / 1.3 var(--font-heading) }

@@ -17,7 +17,12 @@ small { color: #6b5f58; font-style: italic }
 .journey { display: flex; align-items: center; overflow: hidden }
 .journey i { flex: 0 1 18px; height: 7px; background: linear-gradient(to right, var(--member) 85%, #0000 0) }
 .journey .arriving { flex: none; width: 16px; height: 16px; margin-right: 2px; border: 2px solid; border-radius: 50%; background: var(--member) }
-.journey .waiting { background: radial-gradient(circle, #8d8074 2px, #0000 2.5px) }
+.journey .waiting { background: radial-gradient(circle, var(--dot, #8d8074) 2px, #0000 2.5px) }
+
+/* High contrast would leave these gradients out. */
+@media (forced-colors: active) {
+  .journey i:not(.arriving) { --member: CanvasText; --dot: CanvasText; forced-color-adjust: none }
+}
 
 @media (width < 600px) {
   .scorecard { padding-inline: 12px }
