@@ -1,6 +1,6 @@
 // Looks for a way home for the only ball that's out. One ball has few enough places to go that all
 // of them can be tried, so no guess at which is best can lead this search astray.
-import ../rules/green { Green, Spot }
+import ../rules/green { Green, Spot, cell_at }
 import ../rules/rolling
 import ../rules/round { Round }
 import ../rules/stroke { Strength, Stroke }
@@ -25,9 +25,12 @@ pub fn plan(round: Round, longest: Int) -> List<Stroke>? {
 }
 
 fn way_home(green: Green, start: Spot, longest: Int) -> List<Stroke>? {
+  steps = green.steps_to_cup()
   var patches = Set<(Int, Int)>()
   var reached: List<(Spot, List<Stroke>)> = [(start, [])]
   for _ in 0..longest {
+    // The order only makes it quicker.
+    reached.sort_by(((spot, _)) => steps[cell_at(spot.vector()).index()] else steps.size)
     for (spot, way) in replace(edit reached, []) {
       for angle in angle_step - 180..=180 by angle_step {
         for strength in strengths {
