@@ -9,10 +9,10 @@ the scorecard shows who came on which stroke and how long they waited.
 It's a page of HTML and SVG, written in Stet. Stet's pages are experimental, and this one has only
 been tried in Chromium.
 
-    stet run --watch    # serves it, and prints its address (needs Node 22.15 or later)
-    stet prove          # proves the rules
-    stet test --scripts # runs the tests, some of them in Chromium
-    stet release        # writes the site to site/dist
+    stet run --watch       # serves it, and prints its address (needs Node 22.15 or later)
+    stet prove             # proves the rules
+    stet test --scripts    # runs the tests, some of them in Chromium
+    stet release           # writes the site to site/dist
 
 ## How to play
 
@@ -107,9 +107,9 @@ These are all in progress.stet.
   That the result on the page shows the same record is only tested.
 - Starting over empties a saved card only if it's lost, or is the round in front of you with no mulligan
   or fresh start missed. It clears that set's tips and mulligan, and keeps every best.
-- **A round that's been torn up never comes back over a sound save.** Starting over marks the save as later
-  than that round, which leaves any tab that still has it behind, and no putt, tip or mulligan takes the
-  mark off. That the page gives each round its mark is only tested.
+- **A round that's been torn up never comes back over a save that has stayed sound.** Starting over marks the
+  save as later than that round, so any tab that still has it is behind, and no putt, tip or mulligan takes
+  the mark off. That the page gives each open round its own mark, and no later one, is only tested.
 - Progress that's written as text reads back the same.
 
 ### The page
@@ -141,11 +141,16 @@ current.stet gains no other code that changes its var.
   test sees by allowing it none. The tests build 18 sets. In a run by hand, it built every set from 1 to
   2,000.
 - **That the roadie finds a plan.** It's the builder's search, begun from where the balls lie. On the nine
-  tour sets, after one to ten random strokes, a run by hand found no plan for 22 lies of 4,500, which is
-  **0.5 in a hundred**. The worst was set 6, with 12 of 500. A test tries 90 lies. In Chromium on a
-  four-core server, 270 more took **0.15 seconds** from the press to the tip at the median, and 0.27 at
-  most. One after 1,000 strokes took 0.31. A phone will be slower. The builder's route, or a plan that's
-  being followed, needs no search.
+  tour sets, after one to ten random strokes, a run by hand found no plan for 59 lies of 9,000, which is
+  **0.7 in a hundred**. The worst was set 9, with 30 of 1,000. Set 6 had 26, set 7 had 3, and the rest had
+  none. A test tries 90 lies. In Chromium on a four-core server, 270 more took **0.15 seconds** from the press
+  to the tip at the median, and 0.27 at most. One after 1,000 strokes took 0.31. A phone will be slower. The
+  builder's route, or a plan that's being followed, needs no search.
+- **That it finds one for the last ball.** If that search fails with one ball left, a second tries everywhere
+  that the ball can go. By hand, in played rounds on the tour and every daily set of 2027, it gave up on **none
+  of 45,500** such lies. A test tries 1,200. In Chromium, 100 that the first search solved took **0.05 seconds**
+  at the median. The second was needed for 1.6 lies in a hundred, and 48 of those took **0.6 seconds** at the
+  median. The slowest of all took **1.8**. It runs in a worker, and no frame meanwhile took over 0.05 seconds.
 - **That old links and saved rounds keep their meaning.** For those 18, which are the tour and some
   daily and random sets, builder/pinned.tests pins the greens, the route and six rolls from each open
   square. It pins 300 first drafts too, and a page test opens progress as the first release saved it.
@@ -160,11 +165,13 @@ current.stet gains no other code that changes its var.
   tab which follows one keeps its tips. Two tabs that are used at once are compared with a plain model,
   also while their progress is being erased and spoiled.
 - **What the page shows:** the drawing, the trails, the figures, a tip's words and who's parked,
-  dragging, touch, double taps, keys, and the fit on the screen. At 844x390, 667x375 and 360x640, the greens are at
+  dragging, touch, keys, and the fit on the screen. At 844x390, 667x375 and 360x640, the greens are at
   least 100 pixels wide, and are in sight with the sliders, Putt, Mulligan, Ask the roadie, Sets and a tip.
   Nothing overlaps or scrolls sideways on nine small screens, down to 320 wide, and all of How to play is in
-  sight at 1366x768. In light and dark high contrast, a script checks that the buttons, the Journey's marks and
-  the current set or builder's stroke can be seen. No real phone has been tried. The sound is run in a test, but nobody has listened to it.
+  sight at 1366x768. No real phone has been tried. The sound is run in a test, but nobody has listened to it.
+- **That a double tap or click does nothing to a control that has just appeared.**
+- **High contrast.** A script in site/test reads the pixels in Chromium's light and dark schemes. It checks
+  the buttons, the Journey's marks, and which set or builder's stroke is the current one.
 
 ## Where the brief was silent
 
@@ -212,8 +219,11 @@ current.stet gains no other code that changes its var.
   open.** Until one of those saves, a reload or a new tab goes on without them. It can then earn a record that
   the tips would rule out, or take another mulligan.
 - **If a tab misses a mulligan and the saved card is then lost,** it keeps the stroke that was taken back.
-  If it misses a fresh start that's then lost, it keeps the old round, as it would any whose save was lost.
-  It can save that over a new tab's round, as long as that one's card is a start of its own.
+- **If a tab misses a fresh start and the save is then erased or damaged,** it keeps the old round, as it would
+  any whose save was lost. It can then save that over a new round whose card is a start of its own. Nor can a
+  move that was both missed and erased stop a yes.
+- **Fresh starts are put in order by the device's clock** once an erasure has taken the earlier mark. If the
+  clock has been put back too, a tab that misses the next one isn't refused.
 - **All progress is saved under one key,** and a browser has no lock on its storage. If two tabs save
   within a few milliseconds, even on different sets, one of the strokes may be taken back.
 - **Bests are taken on trust.** One that's edited by hand to -5 strokes is shown, and can't be beaten.
