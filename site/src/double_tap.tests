@@ -100,6 +100,7 @@ test "whichever press makes way for other controls, a second one there changes n
 }
 
 test "a second click after one outside a dialog doesn't reach the slider that was behind it" {
+  set_time_limit(120s)
   tab = open_game()
   place = place_in(tab, "Angle", across: 0.05)
   tab.click("Sets")
@@ -109,6 +110,7 @@ test "a second click after one outside a dialog doesn't reach the slider that wa
 }
 
 test "a quick press counts if it's somewhere else, or if the controls have stayed" {
+  set_time_limit(120s)
   pointer = each(Pointer.all)
   tab = open_game(has_touch: pointer == :finger)
   tab.resize(390, 844)

@@ -69,10 +69,16 @@ test "a round stays torn up though the tab that did it had opened a save with no
   expect tab.is_visible(refusal) and totals(tab) == on_tees
 }
 
+// The wait is so that the answer can't be half of a double click.
+fn open_question(tab: BrowserTab) {
+  tab.click("Start over")
+  wait(1s)
+}
+
 fn with_question_open() -> BrowserTab {
   tab = open_game()
   putt(tab, 0, 25)
-  tab.click("Start over")
+  open_question(tab)
   tab
 }
 
@@ -147,6 +153,7 @@ fn make(tab: BrowserTab, move: Move) -> Bool {
     :reload => reload(tab)
   }
 
+  wait(1s)
   true
 }
 
@@ -158,7 +165,7 @@ test "whatever another tab does meanwhile, a yes counts just if the round stands
   for turn in 0..32 {
     putt(tab, 180, 1)
     other.store(:local, "progress", tab.stored(:local, "progress"))
-    tab.click("Start over")
+    open_question(tab)
     (is_heard, is_erased) = (turn % 2 == 0, turn % 4 < 2)
     var has_changed = false
     for _ in 0..rng.between(1, 3) {

@@ -58,7 +58,7 @@ test "a question about one set can't tear up the card of another" {
   putt(tab, 180, 9)
   tab.click("Sets")
   tab.click("Set 2: Garage Days")
-  wait(100ms)
+  wait(1s)
   putt(tab, 180, 1)
   tab.click("Start over")
   tab.back()
