@@ -88,3 +88,15 @@ test "holding Enter on Ask the roadie doesn't play the tip" {
   tab.press("enter")
   expect saved_card(tab) == first_route[..1]
 }
+
+test "the keys turn the aim through straight down, and can't make it harder than 100%" {
+  tab = open_game()
+  aim(tab, 180, 100)
+  tab.focus("Putt")
+  tab.press("right")
+  expect shown_aim(tab) == "179° left 100%"
+  tab.press("shift+up")
+  expect shown_aim(tab) == "179° left 100%"
+  tab.press("shift+left")
+  expect shown_aim(tab) == "171° right 100%"
+}

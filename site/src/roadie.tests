@@ -176,3 +176,17 @@ test "there's a tip for a last ball that's awkwardly placed, and its promise is 
   for _ in 0..promise(tab) { play_tip(tab) }
   expect balls(tab) == ["gone"; 5]
 }
+
+test "where the real search finds no plan, no tip is counted, and a mulligan leads back to one" {
+  set_time_limit(120s)
+  tab = open_game("/?set=9")
+  putt(tab, 100, 60)
+  ask(tab)
+  expect news(tab) == "The roadie can't see a way from here. Play a stroke and ask again."
+  expect shown_aim(tab) == "100° right 60%" and totals(tab) == "1 stroke · par 12 · total wait 0"
+  tab.click("Mulligan")
+  ask(tab)
+  expect news(tab) == "Eight more strokes will do it. Ola stays parked."
+  expect shown_aim(tab) == "126° left 70%"
+  expect totals(tab) == "0 strokes · par 12 · total wait 0 · 1 tip · mulligan used"
+}

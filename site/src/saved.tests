@@ -1,7 +1,7 @@
 import test_tabs { css, wait }
 import ./player {
-  aim, balls, finish_first_set, first_route, open_game, progress_with, putt, refusal, saved_card,
-  tees, totals,
+  aim, ask, balls, finish_first_set, first_route, news, open_game, progress_with, putt, refusal,
+  saved_card, shown_aim, start_over, tees, totals,
 }
 
 with test_tabs
@@ -51,6 +51,7 @@ test "a saved stroke that's impossible is ignored" {
 }
 
 test "an impossible stroke costs no other set's card, no best and no earlier arrival" {
+  set_time_limit(120s)
   tab = open_game()
   finish_first_set(tab)
   tab.click("Next set")
@@ -173,4 +174,41 @@ test "rounds that the first release saved still have the same arrivals" {
   expect tab.texts(css(".arrival")) == ["Stroke 5", "Stroke 7", "Stroke 3", "Stroke 6", "Stroke 5"]
   expect open_game("/?set=482913").texts(css(".arrival"))
     == ["Not yet", "Stroke 2", "Stroke 5", "Not yet", "Not yet"]
+}
+
+const plan_after_dex = `[{"angle":-27,"strength":45},{"angle":54,"strength":38},`
+  + `{"angle":0,"strength":53},{"angle":18,"strength":38}]`
+
+// A round with one stroke, two tips and a mulligan. TIME is that of its fresh start.
+const with_every_field =
+  `{"last_set":1,"cards":[[1,[{"angle":-27,"strength":45}]]],"bests":[],"cut_short":[],`
+    + `"tallies":[[1,{"shown_after":[1,2],"route":`
+    + plan_after_dex
+    + `,"earlier_route":`
+    + plan_after_dex
+    + `,"clearings":TIME,"mulligan":2}]]}`
+
+test "a fresh start, two tips and a mulligan are saved as exactly this text" {
+  tab = open_game()
+  putt(tab, 0, 25)
+  start_over(tab)
+  time = Clock.now().ms()
+  putt(tab, -27, 45)
+  ask(tab)
+  putt(tab, 180, 1)
+  ask(tab)
+  tab.click("Mulligan")
+  expect tab.stored(:local, "progress") == with_every_field.replace("TIME", "{time}")
+}
+
+test "saved text opens with its tips, its mulligan and its plan, and a tip adds only its move" {
+  text = with_every_field.replace("TIME", "1799400000000")
+  tab = open_game(progress: text)
+  expect totals(tab) == "1 stroke · par 6 · total wait 0 · 2 tips · mulligan used"
+  expect news(tab) == "Mulligan! Play stroke 2 again." and tab.is_disabled("Mulligan")
+  ask(tab)
+  expect news(tab) == "Three more strokes will do it. This one brings in Ola. Marge stays parked."
+  expect shown_aim(tab) == "54° right 38%"
+  expect totals(tab) == "1 stroke · par 6 · total wait 0 · 3 tips · mulligan used"
+  expect tab.stored(:local, "progress") == text.replace("[1,2]", "[1,2,3]")
 }

@@ -1,6 +1,7 @@
 import test_tabs { BrowserTab, css, wait }
 import ../player {
-  ask, balls, finish_first_set, first_route, let_balls_stop, open_game, putt, tees, totals,
+  ask, balls, finish_first_set, first_route, let_balls_stop, news, open_game, play_tip, putt,
+  shown_aim, tees, totals,
 }
 
 with test_tabs
@@ -125,4 +126,32 @@ test "the set list has the round with the best record, and its tips" {
     finish_with_tips(tab, tips)
     expect tab.is_visible(record) and listed_best(tab) == best
   }
+}
+
+test "a fourth tip costs a round under par its gold record" {
+  tab = open_game()
+  for _ in 0..3 { play_tip(tab) }
+  putt(tab, 180, 1)
+  ask(tab)
+  expect news(tab) == "One more stroke will do it. This one brings in Dex."
+  expect shown_aim(tab) == "126° left 53%"
+  tab.click("Putt")
+  let_balls_stop()
+  expect totals(tab) == "5 strokes · par 6 · total wait 11 · 4 tips"
+  expect tab.is_visible("Vinyl record!")
+  expect tab.texts(css(".verdict")) == [
+    "Together in 5 strokes, 1 under par. The builder took 4. Your 4 tips cost you a gold record.",
+  ]
+}
+
+test "a round over par earns vinyl, and Share says that its card is copied" {
+  tab = open_game()
+  strokes = [(-45, 70), (-63, 70), (36, 38), (180, 1), (0, 1), (180, 1), (-126, 53)]
+  for (angle, strength) in strokes { putt(tab, angle, strength) }
+  expect totals(tab) == "7 strokes · par 6 · total wait 19" and tab.is_visible("Vinyl record!")
+  expect tab.texts(css(".verdict")) == ["Together in 7 strokes, 1 over par. The builder took 4."]
+  tab.click("Share")
+  expect tab.is_visible("Your card and a link are copied, ready to paste.")
+  lines = (tab.copied() else "").lines()
+  expect lines.has("7 strokes, par 6") and lines.has("🎸☕☕☕☕☕☕ Ola")
 }

@@ -1,6 +1,8 @@
-import test_tabs { css, open_tab, wait }
+import test_tabs { BrowserTab, css, open_tab, wait }
 import time
-import ../player { balls, finish_first_set, let_balls_stop, open_game, tees, totals }
+import ../player {
+  balls, finish_first_set, let_balls_stop, open_game, play_tip, reload, tees, totals,
+}
 
 with test_tabs
 
@@ -62,4 +64,32 @@ test "a finished set leads to the next" {
   tab.click("Next set")
   wait(100ms)
   expect tab.is_visible("Set 2: Garage Days") and tab.count(css(".musician")) == 0
+}
+
+fn expect_random_set(tab: BrowserTab) {
+  number = tab.address().strip_prefix("/?set=")?.to_int() else panic("the address names no set")
+  expect 1000 <= number <= 999_999 and tab.texts(css("hgroup p")) == ["Set {number}"]
+  expect totals(tab).starts_with("0 strokes")
+}
+
+test "after the last set of the tour, Next set opens a random one" {
+  set_time_limit(120s)
+  tab = open_game("/?set=9")
+  for _ in 0..8 { play_tip(tab) }
+  expect totals(tab) == "8 strokes · par 12 · total wait 10 · 8 tips"
+  tab.click("Next set")
+  wait(100ms)
+  expect_random_set(tab)
+}
+
+test "Surprise me opens a random set, which a reload keeps" {
+  set_time_limit(120s)
+  tab = open_game()
+  tab.click("Sets")
+  tab.click("Surprise me")
+  wait(100ms)
+  expect_random_set(tab)
+  before = (tab.address(), totals(tab), balls(tab))
+  reload(tab)
+  expect (tab.address(), totals(tab), balls(tab)) == before and not balls(tab).has("gone")
 }
