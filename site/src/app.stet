@@ -80,8 +80,8 @@ view Page() {
 view Deck(session: Session) {
   live round = session.shown()
   live is_builders = session.demonstration is not none
-  live tips = if @is_builders { 0 } else { session.tips.count() }
-  live is_mulligan_used = not @is_builders and session.tips.mulligan is not none
+  live tips = if @is_builders { 0 } else { session.tally.tips() }
+  live is_mulligan_used = not @is_builders and session.tally.mulligan is not none
 
   <div class="deck">
     <section class="panel" aria-label="Play">

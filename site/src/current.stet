@@ -15,14 +15,14 @@ pub fn clear() { @playing = none }
 
 pub fn resume(number: SetNumber, offer: Offer) {
   claim any saved.card(asked) returned card {
-    any saved.tips(also_asked) returned tips {
+    any saved.tally(also_asked) returned tally {
       asked == number
         and also_asked == number
-        and identical(@playing, some(Session(offer, card: card, tips: tips)))
+        and identical(@playing, some(Session(offer, card: card, tally: tally)))
     }
   }
 
-  @playing = Session(offer, card: saved.card(number), tips: saved.tips(number))
+  @playing = Session(offer, card: saved.card(number), tally: saved.tally(number))
 }
 
 pub fn start_over() {
@@ -57,10 +57,10 @@ pub fn hear_roadie(found: [Stroke]) {
   if edit @playing is some(now) { now.hear_roadie(found) }
 }
 
-pub fn share_tips(others: Tally) {
+pub fn merge_tally(other: Tally) {
   claim @playing?.round == old @playing?.round
 
-  if edit @playing is some(now) { now.share_tips(others) }
+  if edit @playing is some(now) { now.merge_tally(other) }
 }
 
 // Everything else that can happen to a session.

@@ -102,17 +102,17 @@ pub fn putt() {
   @tick = 0
   current.putt(@own_aim)
   playing = current.playing else return
-  if saved.record(@set_number, playing) { take_saved_tips() } else { explain_refusal() }
+  if saved.record(@set_number, playing) { merge_saved_tally() } else { explain_refusal() }
 }
 
 // The save may have tips that this tab has missed, and it's those that decide the record.
-fn take_saved_tips() { current.share_tips(saved.tips(@set_number)) }
+fn merge_saved_tally() { current.merge_tally(saved.tally(@set_number)) }
 
 // Takes in the latest save's tally, or returns false if that round has moved on without this tab.
 fn keep_up_with_save() -> Bool {
   playing = current.playing else return false
   if saved.is_ahead_of(@set_number, playing) { return false }
-  take_saved_tips()
+  merge_saved_tally()
   true
 }
 
@@ -172,7 +172,7 @@ pub fn start_over(given_up: Session) {
   if playing.stands_as(given_up) and saved.tear_up(@set_number, playing) {
     leave_round()
     current.start_over()
-    take_saved_tips()
+    merge_saved_tally()
   } else {
     explain_refusal()
   }
@@ -210,12 +210,12 @@ task follow_other_tabs {
   playing = copy current.playing else return
   if saved.has_lost(number, playing) { return }
   is_same_round = saved.carries_on(number, playing)
-  if is_same_round and saved.card(number) == playing.round.card { return take_saved_tips() }
+  if is_same_round and saved.card(number) == playing.round.card { return merge_saved_tally() }
   leave_round()
   current.resume(number, playing.offer)
 
   // The other tab may have played on from a save that had lost its tips or its mulligan.
-  if is_same_round { current.share_tips(playing.tips) }
+  if is_same_round { current.merge_tally(playing.tally) }
 }
 
 pub fn start_watching() {

@@ -22,7 +22,7 @@ pub var opening_set = @slot.value.last_set
 
 pub fn card(number: SetNumber) -> List<Stroke> { @slot.value.card(number) }
 
-pub fn tips(number: SetNumber) -> Tally { @slot.value.tips(number) }
+pub fn tally(number: SetNumber) -> Tally { @slot.value.tally(number) }
 
 pub fn has_lost(number: SetNumber, session: Session) -> Bool {
   @slot.value.has_lost(number, session)

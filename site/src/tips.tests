@@ -132,10 +132,10 @@ test "two tabs that search at once get the same tip, which counts once" {
   expect [first, second].map(totals) == ["1 stroke · par 6 · total wait 0 · 1 tip"; 2]
 }
 
-fn save_unheard(tab: BrowserTab, card: [Stroke], tips: Tally) {
+fn save_unheard(tab: BrowserTab, card: [Stroke], tally: Tally) {
   var progress = Progress {}
   progress.cards[1] = card
-  progress.tallies[1] = tips
+  progress.tallies[1] = tally
   tab.store(:local, "progress", json.encode(progress), is_heard: false)
 }
 
@@ -161,7 +161,7 @@ test "a tip that a tab has missed still costs its round the record" {
 
 test "a tab that has missed a tip and then a fresh start can't finish the round without that tip" {
   tab = open_game(progress: progress_with(first_route[..3]))
-  save_unheard(tab, [], Tally { shown_after: Set.of([3]) }.cleared(Clock.now()))
+  save_unheard(tab, [], Tally { shown_after: Set.of([3]) }.after_fresh_start(Clock.now()))
   aim(tab, -126, 53)
   tab.click("Putt")
   expect tab.is_visible(refusal) and totals(tab) == no_tips

@@ -177,8 +177,8 @@ fn compare_with_model(moves: [Move], seed: Int) {
     stored = progress.from_text(text) else panic("it isn't JSON")
     for set, card in model.cards { expect (stored.cards.get(set + 1) else []) == card }
     for set, help in model.help {
-      expect stored.tips(set + 1).count() == count_tips(help)
-      expect (stored.tips(set + 1).mulligan is not none) == help.has(:mulligan)
+      expect stored.tally(set + 1).tips() == count_tips(help)
+      expect (stored.tally(set + 1).mulligan is not none) == help.has(:mulligan)
     }
 
     for seat in model.seats {

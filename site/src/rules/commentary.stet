@@ -19,8 +19,8 @@ pub fn headline(session: Session) -> Text {
       :idle => {}
     }
 
-    (tips, next) = (session.tips, round.card.size + 1)
-    if tips.mulligan == next and not tips.shown_after.has(tips.moves(round)) {
+    (tally, next) = (session.tally, round.card.size + 1)
+    if tally.mulligan == next and not tally.shown_after.has(tally.moves(round)) {
       return "Mulligan! Play stroke {next} again."
     }
   }

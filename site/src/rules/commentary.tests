@@ -62,6 +62,6 @@ test "the mulligan is the news until the next stroke or tip" {
     session.ask_roadie()
     session.hear_roadie([])
     expect headline(session).starts_with("Three more strokes will do it.")
-    expect headline(Session(offered, card: [nudge], tips: session.tips)).starts_with("Stroke 1.")
+    expect headline(Session(offered, card: [nudge], tally: session.tally)).starts_with("Stroke 1.")
   }
 }

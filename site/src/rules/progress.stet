@@ -40,7 +40,7 @@ pub Progress is Json
 
 pub fn Progress.card(self, number: SetNumber) -> List<Stroke> { @cards.get(number) else [] }
 
-pub fn Progress.tips(self, number: SetNumber) -> Tally { @tallies.get(number) else Tally {} }
+pub fn Progress.tally(self, number: SetNumber) -> Tally { @tallies.get(number) else Tally {} }
 
 // Whether the session's saved card has gone missing, or been cut by damage to a start of its own.
 // A sound card is never lost, however short it is, since some tab has played it.
@@ -58,27 +58,27 @@ pub fn Progress.has_lost(self, number: SetNumber, session: Session) -> Bool {
 }
 
 // Whether another tab has started over since the session's round began.
-fn Progress.has_cleared(self, number: SetNumber, session: Session) -> Bool {
-  @tips(number).started_at > session.tips.started_at
+fn Progress.has_missed_fresh_start(self, number: SetNumber, session: Session) -> Bool {
+  @tally(number).fresh_start_at > session.tally.fresh_start_at
 }
 
 // Whether the saved round is the session's, though another tab may have played on. After a
 // mulligan, the cards need only agree up to the stroke that it took back.
 pub fn Progress.carries_on(self, number: SetNumber, session: Session) -> Bool {
   card = session.round.card
-  standing = match @tips(number).mulligan {
+  standing = match @tally(number).mulligan {
     some(taken_back) => (taken_back - 1).clamp(0, card.size)
     none => card.size
   }
 
-  @card(number).starts_with(card[..standing]) and not @has_cleared(number, session)
+  @card(number).starts_with(card[..standing]) and not @has_missed_fresh_start(number, session)
 }
 
 // Whether the session has missed a fresh start or a mulligan. The cards can't show this, since
 // either leaves one that the round has had before.
 fn Progress.has_gone_back(self, number: SetNumber, session: Session) -> Bool {
-  @has_cleared(number, session)
-    or (@tips(number).mulligan is not none and session.tips.mulligan is none)
+  @has_missed_fresh_start(number, session)
+    or (@tally(number).mulligan is not none and session.tally.mulligan is none)
 }
 
 // Whether the session has missed another tab's strokes, mulligan or fresh start.
@@ -89,10 +89,11 @@ pub fn Progress.is_ahead_of(self, number: SetNumber, session: Session) -> Bool {
 
 // Returns false, and changes nothing, if the saved round has moved on without the session.
 pub fn Progress.record(edit self, number: SetNumber, session: Session) -> Bool {
-  spec is_new_round = (old self).tips(number).started_at > session.tips.started_at
+  spec missed_fresh_start = (old self).tally(number).fresh_start_at > session.tally.fresh_start_at
   spec missed_mulligan =
-    (old self).tips(number).mulligan is not none and session.tips.mulligan is none
-  spec is_behind = (is_new_round or missed_mulligan) and not (old self).has_lost(number, session)
+    (old self).tally(number).mulligan is not none and session.tally.mulligan is none
+  spec is_behind =
+    (missed_fresh_start or missed_mulligan) and not (old self).has_lost(number, session)
   claim result
     == (session.round.card.starts_with((old @cards).get(number) else []) and not is_behind)
   claim if not result { identical(self, old self) }
@@ -113,7 +114,7 @@ pub fn Progress.record(edit self, number: SetNumber, session: Session) -> Bool {
 
   // A finished one becomes the best, unless there was one that's at least as good.
   claim if result and session.round.is_finished() {
-    (taken, helped) = (session.round.card.size, @tips(number).count())
+    (taken, helped) = (session.round.card.size, @tally(number).tips())
     played = Score {
       strokes: taken,
       wait: scoring.total_wait(session.round),
@@ -130,36 +131,36 @@ pub fn Progress.record(edit self, number: SetNumber, session: Session) -> Bool {
 
   // The round has every tip that this tab or the save knew of, and no other.
   claim if result {
-    every strokes: Size {
-      @tips(number).shown_after.has(strokes)
-        == (session.tips.shown_after.has(strokes)
-          or (old self).tips(number).shown_after.has(strokes))
+    every moves: Size {
+      @tally(number).shown_after.has(moves)
+        == (session.tally.shown_after.has(moves) or (old self).tally(number).shown_after.has(moves))
     }
   }
 
   // Its mulligan is used just if this tab or the save says so.
   claim if result {
-    (@tips(number).mulligan is none)
-      == (session.tips.mulligan is none and (old self).tips(number).mulligan is none)
+    (@tally(number).mulligan is none)
+      == (session.tally.mulligan is none and (old self).tally(number).mulligan is none)
   }
 
   // It doesn't forget a fresh start, which would let the round before that one back in.
   claim if result {
-    @tips(number).started_at == max(session.tips.started_at, (old self).tips(number).started_at)
+    @tally(number).fresh_start_at
+      == max(session.tally.fresh_start_at, (old self).tally(number).fresh_start_at)
   }
 
   // The roadie's route is saved for as long as the round keeps to it.
-  claim if result and tip.leads_home(session.round, session.tips.route) {
-    @tips(number).route == session.tips.route
+  claim if result and tip.leads_home(session.round, session.tally.route) {
+    @tally(number).route == session.tally.route
   }
 
   // Nobody is handed a record that their tips rule out, whichever tab was given them.
   claim if @bests.get(number) is some(now) and (old @bests).get(number) != now {
-    most = max(session.tips.count(), (old self).tips(number).count())
+    most = max(session.tally.tips(), (old self).tally(number).tips())
     (most == 0 or now.award != :platinum) and (most <= 3 or now.award == :vinyl)
   }
 
-  // This set's card is kept whole, and no other set's card, tips or best is touched.
+  // This set's card is kept whole, and no other set's card, tally or best is touched.
   claim if result {
     @last_set == number and @cards.get(number) == session.round.card and not @cut_short.has(number)
   }
@@ -174,15 +175,15 @@ pub fn Progress.record(edit self, number: SetNumber, session: Session) -> Bool {
   }
 
   if @is_ahead_of(number, session) { return false }
-  tips = session.tips.merged(@tips(number), session.round)
-  @put_round(number, session.round.card, tips)
+  tally = session.tally.merged(@tally(number), session.round)
+  @put_round(number, session.round.card, tally)
   if not session.round.is_finished() { return true }
   strokes = session.round.card.size
   score = Score {
     strokes,
     wait: scoring.total_wait(session.round),
-    award: awards.earned(session.offer, strokes, tips.count()),
-    tips: tips.count(),
+    award: awards.earned(session.offer, strokes, tally.tips()),
+    tips: tally.tips(),
   }
 
   if @bests.get(number) is some(best) and not score.beats(best) { return true }
@@ -194,18 +195,18 @@ pub fn Progress.record(edit self, number: SetNumber, session: Session) -> Bool {
 // there's none to be had, or the saved round has moved on without the session.
 pub fn Progress.take_mulligan(edit self, number: SetNumber, session: Session) -> Bool {
   spec card = session.round.card
-  spec is_new_round = (old self).tips(number).started_at > session.tips.started_at
+  spec missed_fresh_start = (old self).tally(number).fresh_start_at > session.tally.fresh_start_at
     and not (old self).has_lost(number, session)
   claim result
     == (session.can_take_mulligan()
-      and (old self).tips(number).mulligan is none
+      and (old self).tally(number).mulligan is none
       and card.starts_with((old self).card(number))
-      and not is_new_round)
+      and not missed_fresh_start)
   claim if not result { identical(self, old self) }
   claim if result {
     @last_set == number
       and @cards.get(number) == card[..card.size - 1]
-      and @tips(number).mulligan == card.size
+      and @tally(number).mulligan == card.size
       and not @cut_short.has(number)
   }
 
@@ -219,14 +220,15 @@ pub fn Progress.take_mulligan(edit self, number: SetNumber, session: Session) ->
 
   // It doesn't forget a fresh start, which would let the round before that one back in.
   claim if result {
-    @tips(number).started_at == max(session.tips.started_at, (old self).tips(number).started_at)
+    @tally(number).fresh_start_at
+      == max(session.tally.fresh_start_at, (old self).tally(number).fresh_start_at)
   }
 
   // No tip is taken back, whether this tab or the save knew of it, and none is added.
   claim if result {
     every moves: Size {
-      @tips(number).shown_after.has(moves)
-        == (session.tips.shown_after.has(moves) or (old self).tips(number).shown_after.has(moves))
+      @tally(number).shown_after.has(moves)
+        == (session.tally.shown_after.has(moves) or (old self).tally(number).shown_after.has(moves))
     }
   }
 
@@ -242,12 +244,12 @@ pub fn Progress.take_mulligan(edit self, number: SetNumber, session: Session) ->
   if not session.can_take_mulligan() or @is_ahead_of(number, session) { return false }
 
   // A tally can outlast its card, so even a lost card may have had its mulligan.
-  if @tips(number).mulligan is not none { return false }
+  if @tally(number).mulligan is not none { return false }
   round = session.round
   proof outlasts_mulligan(round, @card(number))
-  var tips = session.tips.merged(@tips(number), round)
-  tips.take_mulligan(round)
-  @put_round(number, round.card[..round.card.size - 1], tips)
+  var tally = session.tally.merged(@tally(number), round)
+  tally.take_mulligan(round)
+  @put_round(number, round.card[..round.card.size - 1], tally)
   true
 }
 
@@ -255,10 +257,10 @@ pub fn Progress.take_mulligan(edit self, number: SetNumber, session: Session) ->
 // changes nothing, if the saved round is a different one.
 pub fn Progress.tear_up(edit self, number: SetNumber, session: Session, now: Moment) -> Bool {
   spec saved = replay(session.offer.greens, (old @cards).get(number) else [])
-  spec is_new_round = (old self).tips(number).started_at > session.tips.started_at
+  spec missed_fresh_start = (old self).tally(number).fresh_start_at > session.tally.fresh_start_at
   spec missed_mulligan =
-    (old self).tips(number).mulligan is not none and session.tips.mulligan is none
-  spec is_as_seen = saved == session.round and not is_new_round and not missed_mulligan
+    (old self).tally(number).mulligan is not none and session.tally.mulligan is none
+  spec is_as_seen = saved == session.round and not missed_fresh_start and not missed_mulligan
   claim result == (is_as_seen or (old self).has_lost(number, session))
   claim if result {
     @last_set == number and @cards.get(number)?.size == 0 and not @cut_short.has(number)
@@ -276,9 +278,9 @@ pub fn Progress.tear_up(edit self, number: SetNumber, session: Session, now: Mom
   // The round is gone for good. Any tab that still has it, or an earlier one, is now behind,
   // whatever is on its card. So is one whose round began before now, and has since been erased.
   claim if result {
-    known = max(session.tips.started_at, (old self).tips(number).started_at)
+    known = max(session.tally.fresh_start_at, (old self).tally(number).fresh_start_at)
     every stale: Session {
-      if stale.tips.started_at <= known or stale.tips.started_at < now.ms() {
+      if stale.tally.fresh_start_at <= known or stale.tally.fresh_start_at < now.ms() {
         @is_ahead_of(number, stale)
       }
     }
@@ -289,7 +291,9 @@ pub fn Progress.tear_up(edit self, number: SetNumber, session: Session, now: Mom
   }
 
   claim if result {
-    @tips(number).count() == 0 and @tips(number).route.is_empty() and @tips(number).mulligan is none
+    @tally(number).tips() == 0
+      and @tally(number).route.is_empty()
+      and @tally(number).mulligan is none
   }
 
   claim every set: Int {
@@ -302,14 +306,14 @@ pub fn Progress.tear_up(edit self, number: SetNumber, session: Session, now: Mom
   is_same_round = replay(session.offer.greens, @card(number)) == session.round
     and not @has_gone_back(number, session)
   if not is_same_round and not @has_lost(number, session) { return false }
-  @put_round(number, [], session.tips.merged(@tips(number), session.round).cleared(now))
+  @put_round(number, [], session.tally.merged(@tally(number), session.round).after_fresh_start(now))
   true
 }
 
-fn Progress.put_round(edit self, number: SetNumber, card: [Stroke], tips: Tally) {
+fn Progress.put_round(edit self, number: SetNumber, card: [Stroke], tally: Tally) {
   @last_set = number
   @cards[number] = card
-  @tallies[number] = tips
+  @tallies[number] = tally
   _ = @cut_short.swap_remove(number)
 }
 
@@ -357,20 +361,20 @@ fn salvage_best(saved: json.Node) -> Score? {
 
 // A spoiled route costs no tip, and a spoiled tip no other.
 fn salvage_tally(saved: json.Node) -> Tally {
-  var tips = Tally {
+  var tally = Tally {
     route: part<List<Stroke>>(saved.at("route")) else [],
     earlier_route: part<List<Stroke>>(saved.at("earlier_route")) else [],
-    started_at: part<Size>(saved.at("clearings")) else 0,
+    fresh_start_at: part<Size>(saved.at("clearings")) else 0,
   }
 
   // An unused mulligan isn't written at all, so one whose number is spoiled has still been used.
-  if saved.at("mulligan").has_value() { tips.mulligan = part<Size>(saved.at("mulligan")) else 0 }
+  if saved.at("mulligan").has_value() { tally.mulligan = part<Size>(saved.at("mulligan")) else 0 }
 
   for item in saved.at("shown_after").as_list() else json.no_items {
-    tips.shown_after.add(part<Size>(item) else continue)
+    tally.shown_after.add(part<Size>(item) else continue)
   }
 
-  tips
+  tally
 }
 
 // The strokes after an impossible one go too, since they'd be played from the wrong places.

@@ -3,19 +3,19 @@ import ./offer
 
 fn after(strokes: [Stroke], tips: Size = 0) -> Session {
   tally = Tally { shown_after: Set.of(List.filled_by(tips, i => i)) }
-  Session(offer.check(ladders, [nudge; 4]) else panic("no offer"), card: strokes, tips: tally)
+  Session(offer.check(ladders, [nudge; 4]) else panic("no offer"), card: strokes, tally: tally)
 }
 
 fn play_again(edit progress: Progress, strokes: [Stroke], tips: Size = 0) {
   expect progress.tear_up(
     3,
-    Session(after([]).offer, card: progress.card(3), tips: progress.tips(3)),
+    Session(after([]).offer, card: progress.card(3), tally: progress.tally(3)),
     Clock.now(),
   )
 
   // As on the page, the new round begins from what the fresh start has saved.
   var session = after(strokes, tips: tips)
-  session.share_tips(progress.tips(3))
+  session.merge_tally(progress.tally(3))
   expect progress.record(3, session)
 }
 
@@ -60,7 +60,7 @@ fn after_mulligan_on(card: [Stroke], tips: Size = 0) -> Progress {
 test "a mulligan is saved with the shorter card, and keeps tips that only the save has" {
   progress = after_mulligan_on([nudge, slip], tips: 3)
   expect progress.card(3) == [nudge]
-  expect progress.tips(3) == Tally { shown_after: Set.of([0, 1, 2]), mulligan: 2 }
+  expect progress.tally(3) == Tally { shown_after: Set.of([0, 1, 2]), mulligan: 2 }
 }
 
 test "a session that has missed a mulligan can't putt, take another or start over" {
@@ -82,19 +82,19 @@ test "a lost card allows a mulligan, unless the tally that's left has had one" {
   expect progress.take_mulligan(3, after([nudge, slip])) and progress.card(3) == [nudge]
   progress.cards = Map()
   expect not progress.take_mulligan(3, after([nudge, slip]))
-  expect progress.record(3, after([nudge, slip, slip])) and progress.tips(3).mulligan == 2
+  expect progress.record(3, after([nudge, slip, slip])) and progress.tally(3).mulligan == 2
 }
 
 test "a fresh start gives a new mulligan, but not to the round that was given up" {
   var progress = after_mulligan_on([slip, slip])
   expect progress.tear_up(
     3,
-    Session(after([]).offer, card: [slip], tips: progress.tips(3)),
+    Session(after([]).offer, card: [slip], tally: progress.tally(3)),
     Clock.now(),
   )
   expect not progress.take_mulligan(3, after([slip, slip]))
   expect not progress.record(3, after([slip, slip, slip]))
-  expect progress.take_mulligan(3, Session(after([]).offer, card: [slip], tips: progress.tips(3)))
+  expect progress.take_mulligan(3, Session(after([]).offer, card: [slip], tally: progress.tally(3)))
 }
 
 test "a session that has missed a fresh start can't tear up the new round, though it's the same" {
@@ -107,7 +107,7 @@ test "a session that has missed a fresh start can't tear up the new round, thoug
 test "a fresh start is noticed after the clock has been put back" {
   var progress = Progress {}
   expect progress.tear_up(3, after([]), Clock.now() + 24h)
-  stale = Session(after([]).offer, card: [slip], tips: progress.tips(3))
+  stale = Session(after([]).offer, card: [slip], tally: progress.tally(3))
   expect progress.record(3, stale) and progress.tear_up(3, stale, Clock.now())
   expect not progress.record(3, stale)
 }
@@ -154,15 +154,15 @@ test "a best that can't be read costs nothing else" {
 }
 
 test "damage to a tally costs no stroke, no best, and no tip or mulligan that can still be read" {
-  (sound, spoiled, tips) = each(
+  (sound, spoiled, tally) = each(
     (":21,", ":210,", Tally { shown_after: Set.of([0, 1]), mulligan: 2 }),
-    (`"mulligan":2`, `"mulligan":"two"`, Tally { ..two_sets().tips(8), mulligan: 0 }),
-    ("[0,1]", "[-1,1]", Tally { ..two_sets().tips(8), shown_after: Set.of([1]) }),
-    ("[0,1]", "7", Tally { ..two_sets().tips(8), shown_after: Set() }),
+    (`"mulligan":2`, `"mulligan":"two"`, Tally { ..two_sets().tally(8), mulligan: 0 }),
+    ("[0,1]", "[-1,1]", Tally { ..two_sets().tally(8), shown_after: Set.of([1]) }),
+    ("[0,1]", "7", Tally { ..two_sets().tally(8), shown_after: Set() }),
     (`{"shown_after"`, `7,{"shown_after"`, Tally {}),
   )
   var rest = two_sets()
-  rest.tallies[8] = tips
+  rest.tallies[8] = tally
   expect damaged(sound, spoiled) == rest
 }
 

@@ -22,7 +22,7 @@ pub type Session {
   pub readonly demonstration: Round? = none,
   pub readonly shot: Shot? = none,
   pub readonly roadie: Roadie = :idle,
-  pub readonly tips: Tally = Tally {},
+  pub readonly tally: Tally = Tally {},
 }
   // Nobody plays on any greens but those that were offered.
   claim @round.greens == @offer.greens
@@ -38,22 +38,24 @@ pub type Session {
   claim if @roadie is :advising(advice) { advice.round == @round }
   // A tip's plan is kept for the strokes to come, and is the builder's if that one still works.
   claim if @roadie is :advising(advice) {
-    @tips.route == @round.card + advice.plan
-      and (not tip.leads_home(@round, @offer.route) or @tips.route == @offer.route)
+    @tally.route == @round.card + advice.plan
+      and (not tip.leads_home(@round, @offer.route) or @tally.route == @offer.route)
   }
   // A tip that's shown has been counted, and nothing takes one back.
-  claim if @roadie is :advising(_) { @tips.shown_after.has(@tips.moves(@round)) }
+  claim if @roadie is :advising(_) { @tally.shown_after.has(@tally.moves(@round)) }
   claim every method {
-    every strokes in old @tips.shown_after { @tips.shown_after.has(strokes) }
+    every moves in old @tally.shown_after { @tally.shown_after.has(moves) }
   }
-  claim every method except [hear_roadie, share_tips, take_mulligan] { identical(@tips, old @tips) }
+  claim every method except [hear_roadie, merge_tally, take_mulligan] {
+    identical(@tally, old @tally)
+  }
   // A mulligan that has been used stays used, and no stroke comes off the card without using it.
   claim every method {
-    if (old @tips).mulligan is not none { @tips.mulligan == (old @tips).mulligan }
+    if (old @tally).mulligan is not none { @tally.mulligan == (old @tally).mulligan }
   }
   claim every method {
     @round.card.starts_with(old @round.card)
-      or ((old @tips).mulligan is none and @tips.mulligan is not none)
+      or ((old @tally).mulligan is none and @tally.mulligan is not none)
   }
   claim every method { @offer == old @offer }
   // Only a putt or a mulligan changes the player's round, and neither brings an arrived ball back.
@@ -72,17 +74,17 @@ spec fn is_latest_stroke(shot: Shot, counted: Round) -> Bool {
     and identical(shot.paths, shot.before.paths(stroke))
 }
 
-// To carry on with an earlier round, pass its card and its tips.
-pub fn Session.new(offer: Offer, card: [Stroke] = [], tips: Tally = Tally {}) -> Session {
+// To carry on with an earlier round, pass its card and its tally.
+pub fn Session.new(offer: Offer, card: [Stroke] = [], tally: Tally = Tally {}) -> Session {
   claim result.offer == offer and result.shot is none and result.demonstration is none
-  claim identical(result.tips, tips) and result.roadie is :idle
+  claim identical(result.tally, tally) and result.roadie is :idle
 
   // The whole card is kept, apart from any strokes after the reunion.
   claim result.round.card.size <= card.size and result.round.card == card[..result.round.card.size]
   claim result.round.is_finished() or result.round.card == card
   claim every i in 0..ball_count { result.round.balls[i] == played_alone(offer.greens[i], card) }
 
-  Session { offer, round: replay(offer.greens, card), tips }
+  Session { offer, round: replay(offer.greens, card), tally }
 }
 
 // A reload or a second tab has only the card, and gets back the very round that it came from.
@@ -94,8 +96,8 @@ pub proof fn card_restores_round(earlier: Session) {
 // since the last two can bring the same one round again.
 pub fn Session.stands_as(self, earlier: Session) -> Bool {
   @round == earlier.round
-    and @tips.mulligan == earlier.tips.mulligan
-    and @tips.started_at == earlier.tips.started_at
+    and @tally.mulligan == earlier.tally.mulligan
+    and @tally.fresh_start_at == earlier.tally.fresh_start_at
 }
 
 pub fn Session.shown(self) -> Round {
@@ -138,28 +140,28 @@ pub fn Session.can_take_mulligan(self) -> Bool {
   claim result
     == (@round.card.size > 0
       and brought_nobody_in
-      and @tips.mulligan is none
+      and @tally.mulligan is none
       and @shot is none
       and @demonstration is none)
 
-  @can_putt() and @tips.mulligan is none and @round.can_take_back()
+  @can_putt() and @tally.mulligan is none and @round.can_take_back()
 }
 
 pub fn Session.take_mulligan(edit self) {
   spec strokes = old @round.card.size
   claim if old @can_take_mulligan() {
     @round.card == (old @round.card)[..strokes - 1]
-      and @tips.mulligan == strokes
+      and @tally.mulligan == strokes
       and @roadie is :idle
       and @can_putt()
   } else {
     identical(self, old self)
   }
 
-  claim identical(@tips.shown_after, (old @tips).shown_after)
+  claim identical(@tally.shown_after, (old @tally).shown_after)
 
   if not @can_take_mulligan() { return }
-  @tips.take_mulligan(@round)
+  @tally.take_mulligan(@round)
   @round = @round.before_latest_stroke()
   @roadie = :idle
 }
@@ -182,7 +184,7 @@ pub fn Session.ask_roadie(edit self) {
 
 // The tip that the roadie can give without a search.
 pub fn Session.known_tip(self) -> Tip? {
-  tip.along(@round, @offer.route) else tip.along(@round, @tips.route)
+  tip.along(@round, @offer.route) else tip.along(@round, @tally.route)
 }
 
 // Ends the search with the plan that it found, which is empty if there's none.
@@ -194,13 +196,13 @@ pub fn Session.hear_roadie(edit self, found: [Stroke]) {
   claim if old @roadie is :pacing {
     match (old self).known_tip() else tip.check(@round, found) {
       some(advice) => @roadie == :advising(advice)
-      none => @roadie is :stumped and identical(@tips, old @tips)
+      none => @roadie is :stumped and identical(@tally, old @tally)
     }
   }
 
   // Nobody is charged for more than the one tip at this move.
-  claim every moves in @tips.shown_after {
-    moves == @tips.moves(@round) or (old @tips).shown_after.has(moves)
+  claim every moves in @tally.shown_after {
+    moves == @tally.moves(@round) or (old @tally).shown_after.has(moves)
   }
 
   if @roadie is not :pacing { return }
@@ -209,7 +211,7 @@ pub fn Session.hear_roadie(edit self, found: [Stroke]) {
     return
   }
 
-  @tips.add(advice)
+  @tally.add_tip(advice)
   @roadie = :advising(advice)
 }
 
@@ -217,7 +219,7 @@ pub fn Session.hear_roadie(edit self, found: [Stroke]) {
 // finishes in the number that was first promised. `later` may be in any tab that has the route.
 pub proof fn promise_is_kept(earlier: Session, advice: Tip, later: Session) {
   require earlier.roadie == :advising(advice) and earlier.offer.route.size <= longest_plan
-  require later.offer == earlier.offer and later.tips.route == earlier.tips.route
+  require later.offer == earlier.offer and later.tally.route == earlier.tally.route
   require earlier.round.after(advice.plan[0]) returns _
   require later.round == earlier.round.after(advice.plan[0])
   claim later.round.is_finished() == (advice.plan.size == 1)
@@ -231,13 +233,13 @@ pub proof fn tip_is_repeated(session: Session, advice: Tip) {
   claim if session.known_tip() returns known { known == advice }
 }
 
-// Takes in the tips and the mulligan that another tab has had on this round.
-pub fn Session.share_tips(edit self, others: Tally) {
-  claim every strokes in others.shown_after { @tips.shown_after.has(strokes) }
-  claim (@tips.mulligan is none) == ((old @tips).mulligan is none and others.mulligan is none)
+// Takes in the tally that the save or another tab has of this round.
+pub fn Session.merge_tally(edit self, other: Tally) {
+  claim every moves in other.shown_after { @tally.shown_after.has(moves) }
+  claim (@tally.mulligan is none) == ((old @tally).mulligan is none and other.mulligan is none)
 
-  if @tips.mulligan is none and others.mulligan is not none { @roadie = :idle }
-  @tips = @tips.merged(others, @round)
+  if @tally.mulligan is none and other.mulligan is not none { @roadie = :idle }
+  @tally = @tally.merged(other, @round)
 }
 
 // The stroke that the roadie has advised, unless it's the builder's round that's being shown.

@@ -39,7 +39,7 @@ test "there's no mulligan on the tees, for a stroke that brought someone in, or 
   card: List<Stroke> = each([], [nudge], [slip, nudge], [nudge; 4])
   var session = after(card)
   session.take_mulligan()
-  expect session.round.card == card and session.tips.mulligan is none
+  expect session.round.card == card and session.tally.mulligan is none
 }
 
 test "a tip after the mulligan is a new one, however many strokes are on the card" {
@@ -54,7 +54,7 @@ test "a tip after the mulligan is a new one, however many strokes are on the car
 
     session.settle()
     session.hear_roadie([nudge; 4])
-    counts.push(session.tips.count())
+    counts.push(session.tally.tips())
   }
 
   expect counts == [1, 1, 2, 2, 3, 3, 3, 4, 4, 5]
