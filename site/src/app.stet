@@ -27,8 +27,8 @@ claim before game.start_over() {
   dialog.confirm returned true or game.is_finished returned true
 }
 
-// A round is torn up only if it stands as it did when it was given up, and the save agrees.
-claim before saved.tear_up(_, torn_up) { Session.stands_as(torn_up, _) returned true }
+// A round is torn up only if it's unchanged since it was given up, and the save agrees.
+claim before saved.tear_up(_, torn_up) { Session.is_unchanged_since(torn_up, _) returned true }
 claim before current.start_over() { saved.tear_up returned true }
 
 // Every stroke goes through `game.putt`, and comes from the controls, a key or a pull.

@@ -25,10 +25,14 @@ pub fn resume(number: SetNumber, offer: Offer) {
   @playing = Session(offer, card: saved.card(number), tally: saved.tally(number))
 }
 
-pub fn start_over() {
-  claim identical(@playing, (old @playing).map(earlier => Session(earlier.offer)))
+pub fn start_over(fresh_start_at: Size) {
+  claim identical(@playing, (old @playing).map(earlier => Session(earlier.offer, tally: Tally {
+    fresh_start_at,
+  })))
 
-  if @playing is some(now) { @playing = Session(now.offer) }
+  if @playing is some(now) {
+    @playing = Session(now.offer, tally: Tally { fresh_start_at })
+  }
 }
 
 pub fn putt(stroke: Stroke) {

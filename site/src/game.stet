@@ -108,18 +108,23 @@ pub fn putt() {
 // The save may have tips that this tab has missed, and it's those that decide the record.
 fn merge_saved_tally() { current.merge_tally(saved.tally(@set_number)) }
 
-// Takes in the latest save's tally, or returns false if that round has moved on without this tab.
-fn keep_up_with_save() -> Bool {
-  playing = current.playing else return false
-  if saved.is_ahead_of(@set_number, playing) { return false }
-  merge_saved_tally()
-  true
+// Looks for a save that this tab hasn't heard of, and takes in its tally unless the tab is behind.
+// A tally can outlast its card, and is then the only sign of another tab's mulligan or fresh start.
+pub fn refresh_tally() {
+  if current.playing is none { return }
+  saved.read_again()
+  if not is_behind() { merge_saved_tally() }
+}
+
+fn is_behind() -> Bool {
+  current.playing is some(playing) and saved.standing_of(@set_number, playing) == :behind
 }
 
 // It's saved first, so that one that's refused takes nothing back.
 pub fn take_mulligan() {
   if not @can_take_mulligan { return }
-  if not keep_up_with_save() { return explain_refusal() }
+  refresh_tally()
+  if is_behind() { return explain_refusal() }
   playing = current.playing else return
   if not saved.take_mulligan(@set_number, playing) { return explain_refusal() }
   @own_aim = playing.round.card[playing.round.card.size - 1]
@@ -129,7 +134,8 @@ pub fn take_mulligan() {
 
 pub fn ask_roadie() {
   if not @can_putt { return }
-  if keep_up_with_save() { current.cue(:ask_roadie) } else { explain_refusal() }
+  refresh_tally()
+  if is_behind() { explain_refusal() } else { current.cue(:ask_roadie) }
 }
 
 // Whatever calls off the search stops this task, and its worker with it.
@@ -160,19 +166,16 @@ fn hear_roadie(found: [Stroke]) {
   current.hear_roadie(found)
 }
 
-// A tally can outlast its card, and is then the only sign of another tab's mulligan or fresh start.
-pub fn session_with_saved_tally() -> Session? {
-  _ = keep_up_with_save()
-  current.playing
-}
-
 // `given_up` is the round as it stood when the player was asked.
 pub fn start_over(given_up: Session) {
-  playing = session_with_saved_tally() else return
-  if playing.stands_as(given_up) and saved.tear_up(@set_number, playing) {
+  refresh_tally()
+  playing = current.playing else return
+  if playing.is_unchanged_since(given_up) and saved.tear_up(@set_number, playing) {
     leave_round()
-    current.start_over()
-    merge_saved_tally()
+
+    // Tearing up has marked the save with this fresh start. The new round needs the same mark, or
+    // it would be behind its own save.
+    current.start_over(saved.tally(@set_number).fresh_start_at)
   } else {
     explain_refusal()
   }
@@ -184,7 +187,8 @@ fn explain_refusal() {
 }
 
 pub fn play_again() {
-  playing = session_with_saved_tally() else return
+  refresh_tally()
+  playing = current.playing else return
   if is_finished() { start_over(playing) }
 }
 
@@ -204,12 +208,14 @@ task follow_other_tabs {
   restart on saved.changes_by_other_tabs
 
   // An open round outlives its saved card.
-  claim before current.resume(set) { saved.has_lost(set) returned false }
+  claim before current.resume(set) {
+    saved.standing_of(set) returned :behind or saved.standing_of(set) returned :up_to_date
+  }
 
   number = @set_number
   playing = copy current.playing else return
-  if saved.has_lost(number, playing) { return }
-  is_same_round = saved.carries_on(number, playing)
+  if saved.standing_of(number, playing) == :lost { return }
+  is_same_round = saved.is_same_round(number, playing)
   if is_same_round and saved.card(number) == playing.round.card { return merge_saved_tally() }
   leave_round()
   current.resume(number, playing.offer)

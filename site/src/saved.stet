@@ -2,6 +2,7 @@
 import storage
 import ./rules/progress { Progress }
 import ./rules/session { Session }
+import ./rules/standing { Standing }
 import ./rules/stroke { Stroke }
 import ./rules/tally { Tally }
 import ./rules/tour { SetNumber }
@@ -24,21 +25,18 @@ pub fn card(number: SetNumber) -> List<Stroke> { @slot.value.card(number) }
 
 pub fn tally(number: SetNumber) -> Tally { @slot.value.tally(number) }
 
-pub fn has_lost(number: SetNumber, session: Session) -> Bool {
-  @slot.value.has_lost(number, session)
+pub fn standing_of(number: SetNumber, session: Session) -> Standing {
+  standing.of(@slot.value, number, session)
 }
 
-pub fn carries_on(number: SetNumber, session: Session) -> Bool {
-  @slot.value.carries_on(number, session)
+pub fn is_same_round(number: SetNumber, session: Session) -> Bool {
+  standing.is_same_round(@slot.value, number, session)
 }
 
-// This looks at the storage again, for a save that this tab hasn't heard of.
-pub fn is_ahead_of(number: SetNumber, session: Session) -> Bool {
-  @slot.read_again()
-  @slot.value.is_ahead_of(number, session)
-}
+// All of the above answer from the save as this tab last heard of it. This looks for a later one.
+pub fn read_again() { @slot.read_again() }
 
-// These three return false if they would undo a save that this tab hasn't heard of.
+// These three work on the latest save, heard of or not, and return false if its rules refuse them.
 pub fn record(number: SetNumber, session: Session) -> Bool {
   @slot.change(it => it.record(number, session))
 }

@@ -5,6 +5,7 @@ import ./awards { Award }
 import ./round { ball_count, outlasts_mulligan, played_alone, replay }
 import ./scoring
 import ./session { Session }
+import ./standing { is_behind, is_lost, missed_fresh_start_or_mulligan }
 import ./stroke { Stroke }
 import ./tally { Tally }
 import ./tip
@@ -42,64 +43,13 @@ pub fn Progress.card(self, number: SetNumber) -> List<Stroke> { @cards.get(numbe
 
 pub fn Progress.tally(self, number: SetNumber) -> Tally { @tallies.get(number) else Tally {} }
 
-// Whether the session's saved card has gone missing, or been cut by damage to a start of its own.
-// A sound card is never lost, however short it is, since some tab has played it.
-pub fn Progress.has_lost(self, number: SetNumber, session: Session) -> Bool {
-  claim if not @cards.has(number) { result }
-  claim if @cards.has(number) and not @cut_short.has(number) { not result }
-
-  // What's left of a damaged card is passed over just when it has no stroke of another tab's.
-  claim if @cut_short.has(number) and @cards.get(number) is some(left) {
-    result == every i in 0..left.size { session.round.card.get(i) == left[i] }
-  }
-
-  card = @cards.get(number) else return true
-  @cut_short.has(number) and session.round.card.starts_with(card)
-}
-
-// Whether another tab has started over since the session's round began.
-fn Progress.has_missed_fresh_start(self, number: SetNumber, session: Session) -> Bool {
-  @tally(number).fresh_start_at > session.tally.fresh_start_at
-}
-
-// Whether the saved round is the session's, though another tab may have played on. After a
-// mulligan, the cards need only agree up to the stroke that it took back.
-pub fn Progress.carries_on(self, number: SetNumber, session: Session) -> Bool {
-  card = session.round.card
-  standing = match @tally(number).mulligan {
-    some(taken_back) => (taken_back - 1).clamp(0, card.size)
-    none => card.size
-  }
-
-  @card(number).starts_with(card[..standing]) and not @has_missed_fresh_start(number, session)
-}
-
-// Whether the session has missed a fresh start or a mulligan. The cards can't show this, since
-// either leaves one that the round has had before.
-fn Progress.has_gone_back(self, number: SetNumber, session: Session) -> Bool {
-  @has_missed_fresh_start(number, session)
-    or (@tally(number).mulligan is not none and session.tally.mulligan is none)
-}
-
-// Whether the session has missed another tab's strokes, mulligan or fresh start.
-pub fn Progress.is_ahead_of(self, number: SetNumber, session: Session) -> Bool {
-  not session.round.card.starts_with(@card(number))
-    or (@has_gone_back(number, session) and not @has_lost(number, session))
-}
-
-// Returns false, and changes nothing, if the saved round has moved on without the session.
+// Returns false, and changes nothing, if the session is behind.
 pub fn Progress.record(edit self, number: SetNumber, session: Session) -> Bool {
-  spec missed_fresh_start = (old self).tally(number).fresh_start_at > session.tally.fresh_start_at
-  spec missed_mulligan =
-    (old self).tally(number).mulligan is not none and session.tally.mulligan is none
-  spec is_behind =
-    (missed_fresh_start or missed_mulligan) and not (old self).has_lost(number, session)
-  claim result
-    == (session.round.card.starts_with((old @cards).get(number) else []) and not is_behind)
+  claim result == not is_behind(old self, number, session)
   claim if not result { identical(self, old self) }
 
   // A lost card never stops a putt from counting.
-  claim if (old self).has_lost(number, session) { result }
+  claim if is_lost(old self, number, session) { result }
 
   // No saved stroke is ever lost, whichever tab played it. So a ball that's arrived stays arrived.
   claim every set, card in old @cards { @cards.get(set) is some(now) and now.starts_with(card) }
@@ -174,7 +124,7 @@ pub fn Progress.record(edit self, number: SetNumber, session: Session) -> Bool {
     }
   }
 
-  if @is_ahead_of(number, session) { return false }
+  if standing.of(self, number, session) == :behind { return false }
   tally = session.tally.merged(@tally(number), session.round)
   @put_round(number, session.round.card, tally)
   if not session.round.is_finished() { return true }
@@ -192,16 +142,13 @@ pub fn Progress.record(edit self, number: SetNumber, session: Session) -> Bool {
 }
 
 // Saves the round as the session's mulligan will leave it. Returns false, and changes nothing, if
-// there's none to be had, or the saved round has moved on without the session.
+// there's none to be had, or the session is behind.
 pub fn Progress.take_mulligan(edit self, number: SetNumber, session: Session) -> Bool {
   spec card = session.round.card
-  spec missed_fresh_start = (old self).tally(number).fresh_start_at > session.tally.fresh_start_at
-    and not (old self).has_lost(number, session)
   claim result
     == (session.can_take_mulligan()
       and (old self).tally(number).mulligan is none
-      and card.starts_with((old self).card(number))
-      and not missed_fresh_start)
+      and not is_behind(old self, number, session))
   claim if not result { identical(self, old self) }
   claim if result {
     @last_set == number
@@ -241,7 +188,9 @@ pub fn Progress.take_mulligan(edit self, number: SetNumber, session: Session) ->
     }
   }
 
-  if not session.can_take_mulligan() or @is_ahead_of(number, session) { return false }
+  if not session.can_take_mulligan() or standing.of(self, number, session) == :behind {
+    return false
+  }
 
   // A tally can outlast its card, so even a lost card may have had its mulligan.
   if @tally(number).mulligan is not none { return false }
@@ -257,11 +206,9 @@ pub fn Progress.take_mulligan(edit self, number: SetNumber, session: Session) ->
 // changes nothing, if the saved round is a different one.
 pub fn Progress.tear_up(edit self, number: SetNumber, session: Session, now: Moment) -> Bool {
   spec saved = replay(session.offer.greens, (old @cards).get(number) else [])
-  spec missed_fresh_start = (old self).tally(number).fresh_start_at > session.tally.fresh_start_at
-  spec missed_mulligan =
-    (old self).tally(number).mulligan is not none and session.tally.mulligan is none
-  spec is_as_seen = saved == session.round and not missed_fresh_start and not missed_mulligan
-  claim result == (is_as_seen or (old self).has_lost(number, session))
+  spec is_as_seen =
+    saved == session.round and not missed_fresh_start_or_mulligan(old self, number, session)
+  claim result == (is_as_seen or is_lost(old self, number, session))
   claim if result {
     @last_set == number and @cards.get(number)?.size == 0 and not @cut_short.has(number)
   } else {
@@ -281,7 +228,7 @@ pub fn Progress.tear_up(edit self, number: SetNumber, session: Session, now: Mom
     known = max(session.tally.fresh_start_at, (old self).tally(number).fresh_start_at)
     every stale: Session {
       if stale.tally.fresh_start_at <= known or stale.tally.fresh_start_at < now.ms() {
-        @is_ahead_of(number, stale)
+        is_behind(self, number, stale)
       }
     }
   }
@@ -303,9 +250,9 @@ pub fn Progress.tear_up(edit self, number: SetNumber, session: Session, now: Mom
   claim @bests == old @bests
 
   // Any strokes after the reunion are on no session's card, and mustn't block a fresh start.
-  is_same_round = replay(session.offer.greens, @card(number)) == session.round
-    and not @has_gone_back(number, session)
-  if not is_same_round and not @has_lost(number, session) { return false }
+  is_in_front = replay(session.offer.greens, @card(number)) == session.round
+    and not session.tally.has_missed(@tally(number))
+  if not is_in_front and standing.of(self, number, session) != :lost { return false }
   @put_round(number, [], session.tally.merged(@tally(number), session.round).after_fresh_start(now))
   true
 }

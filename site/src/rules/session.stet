@@ -94,7 +94,7 @@ pub proof fn card_restores_round(earlier: Session) {
 
 // Whether there's been no putt, mulligan or fresh start since `earlier`. The card alone can't say,
 // since the last two can bring the same one round again.
-pub fn Session.stands_as(self, earlier: Session) -> Bool {
+pub fn Session.is_unchanged_since(self, earlier: Session) -> Bool {
   @round == earlier.round
     and @tally.mulligan == earlier.tally.mulligan
     and @tally.fresh_start_at == earlier.tally.fresh_start_at

@@ -30,6 +30,12 @@ pub fn Tally.moves(self, round: Round) -> Size {
   round.card.size + if @mulligan is none { 0 } else { 2 }
 }
 
+// Whether the other has had a fresh start or a mulligan that this one hasn't. The cards can't show
+// this, since either leaves one that the round has had before.
+pub fn Tally.has_missed(self, other: Tally) -> Bool {
+  other.fresh_start_at > @fresh_start_at or (other.mulligan is not none and @mulligan is none)
+}
+
 pub fn Tally.add_tip(edit self, advice: Tip) {
   if not @shown_after.has(@moves(advice.round)) { @earlier_route = @route }
   @shown_after.add(@moves(advice.round))

@@ -1,6 +1,7 @@
 // The panel where the stroke is set and played.
 import widgets/dialog
 import ./dial { Dial }
+import ../current
 import ../game
 import ../rules/stroke { Stroke }
 
@@ -54,7 +55,8 @@ pub view Controls(has_begun: Bool) {
 action offer_to_start_over() {
   skip if running
 
-  in_question = game.session_with_saved_tally() else return
+  game.refresh_tally()
+  in_question = copy current.playing else return
   is_sure = await dialog.confirm(
     "Start a new round?",
     detail: "All five balls go back to their tees.",
