@@ -1,6 +1,7 @@
 // The player's progress, as this browser keeps it.
 import storage
 import ./rules/progress { Progress }
+import ./rules/salvage
 import ./rules/session { Session }
 import ./rules/standing { Standing }
 import ./rules/stroke { Stroke }
@@ -12,7 +13,7 @@ pub var changes_by_other_tabs = 0
 live slot = storage.slot(
   "progress",
   Progress {},
-  from_text: progress.from_text,
+  from_text: salvage.from_text,
   on.outside_change: @changes_by_other_tabs += 1,
 )
 

@@ -7,6 +7,7 @@ import ./player { aim, balls, let_balls_stop, open_game, totals }
 import ./rules/offer { Offer }
 import ./rules/progress { Progress }
 import ./rules/round { replay }
+import ./rules/salvage
 import ./rules/scoring { arrivals }
 import ./rules/stroke { Stroke }
 
@@ -174,7 +175,7 @@ fn compare_with_model(moves: [Move], seed: Int) {
 
     text = model.seats[0].tab.stored(:local, "progress") else `{}`
     expect moves.has(:spoil) or json.try_decode<Progress>(text) is not none
-    stored = progress.from_text(text) else panic("it isn't JSON")
+    stored = salvage.from_text(text) else panic("it isn't JSON")
     for set, card in model.cards { expect (stored.cards.get(set + 1) else []) == card }
     for set, help in model.help {
       expect stored.tally(set + 1).tips() == count_tips(help)
