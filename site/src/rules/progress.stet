@@ -28,16 +28,61 @@ pub fn Progress.card(self, number: SetNumber) -> List<Stroke> { @cards.get(numbe
 
 pub fn Progress.tally(self, number: SetNumber) -> Tally { @tallies.get(number) else Tally {} }
 
-// Returns false, and changes nothing, if the session is behind.
+// Each of the three saves below returns false, and changes nothing, if it's refused. These say what
+// their claims have in common.
+
+// The set has this card, with no mark of damage, and is the one that was played last.
+spec fn has_saved(save: Progress, number: SetNumber, card: [Stroke]) -> Bool {
+  save.last_set == number and save.cards.get(number) == card and not save.cut_short.has(number)
+}
+
+// No other set's card, tally, best or mark of damage is touched.
+spec fn keeps_other_sets(before: Progress, after: Progress, number: SetNumber) -> Bool {
+  every set: Int {
+    if set != number {
+      after.cards.get(set) == before.cards.get(set)
+        and identical(after.tallies.get(set), before.tallies.get(set))
+        and after.bests.get(set) == before.bests.get(set)
+        and after.cut_short.has(set) == before.cut_short.has(set)
+    }
+  }
+}
+
+// `after` has every tip that the tab or the save knew of, and no other. It has the later of their
+// fresh starts too, since forgetting one would let the round before it back in.
+spec fn keeps_tips_and_fresh_start(in_tab: Tally, in_save: Tally, after: Tally) -> Bool {
+  after.fresh_start_at == max(in_tab.fresh_start_at, in_save.fresh_start_at) and every moves: Size {
+    after.shown_after.has(moves)
+      == (in_tab.shown_after.has(moves) or in_save.shown_after.has(moves))
+  }
+}
+
+// Saves the round after a putt or a tip.
 pub fn Progress.record(edit self, number: SetNumber, session: Session) -> Bool {
+  spec in_save = (old self).tally(number)
   claim result == not is_behind(old self, number, session)
-  claim if not result { identical(self, old self) }
+  claim if result { has_saved(self, number, session.round.card) } else { identical(self, old self) }
+  claim keeps_other_sets(old self, self, number)
+  claim if result {
+    keeps_tips_and_fresh_start(session.tally, in_save, @tally(number))
+  }
 
   // A lost card never stops a putt from counting.
   claim if is_lost(old self, number, session) { result }
 
   // No saved stroke is ever lost, whichever tab played it. So a ball that's arrived stays arrived.
   claim every set, card in old @cards { @cards.get(set) is some(now) and now.starts_with(card) }
+
+  // The round's mulligan is used just if this tab or the save says so.
+  claim if result {
+    (@tally(number).mulligan is none)
+      == (session.tally.mulligan is none and in_save.mulligan is none)
+  }
+
+  // The roadie's route is saved for as long as the round keeps to it.
+  claim if result and tip.leads_home(session.round, session.tally.route) {
+    @tally(number).route == session.tally.route
+  }
 
   // No best score is ever lost, or replaced by a worse one.
   claim every set, best in old @bests {
@@ -64,112 +109,48 @@ pub fn Progress.record(edit self, number: SetNumber, session: Session) -> Bool {
     }
   }
 
-  // The round has every tip that this tab or the save knew of, and no other.
-  claim if result {
-    every moves: Size {
-      @tally(number).shown_after.has(moves)
-        == (session.tally.shown_after.has(moves) or (old self).tally(number).shown_after.has(moves))
-    }
-  }
-
-  // Its mulligan is used just if this tab or the save says so.
-  claim if result {
-    (@tally(number).mulligan is none)
-      == (session.tally.mulligan is none and (old self).tally(number).mulligan is none)
-  }
-
-  // It doesn't forget a fresh start, which would let the round before that one back in.
-  claim if result {
-    @tally(number).fresh_start_at
-      == max(session.tally.fresh_start_at, (old self).tally(number).fresh_start_at)
-  }
-
-  // The roadie's route is saved for as long as the round keeps to it.
-  claim if result and tip.leads_home(session.round, session.tally.route) {
-    @tally(number).route == session.tally.route
-  }
-
   // Nobody is handed a record that their tips rule out, whichever tab was given them.
   claim if @bests.get(number) is some(now) and (old @bests).get(number) != now {
-    most = max(session.tally.tips(), (old self).tally(number).tips())
+    most = max(session.tally.tips(), in_save.tips())
     (most == 0 or now.award != :platinum) and (most <= 3 or now.award == :vinyl)
-  }
-
-  // This set's card is kept whole, and no other set's card, tally or best is touched.
-  claim if result {
-    @last_set == number and @cards.get(number) == session.round.card and not @cut_short.has(number)
-  }
-
-  claim every set: Int {
-    if set != number {
-      @cards.get(set) == (old @cards).get(set)
-        and identical(@tallies.get(set), (old @tallies).get(set))
-        and @bests.get(set) == (old @bests).get(set)
-        and @cut_short.has(set) == (old @cut_short).has(set)
-    }
   }
 
   if standing.of(self, number, session) == :behind { return false }
   tally = session.tally.merged(@tally(number), session.round)
   @put_round(number, session.round.card, tally)
   if not session.round.is_finished() { return true }
-  strokes = session.round.card.size
-  score = Score {
-    strokes,
-    wait: scoring.total_wait(session.round),
-    award: awards.earned(session.offer, strokes, tally.tips()),
-    tips: tally.tips(),
-  }
-
-  if @bests.get(number) is some(best) and not score.beats(best) { return true }
-  @bests[number] = score
+  latest = score.of(session.offer, session.round, tally.tips())
+  if @bests.get(number) is some(best) and not latest.beats(best) { return true }
+  @bests[number] = latest
   true
 }
 
-// Saves the round as the session's mulligan will leave it. Returns false, and changes nothing, if
-// there's none to be had, or the session is behind.
+// Saves the round as the session's mulligan will leave it.
 pub fn Progress.take_mulligan(edit self, number: SetNumber, session: Session) -> Bool {
+  spec in_save = (old self).tally(number)
   spec card = session.round.card
   claim result
-    == (session.can_take_mulligan()
-      and (old self).tally(number).mulligan is none
-      and not is_behind(old self, number, session))
-  claim if not result { identical(self, old self) }
+    == (not is_behind(old self, number, session)
+      and session.can_take_mulligan()
+      and in_save.mulligan is none)
   claim if result {
-    @last_set == number
-      and @cards.get(number) == card[..card.size - 1]
-      and @tally(number).mulligan == card.size
-      and not @cut_short.has(number)
+    has_saved(self, number, card[..card.size - 1])
+  } else {
+    identical(self, old self)
   }
+
+  claim keeps_other_sets(old self, self, number) and @bests == old @bests
+  claim if result {
+    keeps_tips_and_fresh_start(session.tally, in_save, @tally(number))
+  }
+
+  claim if result { @tally(number).mulligan == card.size }
 
   // Whoever had arrived on the saved card still has, on the same stroke.
   claim every i in 0..ball_count {
     before = played_alone(session.offer.greens[i], (old self).card(number))
     if before is :arrived(_) {
       played_alone(session.offer.greens[i], @card(number)) == before
-    }
-  }
-
-  // It doesn't forget a fresh start, which would let the round before that one back in.
-  claim if result {
-    @tally(number).fresh_start_at
-      == max(session.tally.fresh_start_at, (old self).tally(number).fresh_start_at)
-  }
-
-  // No tip is taken back, whether this tab or the save knew of it, and none is added.
-  claim if result {
-    every moves: Size {
-      @tally(number).shown_after.has(moves)
-        == (session.tally.shown_after.has(moves) or (old self).tally(number).shown_after.has(moves))
-    }
-  }
-
-  claim @bests == old @bests
-  claim every set: Int {
-    if set != number {
-      @cards.get(set) == (old @cards).get(set)
-        and identical(@tallies.get(set), (old @tallies).get(set))
-        and @cut_short.has(set) == (old @cut_short).has(set)
     }
   }
 
@@ -187,17 +168,18 @@ pub fn Progress.take_mulligan(edit self, number: SetNumber, session: Session) ->
   true
 }
 
-// Empties the card and the tally of the session that the player is giving up. Returns false, and
-// changes nothing, if the saved round is a different one.
+// Saves a fresh start in place of the round that the player is giving up.
 pub fn Progress.tear_up(edit self, number: SetNumber, session: Session, now: Moment) -> Bool {
-  spec saved = replay(session.offer.greens, (old @cards).get(number) else [])
-  spec is_as_seen =
-    saved == session.round and not missed_fresh_start_or_mulligan(old self, number, session)
+  spec in_save = (old self).tally(number)
+  spec is_as_seen = replay(session.offer.greens, (old @cards).get(number) else []) == session.round
+    and not missed_fresh_start_or_mulligan(old self, number, session)
   claim result == (is_as_seen or is_lost(old self, number, session))
+  claim if result { has_saved(self, number, []) } else { identical(self, old self) }
+  claim keeps_other_sets(old self, self, number) and @bests == old @bests
   claim if result {
-    @last_set == number and @cards.get(number)?.size == 0 and not @cut_short.has(number)
-  } else {
-    identical(self, old self)
+    @tally(number).tips() == 0
+      and @tally(number).route.is_empty()
+      and @tally(number).mulligan is none
   }
 
   // Nobody tears up any round but the one that's in front of them, or what's left of it.
@@ -210,29 +192,13 @@ pub fn Progress.tear_up(edit self, number: SetNumber, session: Session, now: Mom
   // The round is gone for good. Any tab that still has it, or an earlier one, is now behind,
   // whatever is on its card. So is one whose round began before now, and has since been erased.
   claim if result {
-    known = max(session.tally.fresh_start_at, (old self).tally(number).fresh_start_at)
+    known = max(session.tally.fresh_start_at, in_save.fresh_start_at)
     every stale: Session {
       if stale.tally.fresh_start_at <= known or stale.tally.fresh_start_at < now.ms() {
         is_behind(self, number, stale)
       }
     }
   }
-
-  claim every set: Int {
-    set == number or @cut_short.has(set) == (old @cut_short).has(set)
-  }
-
-  claim if result {
-    @tally(number).tips() == 0
-      and @tally(number).route.is_empty()
-      and @tally(number).mulligan is none
-  }
-
-  claim every set: Int {
-    set == number or identical(@tallies.get(set), (old @tallies).get(set))
-  }
-
-  claim @bests == old @bests
 
   // Any strokes after the reunion are on no session's card, and mustn't block a fresh start.
   is_in_front = replay(session.offer.greens, @card(number)) == session.round

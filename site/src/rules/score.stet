@@ -1,9 +1,22 @@
 // A finished round's score, and which of two is the better.
 import json { Json }
 import ./awards { Award }
+import ./offer { Offer }
+import ./round { Round }
+import ./scoring
 
 pub data Score { strokes: Int, wait: Int, award: Award, tips: Size = 0 }
 pub Score is Json
+
+pub fn of(offer: Offer, round: Round, tips: Size) -> Score {
+  strokes = round.card.size
+  Score {
+    strokes,
+    wait: scoring.total_wait(round),
+    award: awards.earned(offer, strokes, tips),
+    tips,
+  }
+}
 
 pub fn Score.beats(self, other: Score) -> Bool {
   (-Int(@award), @strokes, @wait, @tips)
