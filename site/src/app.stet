@@ -1,9 +1,18 @@
 import widgets/dialog
 import widgets/toasts
+
+// Tasks that wake together run in the order of these imports. So a tip is saved before the tab
+// follows a save, and the tab has followed it before a roll is shown or a pull is dropped.
+import ./sets
+import ./roadie
+import ./other_tabs
+import ./animation
+import ./pulling
+
 import ./current
 import ./game
 import ./keys
-import ./pulling
+import ./patience
 import ./rules/commentary
 import ./rules/session { Session }
 import ./saved
@@ -18,8 +27,8 @@ import ./views/result { Result }
 import ./views/scorecard { Scorecard }
 
 // A round is replaced only when a set is opened, another tab saves, or the player starts over.
-claim never uses current.clear except [game.build_set]
-claim never uses current.resume except [game.build_set, game.follow_other_tabs]
+claim never uses current.clear except [sets.build]
+claim never uses current.resume except [sets.build, other_tabs.follow]
 claim never uses current.start_over except [game.start_over]
 
 // A card that isn't finished is torn up only after the player has said yes.
@@ -40,12 +49,12 @@ claim never uses game.take_mulligan except [Controls]
 claim never uses current.take_mulligan except [game.take_mulligan]
 claim before current.take_mulligan() { saved.take_mulligan returned true }
 
-// Only `game.hear_roadie`, which saves a tip first, can show one.
-claim never uses current.hear_roadie except [game.hear_roadie]
+// Only `roadie.hear`, which saves a tip first, can show one.
+claim never uses current.hear_roadie except [roadie.hear]
 
 // Only a stroke, a tip, a mulligan or a fresh start changes the saved progress, and only the last
 // two take anything off a card.
-claim never uses saved.record except [game.putt, game.hear_roadie]
+claim never uses saved.record except [game.putt, roadie.hear]
 claim never uses saved.take_mulligan except [game.take_mulligan]
 claim never uses saved.tear_up except [game.start_over]
 
@@ -56,18 +65,18 @@ claim never uses Storage.set except [
   speaker.toggle,
 ]
 
-with game.Patience = game.UsualPatience {}
+with patience.Patience = patience.UsualPatience {}
 
 view Page() {
   <main class="dark" on.keydown={keys.press(event)} on.mount={second_press.listen()}>
     <header class="sky">
       <Masthead/>
-      <Clubhouse present={game.present}/>
+      <Clubhouse present={animation.present}/>
     </header>
     if current.playing is some(session) {
       <Course session={session}/>
       <Deck session={session}/>
-    } else if game.has_failed {
+    } else if sets.has_failed {
       <p class="news interval" role="alert">"This set couldn't be built. Please choose another."</p>
     } else {
       <p class="news interval" role="status">"The builder is playing these greens through…"</p>

@@ -1,6 +1,7 @@
 // Playing from the keyboard.
 import page
 import widgets/shortcuts { Command }
+import ./aiming
 import ./game
 import ./pulling
 
@@ -38,6 +39,6 @@ fn belongs_to_a_control(event: KeyEvent) -> Bool {
 }
 
 fn adjust(turn: Int = 0, harder: Int = 0) {
-  game.aim_at(game.aim.adjusted(turn: turn, harder: harder))
-  game.focus_on_putt()
+  aiming.aim_at(aiming.aim.adjusted(turn: turn, harder: harder))
+  aiming.focus_on_putt()
 }

@@ -1,4 +1,5 @@
 // Aiming by dragging: the player pulls back, as on a catapult, and lets go to putt.
+import ./aiming
 import ./current
 import ./game
 import ./rules/stroke { Stroke }
@@ -23,7 +24,7 @@ fn place(event: PointerEvent) -> Vector { Vector { x: event.client_x, y: event.c
 
 pub fn begin(event: PointerEvent) {
   if @pull is not none or event.button != 0 or not game.can_putt { return }
-  @pull = Pull { pointer: event.id, start: place(event), end: place(event), aim_before: game.aim }
+  @pull = Pull { pointer: event.id, start: place(event), end: place(event), aim_before: aiming.aim }
 }
 
 pub fn follow(event: PointerEvent) {
@@ -31,7 +32,7 @@ pub fn follow(event: PointerEvent) {
   if held.pointer != event.id { return }
   moved = Pull { ..held, end: place(event) }
   @pull = moved
-  game.aim_at(moved.stroke() else moved.aim_before)
+  aiming.aim_at(moved.stroke() else moved.aim_before)
 }
 
 pub fn release(event: PointerEvent) {
@@ -42,7 +43,7 @@ pub fn release(event: PointerEvent) {
 }
 
 pub fn cancel() {
-  if @pull.take() is some(held) { game.aim_at(held.aim_before) }
+  if @pull.take() is some(held) { aiming.aim_at(held.aim_before) }
 }
 
 // A pull is for the balls as they lay when it began. If anything has moved them since, such as a

@@ -2,7 +2,6 @@
 import json
 import test_tabs { BrowserTab, css, wait }
 import ./builder/builder
-import ./game { Patience }
 import ./player {
   aim, ask, balls, let_balls_stop, news, open_game, play_tip, promise, putt, shown_aim, tees,
   totals,

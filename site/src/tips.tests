@@ -201,3 +201,12 @@ test "asking doesn't take back a stroke that couldn't be saved" {
   ask(tab)
   expect balls(tab) == before and totals(tab) == "2 strokes · par 6 · total wait 1 · 1 tip"
 }
+
+// Asking wakes both the roadie and the task that follows other tabs, and the roadie goes first.
+test "a tip that needs no search saves the whole card over a shorter one that the tab hadn't seen" {
+  tab = open_game(progress: progress_with(first_route[..2]))
+  tab.store(:local, "progress", progress_with(first_route[..1]), is_heard: false)
+  ask(tab)
+  expect totals(tab) == "2 strokes · par 6 · total wait 1 · 1 tip"
+  expect saved_card(tab) == first_route[..2]
+}

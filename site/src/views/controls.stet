@@ -1,8 +1,11 @@
 // The panel where the stroke is set and played.
 import widgets/dialog
 import ./dial { Dial }
+import ../aiming
+import ../animation
 import ../current
 import ../game
+import ../roadie
 import ../rules/stroke { Stroke }
 
 pub view Controls(has_begun: Bool) {
@@ -16,11 +19,11 @@ pub view Controls(has_begun: Bool) {
           aria-label="Angle"
           min="-179"
           max="180"
-          aria-valuetext={game.aim.angle_in_words()}
-          value={game.aim.angle}
-          on.input={game.aim_at(Stroke { ..game.aim, angle: value })}
+          aria-valuetext={aiming.aim.angle_in_words()}
+          value={aiming.aim.angle}
+          on.input={aiming.aim_at(Stroke { ..aiming.aim, angle: value })}
         />
-        <b>{game.aim.angle_in_words()}</b>
+        <b>{aiming.aim.angle_in_words()}</b>
       </label>
       <label>
         <span>"Strength"</span>
@@ -29,10 +32,10 @@ pub view Controls(has_begun: Bool) {
           aria-label="Strength"
           min="1"
           max="100"
-          value={game.aim.strength}
-          on.input={game.aim_at(Stroke { ..game.aim, strength: value })}
+          value={aiming.aim.strength}
+          on.input={aiming.aim_at(Stroke { ..aiming.aim, strength: value })}
         />
-        <b>"{game.aim.strength}%"</b>
+        <b>"{aiming.aim.strength}%"</b>
       </label>
       <div class="buttons">
         // A button that was really disabled would lose the focus at every stroke.
@@ -42,11 +45,11 @@ pub view Controls(has_begun: Bool) {
         <button disabled={not game.can_take_mulligan} on.click={game.take_mulligan()}>
           "Mulligan"
         </button>
-        <button aria-disabled={not game.can_putt} on.click={game.ask_roadie()}>
+        <button aria-disabled={not game.can_putt} on.click={roadie.ask_for_tip()}>
           "Ask the roadie"
         </button>
         <button disabled={not has_begun} on.click={offer_to_start_over()}>"Start over"</button>
-        <button on.click={game.start_watching()}>"Watch the builder"</button>
+        <button on.click={animation.start_watching()}>"Watch the builder"</button>
       </div>
     </div>
   </div>

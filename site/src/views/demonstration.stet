@@ -1,6 +1,6 @@
 // What takes the place of the controls while the builder plays its route.
 import ./dial { Dial }
-import ../game
+import ../animation
 import ../rules/stroke { Stroke }
 
 pub view Demonstration(route: List<Stroke>, played: Int) {
@@ -12,7 +12,9 @@ pub view Demonstration(route: List<Stroke>, played: Int) {
           <li aria-current={i == played}>"{stroke.angle_in_words()}, {stroke.strength}%"</li>
         }
       </ol>
-      <button class="primary" autofocus on.click={game.stop_watching()}>"Back to my round"</button>
+      <button class="primary" autofocus on.click={animation.stop_watching()}>
+        "Back to my round"
+      </button>
     </div>
   </div>
 }

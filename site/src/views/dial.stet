@@ -1,5 +1,5 @@
 // The stroke as an arrow. Pressing or dragging on it aims there, without putting.
-import ../game
+import ../aiming
 import ../rules/stroke { Stroke }
 import ../rules/vector { Vector }
 
@@ -11,7 +11,7 @@ pub view Dial() {
 
   fn aim_at_pointer(event: PointerEvent) {
     from_center = Vector { x: event.x / event.width - 0.5, y: event.y / event.height - 0.5 }
-    if @is_held { game.aim_at(Stroke.along(from_center * (width / 100.0))) }
+    if @is_held { aiming.aim_at(Stroke.along(from_center * (width / 100.0))) }
   }
 
   <svg
@@ -33,8 +33,8 @@ pub view Dial() {
     <path class="mark" d="M-100 0H100M0-100V100"/>
     <path
       class="arrow"
-      transform="rotate({game.aim.angle})"
-      d="M0 0V{-game.aim.strength}m-12 13l12-13l12 13"
+      transform="rotate({aiming.aim.angle})"
+      d="M0 0V{-aiming.aim.strength}m-12 13l12-13l12 13"
     />
     <circle r="9" fill="white"/>
   </svg>

@@ -3,6 +3,8 @@ import ./balls { BallAt, GuideLine, RollingBall }
 import ./dial { Dial }
 import ./outlines
 import ./terrain { Terrain }
+import ../aiming
+import ../animation
 import ../game
 import ../pulling { Pull }
 import ../rules/band { Member }
@@ -48,10 +50,10 @@ view GreenCard(session: Session, member: Member) {
       <g class="terrain"><Terrain green={@green} member={member}/></g>
       for i, leg in @journey key i { <path class="trail" d={outlines.line(leg.points)}/> }
       if session.shot is some(shot) and shot.paths[Int(member)] is some(path) {
-        <RollingBall path={path} tick={game.tick} cup={@cup}/>
+        <RollingBall path={path} tick={animation.tick} cup={@cup}/>
       } else if @ball is :in_play(spot) {
-        roll = rolling.path(@green, spot, game.aim)
-        is_tip = session.roadies_stroke() == game.aim
+        roll = rolling.path(@green, spot, aiming.aim)
+        is_tip = session.roadies_stroke() == aiming.aim
         <GuideLine guide={if is_tip { guide.whole(roll) } else { guide.along(roll) }} cup={@cup}/>
         <BallAt point={spot.vector()}/>
       }

@@ -2,8 +2,8 @@
 import icons { Icon }
 import ./help { Help }
 import ./set_list { SetList }
-import ../game
 import ../rules/tour
+import ../sets
 import ../speaker
 
 pub view Masthead() {
@@ -13,7 +13,7 @@ pub view Masthead() {
   <div class="masthead">
     <hgroup>
       <h1>"One Putt, " <span>"Five Greens"</span></h1>
-      <p>{tour.title(game.set_number)}</p>
+      <p>{tour.title(sets.number)}</p>
     </hgroup>
     <div class="buttons">
       <button aria-label="Sets" on.click={@shows_sets = true}>

@@ -1,6 +1,7 @@
 // What takes the place of the controls once everyone has arrived.
 import browser
 import widgets/toasts
+import ../animation
 import ../game
 import ../rules/awards { Award }
 import ../rules/offer { Offer }
@@ -8,6 +9,7 @@ import ../rules/round { Round }
 import ../rules/sharing
 import ../rules/tour
 import ../saved
+import ../sets
 
 pub view Result(offer: Offer, round: Round, tips: Size) {
   strokes = round.card.size
@@ -23,7 +25,7 @@ pub view Result(offer: Offer, round: Round, tips: Size) {
         if awards.forgone(offer, strokes, tips) is some(missed) {
           " Your {tips.with_noun("tip")} cost you a {missed.name} record."
         }
-        if saved.bests.get(game.set_number) is some(best) and best.strokes < strokes {
+        if saved.bests.get(sets.number) is some(best) and best.strokes < strokes {
           " Your best is {best.strokes}."
         }
       </p>
@@ -31,12 +33,12 @@ pub view Result(offer: Offer, round: Round, tips: Size) {
     <div class="buttons">
       <button
         class="primary"
-        on.click={game.open_set(tour.after(game.set_number) else game.random_set())}
+        on.click={sets.open(tour.after(sets.number) else sets.random_number())}
       >
         "Next set"
       </button>
       <button on.click={game.play_again()}>"Play again"</button>
-      <button on.click={game.start_watching()}>"Watch the builder"</button>
+      <button on.click={animation.start_watching()}>"Watch the builder"</button>
       <button on.click={copy_card(round, offer.par(), tips)}>"Share"</button>
     </div>
   </div>
@@ -45,8 +47,8 @@ pub view Result(offer: Offer, round: Round, tips: Size) {
 action copy_card(round: Round, par: Int, tips: Int) {
   skip if running
 
-  link = "{window.location.origin}{window.location.pathname}?set={game.set_number}"
-  if await Clipboard.write(sharing.card_as_text(game.set_number, round, par, tips) + link) {
+  link = "{window.location.origin}{window.location.pathname}?set={sets.number}"
+  if await Clipboard.write(sharing.card_as_text(sets.number, round, par, tips) + link) {
     toasts.show("Your card and a link are copied, ready to paste.", kind: :success)
   } else {
     toasts.show("This browser wouldn't copy the card.", kind: :error)

@@ -2,14 +2,14 @@
 import locale
 import widgets/dialog
 import ./result { Disc }
-import ../game
 import ../rules/tally
 import ../rules/tour { SetNumber }
 import ../saved
+import ../sets
 
 pub view SetList(on.close) {
   fn choose(number: SetNumber) {
-    game.open_set(number)
+    sets.open(number)
     on.close()
   }
 
@@ -26,7 +26,7 @@ pub view SetList(on.close) {
           <button
             class="ghost"
             aria-label={tour.title(i + 1)}
-            aria-current={game.set_number == i + 1}
+            aria-current={sets.number == i + 1}
             on.click={choose(i + 1)}
           >
             <span class="track">"{i + 1}"</span>
@@ -43,7 +43,7 @@ pub view SetList(on.close) {
     </ol>
     <div class="buttons">
       <button on.click={choose_today()}>"Today's set"</button>
-      <button on.click={choose(game.random_set())}>"Surprise me"</button>
+      <button on.click={choose(sets.random_number())}>"Surprise me"</button>
       <button class="ghost end" on.click={on.close()}>"Close"</button>
     </div>
   </dialog.Dialog>

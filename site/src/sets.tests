@@ -1,5 +1,6 @@
 import test_tabs { css, role, wait }
 import ./player { balls, open_game, tees }
+import ./rules/tip
 
 data NoneForSecondSet {}
 
