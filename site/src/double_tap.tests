@@ -1,7 +1,8 @@
 // A second tap or click, where the first has made the controls give way to others.
 import random
 import test_tabs { BrowserTab, css, wait }
-import ./player { aim, first_route, open_game, progress_with, shown_aim, totals }
+import ./player { aim, blank_card, first_route, open_game, shown_aim, totals }
+import ./stored_progress { overwrite, progress_with, saved_text }
 
 with test_tabs
 
@@ -47,7 +48,7 @@ test "a double tap on Back to my round keeps the aim, and a later tap changes it
   Pointer.finger.press(tab, place)
   wait(150ms)
   Pointer.finger.press(tab, place)
-  expect shown_aim(tab) == "45° left 70%" and totals(tab) == "0 strokes · par 6 · total wait 0"
+  expect shown_aim(tab) == "45° left 70%" and totals(tab) == blank_card
   wait(1s)
   tab.tap("Angle")
   expect not shown_aim(tab).starts_with("45° left")
@@ -63,8 +64,7 @@ const presses: List<(Int, List<Text>)> = [
 ]
 
 fn state(tab: BrowserTab) -> List<Text> {
-  tab.texts(css("h2, .sliders b, .totals"))
-    + [tab.address(), tab.stored(:local, "progress") else ""]
+  tab.texts(css("h2, .sliders b, .totals")) + [tab.address(), saved_text(tab) else ""]
 }
 
 test "whichever press makes way for other controls, a second one there changes nothing" {
@@ -80,7 +80,7 @@ test "whichever press makes way for other controls, a second one there changes n
   tab.resize(width, height)
   var rng = random.new(width)
   for (strokes, buttons) in presses {
-    tab.store(:local, "progress", progress_with(first_route[..strokes]))
+    overwrite(tab, progress_with(first_route[..strokes]))
     for button in buttons {
       // This brings it into sight.
       tab.focus(button)

@@ -2,33 +2,26 @@
 import random
 import test_tabs { BrowserTab, wait }
 import ./player {
-  aim, ask, balls, first_route, open_game, progress_with, putt, refusal, reload, start_over, tees,
-  totals, unheard_by,
+  after_playing, aim, ask, balls, blank_card, first_route, open_game, play, putt, refusal, reload,
+  start_over, tees, totals, two_misses, unheard_by,
 }
+import ./stored_progress { damage, no_cards, no_tallies, overwrite, progress_with, saved_text }
 
 with test_tabs
 
-const on_tees = "0 strokes · par 6 · total wait 0"
 const one_stroke = "1 stroke · par 6 · total wait 0"
-
-fn after_two_putts() -> BrowserTab {
-  tab = open_game()
-  putt(tab, 0, 25)
-  putt(tab, 90, 40)
-  tab
-}
 
 test "a tab that has missed Start over is refused a putt, a mulligan or a tip, and catches up" {
   set_time_limit(120s)
-  tab = after_two_putts()
+  tab = after_playing(two_misses)
   other = unheard_by(tab, start_over)
   aim(tab, 180, 1)
   tab.click(each("Putt", "Mulligan", "Ask the roadie"))
   expect tab.is_visible(refusal) and balls(tab) == tees
-  expect [tab, other].map(totals) == [on_tees; 2]
-  expect tab.stored(:local, "progress") == other.stored(:local, "progress")
+  expect [tab, other].map(totals) == [blank_card; 2]
+  expect saved_text(tab) == saved_text(other)
   if each(true, false) { reload(tab) }
-  expect totals(tab) == on_tees
+  expect totals(tab) == blank_card
   putt(tab, -45, 70)
   expect totals(tab) == one_stroke
 }
@@ -41,16 +34,15 @@ test "so is one that has missed the end of its round, and Play again" {
   })
 
   tab.click("Putt")
-  expect tab.is_visible(refusal) and totals(tab) == on_tees
+  expect tab.is_visible(refusal) and totals(tab) == blank_card
 }
 
 test "a round that began with Start over still outlives erased progress" {
   tab = open_game()
   putt(tab, 0, 25)
   start_over(tab)
-  putt(tab, 0, 25)
-  putt(tab, 90, 40)
-  tab.store(:local, "progress", none, is_heard: each(true, false))
+  play(tab, two_misses)
+  damage(tab, :erased, is_heard: each(true, false))
   putt(tab, 180, 1)
   expect not tab.is_visible(refusal)
   reload(tab)
@@ -62,11 +54,10 @@ test "a round stays torn up though the tab that did it had opened a save with no
   putt(tab, 0, 25)
   start_over(tab)
   putt(tab, 0, 25)
-  text = tab.stored(:local, "progress") else panic("nothing was saved")
-  tab.store(:local, "progress", text.replace(`"tallies":`, `"x":`))
+  damage(tab, no_tallies)
   _ = unheard_by(tab, start_over)
   tab.click("Putt")
-  expect tab.is_visible(refusal) and totals(tab) == on_tees
+  expect tab.is_visible(refusal) and totals(tab) == blank_card
 }
 
 // The wait is so that the answer can't be half of a double click.
@@ -95,7 +86,7 @@ test "a yes doesn't tear up a round that another tab has begun since the questio
   }
 
   start_over(tab)
-  expect [tab, other].map(totals) == [on_tees; 2]
+  expect [tab, other].map(totals) == [blank_card; 2]
 }
 
 test "a yes is refused after another tab's putt, or its new round with the same card" {
@@ -115,22 +106,21 @@ test "a tip, play on another set or a lost save doesn't stop a yes" {
   match each(Aside.all) {
     :tip => ask(other)
     :other_set => putt(open_game("/?set=3"), 0, 25)
-    :erasure => tab.store(:local, "progress", none)
+    :erasure => damage(tab, :erased)
   }
 
   tab.click("Tear up the card")
-  expect not tab.is_visible(refusal) and [tab, other].map(totals) == [on_tees; 2]
+  expect not tab.is_visible(refusal) and [tab, other].map(totals) == [blank_card; 2]
 }
 
 test "a yes is refused if all that's left of another tab's fresh start is its tally" {
   tab = with_question_open()
-  other = unheard_by(tab, start_over)
-  text = other.stored(:local, "progress") else panic("nothing was saved")
-  tab.store(:local, "progress", text.replace(`"cards"`, `"carts"`), is_heard: each(true, false))
+  _ = unheard_by(tab, start_over)
+  damage(tab, no_cards, is_heard: each(true, false))
   tab.click("Tear up the card")
   expect tab.is_visible(refusal)
   start_over(tab)
-  expect totals(tab) == on_tees
+  expect totals(tab) == blank_card
 }
 
 // A tap brings nobody in, so it can be taken back.
@@ -164,26 +154,24 @@ test "whatever another tab does meanwhile, a yes counts just if the round stands
   var answers = Set<(Bool, Bool, Bool)>()
   for turn in 0..32 {
     putt(tab, 180, 1)
-    other.store(:local, "progress", tab.stored(:local, "progress"))
+    overwrite(other, saved_text(tab))
     open_question(tab)
     (is_heard, is_erased) = (turn % 2 == 0, turn % 4 < 2)
     var has_changed = false
     for _ in 0..rng.between(1, 3) {
       move = Move.all[rng.below(Move.all.size)]
       if make(other, move) and move.changes_round { has_changed = true }
-      tab.store(:local, "progress", other.stored(:local, "progress"), is_heard: is_heard)
+      overwrite(tab, saved_text(other), is_heard: is_heard)
     }
 
     // Nobody could know of a move that was both missed and erased.
-    if is_erased and (is_heard or not has_changed) {
-      tab.store(:local, "progress", none, is_heard: is_heard)
-    }
+    if is_erased and (is_heard or not has_changed) { damage(tab, :erased, is_heard: is_heard) }
 
-    before = tab.stored(:local, "progress")
+    before = saved_text(tab)
     tab.click("Tear up the card")
     expect tab.is_visible(refusal) == has_changed
-    expect totals(tab) == if has_changed { totals(other) } else { on_tees }
-    expect (tab.stored(:local, "progress") == before) == has_changed
+    expect totals(tab) == if has_changed { totals(other) } else { blank_card }
+    expect (saved_text(tab) == before) == has_changed
     answers.add((has_changed, is_heard, before is none))
 
     // The message goes.

@@ -1,8 +1,6 @@
 import test_tabs { css, wait }
-import ./player {
-  aim, ask, balls, first_route, let_balls_stop, open_game, progress_with, putt, saved_card,
-  shown_aim, tees,
-}
+import ./player { aim, ask, balls, first_route, let_balls_stop, open_game, putt, shown_aim, tees }
+import ./stored_progress { progress_with, saved_card }
 
 with test_tabs
 

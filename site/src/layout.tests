@@ -1,7 +1,8 @@
 // How the page fits a phone. These run in Chromium.
 import test_tabs { BrowserTab, css, wait }
-import ./player { aim, ask, first_route, let_balls_stop, open_game, play_tip, progress_with, putt }
+import ./player { aim, ask, first_route, let_balls_stop, open_game, play_tip, putt }
 import ./rules/stroke { Stroke }
+import ./stored_progress { overwrite, progress_with }
 
 with test_tabs
 
@@ -82,7 +83,7 @@ test "a warning hides none of them" {
   tab.resize(screen.width, screen.height)
   is_refused = each(true, false)
   if is_refused {
-    tab.store(:local, "progress", progress_with(first_route[..2]), is_heard: false)
+    overwrite(tab, progress_with(first_route[..2]), is_heard: false)
   } else {
     tab.set_storage_full(true)
   }

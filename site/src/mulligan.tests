@@ -1,21 +1,20 @@
 // Taking a stroke back, and what the page then shows and saves.
-import json
 import test_tabs { BrowserTab, css, wait }
 import ./player {
-  aim, ask, balls, first_route, let_balls_stop, news, open_game, play_tip, progress_with, putt,
-  refusal, reload, saved_card, shown_aim, start_over, tees, totals,
+  aim, ask, balls, blank_card, first_route, let_balls_stop, news, off_the_route, open_game, play,
+  play_tip, putt, refusal, reload, shown_aim, start_over, tees, totals, two_misses,
 }
-import ./rules/progress { Progress }
+import ./rules/samples { slip }
 import ./rules/stroke { Stroke }
 import ./rules/tally { Tally }
+import ./stored_progress {
+  damage, no_cards, no_tallies, overwrite, progress_with, saved_card, saved_text,
+}
 
 with test_tabs
 
-const taken_on_tees = "0 strokes · par 6 · total wait 0 · mulligan used"
-const two_strokes = "2 strokes · par 6 · total wait 0 · mulligan used"
-
-// Neither of these brings anyone in.
-const slips: List<Stroke> = [Stroke { angle: 0, strength: 25 }, Stroke { angle: 90, strength: 40 }]
+const none_and_mulligan = "0 strokes · par 6 · total wait 0 · mulligan used"
+const two_and_mulligan = "2 strokes · par 6 · total wait 0 · mulligan used"
 
 test "a mulligan waits for the balls to stop, puts them and the aim back, and Start over clears it" {
   tab = open_game()
@@ -27,9 +26,9 @@ test "a mulligan waits for the balls to stop, puts them and the aim back, and St
   aim(tab, 10, 10)
   tab.click("Mulligan")
   expect balls(tab) == tees and shown_aim(tab) == "straight up 25%"
-  expect news(tab) == "Mulligan! Play stroke 1 again." and totals(tab) == taken_on_tees
+  expect news(tab) == "Mulligan! Play stroke 1 again." and totals(tab) == none_and_mulligan
   start_over(tab)
-  expect totals(tab) == "0 strokes · par 6 · total wait 0" and tab.is_disabled("Start over")
+  expect totals(tab) == blank_card and tab.is_disabled("Start over")
   putt(tab, 0, 25)
   expect not tab.is_disabled("Mulligan")
 }
@@ -46,7 +45,7 @@ test "Space plays the stroke again, and there's no second mulligan, even after a
   tab.press("space")
   let_balls_stop()
   for _ in 0..2 {
-    expect balls(tab) == after_second and totals(tab) == two_strokes
+    expect balls(tab) == after_second and totals(tab) == two_and_mulligan
     expect news(tab) == "Stroke 2. Five are still on the road."
     expect tab.is_disabled("Mulligan")
     reload(tab)
@@ -54,16 +53,16 @@ test "Space plays the stroke again, and there's no second mulligan, even after a
 }
 
 test "a double click takes back one stroke, and Space still putts" {
-  tab = open_game(progress: progress_with(slips))
+  tab = open_game(progress: progress_with(two_misses))
   tab.point_at("Mulligan", 10.0, 10.0)
   for _ in 0..2 {
     tab.pointer_down()
     tab.pointer_up()
   }
 
-  expect saved_card(tab) == slips[..1]
+  expect saved_card(tab) == two_misses[..1]
   tab.press("space")
-  expect saved_card(tab) == slips
+  expect saved_card(tab) == two_misses
 }
 
 test "a mulligan costs no record, isn't in a best or the shared text, and Play again gives another" {
@@ -73,7 +72,7 @@ test "a mulligan costs no record, isn't in a best or the shared text, and Play a
   expect totals(tab) == "2 strokes · par 6 · total wait 1"
   tab.click("Mulligan")
   expect totals(tab) == "1 stroke · par 6 · total wait 0 · mulligan used"
-  for stroke in first_route[1..] { putt(tab, stroke.angle, stroke.strength) }
+  play(tab, first_route[1..])
   expect totals(tab) == "4 strokes · par 6 · total wait 7 · mulligan used"
   expect tab.is_visible("Platinum record!")
   tab.click("Share")
@@ -114,7 +113,7 @@ test "a mulligan clears a tip from view, but it stays counted, and the next is a
 }
 
 test "a mulligan calls off the roadie's search" {
-  tab = open_game(progress: progress_with(slips))
+  tab = open_game(progress: progress_with(two_misses))
   tab.click("Ask the roadie")
   expect news(tab) == "The roadie is pacing it out…"
   tab.click("Mulligan")
@@ -124,13 +123,13 @@ test "a mulligan calls off the roadie's search" {
 }
 
 test "it's saved at once, and is still the news after a reload or a look at the builder" {
-  tab = open_game(progress: progress_with(slips[..1]))
+  tab = open_game(progress: progress_with(two_misses[..1]))
   tab.click("Mulligan")
   reload(tab)
   tab.click("Watch the builder")
-  expect totals(tab) == "0 strokes · par 6 · total wait 0" and news(tab).starts_with("Here's how")
+  expect totals(tab) == blank_card and news(tab).starts_with("Here's how")
   tab.click("Back to my round")
-  expect totals(tab) == taken_on_tees and news(tab) == "Mulligan! Play stroke 1 again."
+  expect totals(tab) == none_and_mulligan and news(tab) == "Mulligan! Play stroke 1 again."
   expect totals(open_game("/?set=2")) == "0 strokes · par 7 · total wait 0"
 }
 
@@ -142,18 +141,18 @@ const old_save =
 test "an old save has its mulligan, and the round keeps it when its save is erased" {
   tab = open_game(progress: old_save)
   tab.click("Mulligan")
-  tab.store(:local, "progress", none, is_heard: each(true, false))
+  damage(tab, :erased, is_heard: each(true, false))
   putt(tab, 90, 40)
   reload(tab)
-  expect totals(tab) == two_strokes
+  expect totals(tab) == two_and_mulligan
 }
 
 test "there's still just one when nothing can be saved" {
-  tab = open_game(progress: progress_with(slips))
+  tab = open_game(progress: progress_with(two_misses))
   tab.set_storage_full(true)
   tab.click("Mulligan")
   putt(tab, 90, 40)
-  expect totals(tab) == two_strokes
+  expect totals(tab) == two_and_mulligan
   expect tab.is_disabled("Mulligan")
   tab.set_storage_full(false)
   putt(tab, 180, 1)
@@ -165,7 +164,7 @@ test "two tabs share one mulligan, and a fresh start gives both a new one" {
   putt(first, 90, 40)
   second.click("Mulligan")
   for tab in [first, second] {
-    expect balls(tab) == tees and totals(tab) == taken_on_tees
+    expect balls(tab) == tees and totals(tab) == none_and_mulligan
     expect news(tab) == "Mulligan! Play stroke 1 again."
   }
 
@@ -179,69 +178,57 @@ test "two tabs share one mulligan, and a fresh start gives both a new one" {
   expect not first.is_disabled("Mulligan") and not second.is_disabled("Mulligan")
 }
 
-fn saved_with(card: [Stroke], tally: Tally) -> Text {
-  var progress = Progress {}
-  progress.cards[1] = card
-  progress.tallies[1] = tally
-  json.encode(progress)
-}
-
 // The other tab has taken back this one's stroke, or one of its own, or has since played again.
 test "a tab that has missed a mulligan is refused whatever it tries, and catches up" {
   set_time_limit(120s)
   (count, taken_back): (Size, Size) = each((1, 2), (2, 3), (2, 2))
-  text = saved_with(slips[..count], Tally { mulligan: taken_back })
-  tab = open_game(progress: progress_with(slips))
-  tab.store(:local, "progress", text, is_heard: false)
+  text = progress_with(two_misses[..count], tally: Tally { mulligan: taken_back })
+  tab = open_game(progress: progress_with(two_misses))
+  overwrite(tab, text, is_heard: false)
   button = each("Putt", "Mulligan", "Ask the roadie", "Start over")
   if button == "Start over" { start_over(tab) } else { tab.click(button) }
   expect tab.is_visible(refusal)
   let_balls_stop()
-  expect tab.stored(:local, "progress") == text and tab.is_disabled("Mulligan")
+  expect saved_text(tab) == text and tab.is_disabled("Mulligan")
   expect totals(tab) == "{count.with_noun("stroke")} · par 6 · total wait 0 · mulligan used"
   expect balls(tab) == balls(open_game())
 }
 
 test "a tab that has missed a stroke is refused its mulligan, and still has it" {
-  tab = open_game(progress: progress_with(slips[..1]))
-  tab.store(:local, "progress", progress_with(slips), is_heard: false)
+  tab = open_game(progress: progress_with(two_misses[..1]))
+  overwrite(tab, progress_with(two_misses), is_heard: false)
   tab.click("Mulligan")
   expect tab.is_visible(refusal) and totals(tab) == "2 strokes · par 6 · total wait 0"
   tab.click("Mulligan")
-  expect saved_card(tab) == slips[..1]
+  expect saved_card(tab) == two_misses[..1]
 }
 
 test "there's no second mulligan for a tab that missed the first, though the card is then lost" {
-  tab = open_game(progress: progress_with(slips))
-  damaged = saved_with(slips[..1], Tally { mulligan: 2 }).replace(`"cards"`, `"carts"`)
-  tab.store(:local, "progress", damaged, is_heard: each(true, false))
+  tab = open_game(progress: progress_with(two_misses))
+  overwrite(tab, progress_with(two_misses[..1], tally: Tally { mulligan: 2 }), is_heard: false)
+  damage(tab, no_cards, is_heard: each(true, false))
   tab.click("Mulligan")
-  expect tab.is_visible(refusal) and totals(tab) == two_strokes and tab.is_disabled("Mulligan")
+  expect tab.is_visible(refusal) and totals(tab) == two_and_mulligan and tab.is_disabled("Mulligan")
 }
 
 test "another tab's mulligan clears a tip from view, even if the balls lie as they did" {
-  tab = open_game(progress: progress_with(slips[..1]))
+  tab = open_game(progress: progress_with(two_misses[..1]))
   ask(tab)
-  tab.store(:local, "progress", saved_with(slips[..1], Tally { mulligan: 2 }))
+  overwrite(tab, progress_with(two_misses[..1], tally: Tally { mulligan: 2 }))
   expect news(tab) == "Mulligan! Play stroke 2 again."
   ask(tab)
   expect totals(tab) == "1 stroke · par 6 · total wait 0 · 2 tips · mulligan used"
 }
 
-fn lose_tallies(tab: BrowserTab) {
-  text = tab.stored(:local, "progress") else panic("nothing was saved")
-  tab.store(:local, "progress", text.replace(`"tallies":`, `"x":`))
-}
-
 test "another tab's mulligan doesn't take back a tip that the save had lost" {
-  tab = open_game(progress: progress_with(slips))
+  tab = open_game(progress: progress_with(two_misses))
   ask(tab)
   if each(true, false) {
-    lose_tallies(tab)
+    damage(tab, no_tallies)
     open_game().click("Mulligan")
   } else {
     // This tab learns of it only when its putt is refused.
-    tab.store(:local, "progress", saved_with(slips[..1], Tally { mulligan: 2 }), is_heard: false)
+    overwrite(tab, progress_with(two_misses[..1], tally: Tally { mulligan: 2 }), is_heard: false)
     putt(tab, 180, 1)
   }
 
@@ -249,18 +236,15 @@ test "another tab's mulligan doesn't take back a tip that the save had lost" {
 }
 
 test "an open round keeps a mulligan that the save has lost, even if another tab plays on" {
-  tab = open_game(progress: progress_with(slips))
+  tab = open_game(progress: progress_with(two_misses))
   tab.click("Mulligan")
-  lose_tallies(tab)
+  damage(tab, no_tallies)
   other = open_game()
   putt(other, 90, 40)
-  expect totals(tab) == two_strokes and tab.is_disabled("Mulligan")
+  expect totals(tab) == two_and_mulligan and tab.is_disabled("Mulligan")
   putt(tab, 180, 1)
   expect other.is_disabled("Mulligan")
 }
-
-// Dex has arrived, on a stroke that isn't the builder's.
-const off_the_route: List<Stroke> = [Stroke { angle: -27, strength: 45 }]
 
 fn advice(tab: BrowserTab) -> (Text, Text) {
   ask(tab)
@@ -282,10 +266,9 @@ test "a plan that was made after a slip goes with it, whichever tab takes it bac
 // No search would find this plan, which wastes its first three strokes.
 test "the plan that was promised before the stroke is the plan again" {
   set_time_limit(120s)
-  tap = Stroke { angle: 180, strength: 1 }
-  card = first_route[..3] + [tap]
-  route = card + [tap, Stroke { angle: 0, strength: 1 }, tap, first_route[3]]
-  tab = open_game(progress: saved_with(card, Tally { shown_after: Set.of([4]), route }))
+  card = first_route[..3] + [slip]
+  route = card + [slip, Stroke { angle: 0, strength: 1 }, slip, first_route[3]]
+  tab = open_game(progress: progress_with(card, tally: Tally { shown_after: Set.of([4]), route }))
   other = open_game()
   play_tip(tab)
   promised = advice(tab)

@@ -1,8 +1,7 @@
 // What a player does with the page, and what they can read from it, for the other page tests.
-import json
 import test_tabs { BrowserTab, css, open_blank_tab, wait }
-import ./rules/progress { Progress }
 import ./rules/stroke { Stroke }
+import ./stored_progress { overwrite, saved_text }
 
 // Where the balls start in the first set.
 pub const tees: List<Text> = ["250 550", "350 550", "250 550", "250 550", "250 550"]
@@ -16,7 +15,7 @@ pub fn open_game(
 ) -> BrowserTab {
   tab = open_blank_tab(browser: browser)
   tab.store(:local, "sound", "false")
-  if progress is some(text) { tab.store(:local, "progress", text) }
+  if progress is some(text) { overwrite(tab, text) }
   if has_touch { tab.add_touch_screen() }
   tab.visit(address)
   tab.set_frame_rate(10)
@@ -46,20 +45,26 @@ pub const first_route: List<Stroke> = [
   Stroke { angle: -126, strength: 53 },
 ]
 
-pub fn finish_first_set(tab: BrowserTab) {
-  for stroke in first_route { putt(tab, stroke.angle, stroke.strength) }
+// In the first set this brings Dex in, on a stroke that isn't the builder's.
+pub const off_the_route: List<Stroke> = [Stroke { angle: -27, strength: 45 }]
+
+// Neither of these brings anyone in.
+pub const two_misses: List<Stroke> = [
+  Stroke { angle: 0, strength: 25 },
+  Stroke { angle: 90, strength: 40 },
+]
+
+pub fn play(tab: BrowserTab, card: [Stroke]) {
+  for stroke in card { putt(tab, stroke.angle, stroke.strength) }
 }
 
-// Saved progress that has only this card, for the first set.
-pub fn progress_with(card: [Stroke]) -> Text {
-  var progress = Progress {}
-  progress.cards[1] = card
-  json.encode(progress)
-}
+pub fn finish_first_set(tab: BrowserTab) { play(tab, first_route) }
 
-// The card that's saved for the first set.
-pub fn saved_card(tab: BrowserTab) -> List<Stroke> {
-  json.decode<Progress>(tab.stored(:local, "progress") else `{}`).cards.get(1) else []
+// A new tab on the first set, in which these strokes have just been played.
+pub fn after_playing(card: [Stroke]) -> BrowserTab {
+  tab = open_game()
+  play(tab, card)
+  tab
 }
 
 pub fn shown_aim(tab: BrowserTab) -> Text { tab.texts(css(".sliders b")).join(" ") }
@@ -74,6 +79,9 @@ pub fn balls(tab: BrowserTab) -> List<Text> {
 }
 
 pub fn totals(tab: BrowserTab) -> Text { tab.texts(css(".totals")).join("") }
+
+// The totals of a new round on the first set.
+pub const blank_card = "0 strokes · par 6 · total wait 0"
 
 pub const refusal = "That didn't count, because this round has moved on in another tab."
 
@@ -110,9 +118,9 @@ pub fn reload(tab: BrowserTab) {
 
 // Plays in a second tab, whose saves the first doesn't hear of. That one may have been frozen, or
 // in the browser's cache. It returns the second tab, which has a storage of its own.
-pub fn unheard_by(tab: BrowserTab, play: fn(BrowserTab)) -> BrowserTab {
-  other = open_game(tab.address(), progress: tab.stored(:local, "progress"), browser: "other")
-  play(other)
-  tab.store(:local, "progress", other.stored(:local, "progress"), is_heard: false)
+pub fn unheard_by(tab: BrowserTab, steps: fn(BrowserTab)) -> BrowserTab {
+  other = open_game(tab.address(), progress: saved_text(tab), browser: "other")
+  steps(other)
+  overwrite(tab, saved_text(other), is_heard: false)
   other
 }

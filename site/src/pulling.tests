@@ -1,8 +1,6 @@
 import test_tabs { BrowserTab, css, wait }
-import ./player {
-  balls, first_route, let_balls_stop, open_game, progress_with, saved_card, shown_aim, tees,
-}
-import ./rules/stroke { Stroke }
+import ./player { balls, first_route, let_balls_stop, off_the_route, open_game, shown_aim, tees }
+import ./stored_progress { damage, overwrite, progress_with, saved_card }
 
 with test_tabs
 
@@ -90,7 +88,7 @@ test "the dial aims at the pointer while it's held, and doesn't putt" {
 test "if another tab's stroke comes in the middle of a pull, letting go plays nothing" {
   tab = open_game()
   pull_back(tab, 0.0, -28.0)
-  tab.store(:local, "progress", progress_with(first_route[..1]))
+  overwrite(tab, progress_with(first_route[..1]))
   tab.pointer_up()
   expect saved_card(tab) == first_route[..1]
 }
@@ -108,13 +106,10 @@ table Interruption     | ends_pull: Bool {
 fn interrupt(tab: BrowserTab, interruption: Interruption) {
   match interruption {
     :sound => tab.press_in("Sound", "enter")
-    :save_of_same_card => tab.store(
-      :local,
-      "progress",
-      progress_with(saved_card(tab)).replace(`"last_set":1`, `"last_set":2`),
-    )
-    :other_card => tab.store(:local, "progress", progress_with(first_route[1..2]))
-    :erased_progress => tab.store(:local, "progress", none)
+    :save_of_same_card =>
+      overwrite(tab, progress_with(saved_card(tab)).replace(`"last_set":1`, `"last_set":2`))
+    :other_card => overwrite(tab, progress_with(first_route[1..2]))
+    :erased_progress => damage(tab, :erased)
     :declined_fresh_start => for button in ["Start over", "Keep playing"] {
       tab.press_in(button, "enter")
     }
@@ -140,7 +135,7 @@ test "a pull plays its own stroke if the balls have stayed put, and otherwise no
 }
 
 test "a tip that comes during a pull ends it, so letting go doesn't play the roadie's stroke" {
-  tab = open_game(progress: progress_with([Stroke { angle: -27, strength: 45 }]))
+  tab = open_game(progress: progress_with(off_the_route))
   tab.click("Ask the roadie")
   pull_back(tab, 0.0, -28.0)
   expect shown_aim(tab) == "straight down 9%" and tab.is_visible("The roadie is pacing it out…")

@@ -1,26 +1,18 @@
 // Asking the roadie, and what the page then shows.
-import json
-import test_tabs { BrowserTab, css, wait }
+import test_tabs { css }
 import ./builder/builder
 import ./player {
-  aim, ask, balls, let_balls_stop, news, open_game, play_tip, promise, putt, shown_aim, tees,
-  totals,
+  after_playing, aim, ask, balls, let_balls_stop, news, off_the_route, open_game, play_tip, promise,
+  putt, shown_aim, tees, totals,
 }
-import ./rules/progress { Progress }
-import ./rules/stroke { Angle, Strength, Stroke }
+import ./rules/stroke { Angle, Strength }
 import ./rules/tour { SetNumber }
+import ./stored_progress { progress_with }
 
 with test_tabs
 
 const pacing = "The roadie is pacing it out…"
 const first_tip = "Four more strokes will do it. This one brings in Ola."
-
-// Dex has arrived, on a stroke that isn't the builder's.
-fn off_the_route() -> BrowserTab {
-  tab = open_game()
-  putt(tab, -27, 45)
-  tab
-}
 
 test "a tip sets the aim and gives the news, and moves no ball" {
   tab = open_game()
@@ -97,7 +89,7 @@ test "the roadie can't be asked while the balls are rolling" {
 }
 
 test "the page can be used during a search, and a putt calls it off" {
-  tab = off_the_route()
+  tab = after_playing(off_the_route)
   tab.click("Ask the roadie")
   aim(tab, 180, 1)
   expect news(tab) == pacing
@@ -110,7 +102,7 @@ test "the page can be used during a search, and a putt calls it off" {
 type Interruption = fresh_start | watching | change_of_set | other_tab
 
 test "so does a fresh start, watching the builder, a change of set or another tab's stroke" {
-  (tab, other) = (off_the_route(), open_game())
+  (tab, other) = (after_playing(off_the_route), open_game())
   aim(other, 180, 1)
   tab.click("Ask the roadie")
   expect news(tab) == pacing
@@ -138,19 +130,13 @@ GivesUp is Patience {
 }
 
 test "with no plan the roadie says so, and the aim and the card stay" with Patience = GivesUp {} {
-  tab = off_the_route()
+  tab = after_playing(off_the_route)
   putt(tab, 180, 1)
   ask(tab)
   expect news(tab) == "The roadie can't see a way from here. Play a stroke and ask again."
   expect shown_aim(tab) == "straight down 1%" and totals(tab) == "2 strokes · par 6 · total wait 1"
   putt(tab, 180, 1)
   expect news(tab) == "Stroke 3. Four are still on the road."
-}
-
-fn with_card(number: SetNumber, card: [(Angle, Strength)]) -> BrowserTab {
-  var progress = Progress {}
-  progress.cards[number] = card.map(((angle, strength)) => Stroke { angle, strength })
-  open_game("/?set={number}", progress: json.encode(progress))
 }
 
 const ola_is_out: List<(Angle, Strength)> = [
@@ -164,14 +150,15 @@ const marge_is_out: List<(Angle, Strength)> = [
 
 test "there's a tip for a last ball that's awkwardly placed, and its promise is kept" {
   set_time_limit(120s)
-  (tab, card) = match each(6, 20270121) {
-    6 => (with_card(6, ola_is_out), "9 strokes · par 12 · total wait 14 · 1 tip")
-    daily => (with_card(daily, marge_is_out), "10 strokes · par 12 · total wait 20 · 1 tip")
-  }
-
+  (set, strokes, with_tip): (SetNumber, List<(Angle, Strength)>, Text) = each(
+    (6, ola_is_out, "9 strokes · par 12 · total wait 14 · 1 tip"),
+    (20270121, marge_is_out, "10 strokes · par 12 · total wait 20 · 1 tip"),
+  )
+  card = strokes.map(((angle, strength)) => Stroke { angle, strength })
+  tab = open_game("/?set={set}", progress: progress_with(card, set: set))
   expect balls(tab).count(ball => ball != "gone") == 1
   ask(tab)
-  expect totals(tab) == card
+  expect totals(tab) == with_tip
   for _ in 0..promise(tab) { play_tip(tab) }
   expect balls(tab) == ["gone"; 5]
 }

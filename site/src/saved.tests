@@ -1,8 +1,9 @@
 import test_tabs { css, wait }
 import ./player {
-  aim, ask, balls, finish_first_set, first_route, news, open_game, progress_with, putt, refusal,
-  saved_card, shown_aim, start_over, tees, totals,
+  aim, ask, balls, finish_first_set, first_route, news, open_game, putt, refusal, reload, shown_aim,
+  start_over, tees, totals,
 }
+import ./stored_progress { damage, overwrite, progress_with, saved_card, saved_text }
 
 with test_tabs
 
@@ -10,8 +11,7 @@ test "a reload doesn't take back a stroke, even one that's still rolling" {
   tab = open_game()
   aim(tab, -27, 45)
   tab.click("Putt")
-  tab.reload()
-  wait(100ms)
+  reload(tab)
   expect totals(tab) == "1 stroke · par 6 · total wait 0"
   expect tab.texts(css(".member-dex .stamp")) == ["Arrived on stroke 1"]
 }
@@ -20,8 +20,7 @@ test "a fresh start is saved too, and keeps the best score" {
   tab = open_game()
   finish_first_set(tab)
   tab.click("Play again")
-  tab.reload()
-  wait(100ms)
+  reload(tab)
   expect balls(tab) == tees
   tab.click("Sets")
   expect tab.texts(css(".best")) == ["4 strokes, wait 7"]
@@ -43,10 +42,8 @@ test "two tabs keep each other's rounds, and the page opens at the set that was 
 test "a saved stroke that's impossible is ignored" {
   tab = open_game()
   putt(tab, 180, 9)
-  text = tab.stored(:local, "progress") else panic("nothing was saved")
-  tab.store(:local, "progress", text.replace(`"strength":9`, `"strength":900`))
-  tab.reload()
-  wait(100ms)
+  damage(tab, :spoiled(`"strength":9`, `"strength":900`))
+  reload(tab)
   expect balls(tab) == tees
 }
 
@@ -61,21 +58,20 @@ test "an impossible stroke costs no other set's card, no best and no earlier arr
   expect before.has("gone")
   putt(tab, 180, 9)
   after = balls(tab)
-  text = tab.stored(:local, "progress") else panic("nothing was saved")
-  tab.store(:local, "progress", text.replace(`"strength":9`, `"strength":900`))
+  text = saved_text(tab) else panic("nothing was saved")
+  damage(tab, :spoiled(`"strength":9`, `"strength":900`))
 
   // Only a reload loses the spoiled stroke, which can then be played again.
   if each(true, false) {
-    tab.reload()
-    wait(100ms)
+    reload(tab)
     expect balls(tab) == before and tab.texts(css(".arrival")) == arrivals
     putt(tab, 180, 9)
-    expect tab.stored(:local, "progress") == text
+    expect saved_text(tab) == text
   }
 
   expect balls(tab) == after
   putt(tab, 180, 1)
-  expect tab.stored(:local, "progress") == text.replace(`:9}`, `:9},{"angle":180,"strength":1}`)
+  expect saved_text(tab) == text.replace(`:9}`, `:9},{"angle":180,"strength":1}`)
   tab.click("Sets")
   expect tab.texts(css(".best")) == ["4 strokes, wait 7"]
   expect open_game("/?set=1").is_visible("Platinum record!")
@@ -103,7 +99,7 @@ test "a tab that couldn't save keeps its own round, and doesn't save it over ano
   tab.set_storage_full(true)
   putt(tab, -27, 45)
   tab.set_storage_full(false)
-  tab.store(:local, "progress", progress_with(first_route[..3]))
+  overwrite(tab, progress_with(first_route[..3]))
   putt(tab, 180, 1)
   expect totals(tab) == "2 strokes · par 6 · total wait 1" and saved_card(tab) == first_route[..3]
 }
@@ -120,7 +116,7 @@ test "two tabs on one set share a round, so the idle one can't undo an arrival" 
 
 test "a putt in a tab that missed a save doesn't bring arrived balls back" {
   tab = open_game()
-  tab.store(:local, "progress", progress_with(first_route[..3]), is_heard: false)
+  overwrite(tab, progress_with(first_route[..3]), is_heard: false)
   tab.click("Putt")
   expect saved_card(tab) == first_route[..3]
   expect tab.texts(css(".arrival")) == ["Stroke 3", "Not yet", "Stroke 1", "Stroke 3", "Stroke 2"]
@@ -131,7 +127,7 @@ test "a putt in a tab that missed a save doesn't bring arrived balls back" {
 
 test "Play again in a tab that missed a save doesn't tear up the next round" {
   tab = open_game(progress: progress_with(first_route))
-  tab.store(:local, "progress", progress_with(first_route[..2]), is_heard: false)
+  overwrite(tab, progress_with(first_route[..2]), is_heard: false)
   tab.click("Play again")
   expect saved_card(tab) == first_route[..2]
   expect totals(tab) == "2 strokes · par 6 · total wait 1" and tab.is_visible(refusal)
@@ -139,14 +135,14 @@ test "Play again in a tab that missed a save doesn't tear up the next round" {
 
 test "a tab can start over after its progress is erased or spoiled without its hearing" {
   tab = open_game(progress: progress_with(first_route))
-  tab.store(:local, "progress", each(none, "banjo", `{}`), is_heard: false)
+  overwrite(tab, each(none, "banjo", `{}`), is_heard: false)
   tab.click("Play again")
   expect balls(tab) == tees
 }
 
 test "a tab that missed a save catches up even if nothing more can be saved" {
   tab = open_game()
-  tab.store(:local, "progress", progress_with(first_route[..3]), is_heard: false)
+  overwrite(tab, progress_with(first_route[..3]), is_heard: false)
   tab.set_storage_full(true)
   putt(tab, 180, 1)
   putt(tab, -126, 53)
@@ -198,7 +194,7 @@ test "a fresh start, two tips and a mulligan are saved as exactly this text" {
   putt(tab, 180, 1)
   ask(tab)
   tab.click("Mulligan")
-  expect tab.stored(:local, "progress") == with_every_field.replace("TIME", "{time}")
+  expect saved_text(tab) == with_every_field.replace("TIME", "{time}")
 }
 
 test "saved text opens with its tips, its mulligan and its plan, and a tip adds only its move" {
@@ -210,5 +206,5 @@ test "saved text opens with its tips, its mulligan and its plan, and a tip adds 
   expect news(tab) == "Three more strokes will do it. This one brings in Ola. Marge stays parked."
   expect shown_aim(tab) == "54° right 38%"
   expect totals(tab) == "1 stroke · par 6 · total wait 0 · 3 tips · mulligan used"
-  expect tab.stored(:local, "progress") == text.replace("[1,2]", "[1,2,3]")
+  expect saved_text(tab) == text.replace("[1,2]", "[1,2,3]")
 }

@@ -1,17 +1,15 @@
 // How tips are counted and saved, and that the roadie's promise outlasts a reload.
-import json
-import test_tabs { BrowserTab, css, wait }
+import test_tabs { css, wait }
 import ./player {
-  aim, ask, balls, finish_first_set, first_route, news, open_game, play_tip, progress_with, promise,
-  putt, refusal, reload, saved_card, shown_aim, start_over, tees, totals,
+  aim, ask, balls, blank_card, finish_first_set, first_route, news, off_the_route, open_game,
+  play_tip, promise, putt, refusal, reload, shown_aim, start_over, totals,
 }
-import ./rules/progress { Progress }
-import ./rules/stroke { Stroke }
+import ./rules/samples { slip }
 import ./rules/tally { Tally }
+import ./stored_progress { damage, no_tallies, overwrite, progress_with, saved_card }
 
 with test_tabs
 
-const no_tips = "0 strokes · par 6 · total wait 0"
 const one_tip = "0 strokes · par 6 · total wait 0 · 1 tip"
 
 test "asking again is free, even after a reload, and Start over clears the tip" {
@@ -24,9 +22,9 @@ test "asking again is free, even after a reload, and Start over clears the tip" 
   expect shown_aim(tab) == "45° left 70%" and totals(tab) == one_tip
   expect news(tab) == "Four more strokes will do it. This one brings in Ola."
   start_over(tab)
-  expect totals(tab) == no_tips and tab.is_disabled("Start over")
+  expect totals(tab) == blank_card and tab.is_disabled("Start over")
   reload(tab)
-  expect totals(tab) == no_tips
+  expect totals(tab) == blank_card
 }
 
 test "a tip counts though it isn't played, and only on its own set" {
@@ -42,7 +40,7 @@ test "Play again clears the tips" {
   tab = open_game()
   for _ in first_route { play_tip(tab) }
   tab.click("Play again")
-  expect totals(tab) == no_tips and totals(open_game()) == no_tips
+  expect totals(tab) == blank_card and totals(open_game()) == blank_card
 }
 
 test "across reloads each promise is smaller, and everyone arrives within the first" {
@@ -62,21 +60,16 @@ test "across reloads each promise is smaller, and everyone arrives within the fi
   expect tab.texts(css(".arrival"))[1] == "Stroke 1"
 }
 
-// A tip was shown on the tees, and the card has left the builder's route.
-fn with_route(card: [Stroke], plan: [Stroke]) -> BrowserTab {
-  var progress = Progress {}
-  progress.cards[1] = card
-  progress.tallies[1] = Tally { shown_after: Set.of([0]), route: card + plan }
-  open_game(progress: json.encode(progress))
-}
-
 test "a saved plan is kept to if it works, and is never promised if it doesn't" {
-  tap = Stroke { angle: 180, strength: 1 }
-  tab = with_route(first_route[..3] + [tap], [tap, first_route[3]])
+  // In both, a tip was shown on the tees, and the card has left the builder's route.
+  card = first_route[..3] + [slip]
+  sound = Tally { shown_after: Set.of([0]), route: card + [slip, first_route[3]] }
+  tab = open_game(progress: progress_with(card, tally: sound))
   ask(tab)
   expect promise(tab) == 2 and shown_aim(tab) == "straight down 1%"
 
-  misled = with_route([tap], [tap])
+  unsound = Tally { shown_after: Set.of([0]), route: [slip, slip] }
+  misled = open_game(progress: progress_with([slip], tally: unsound))
   ask(misled)
   promised = promise(misled)
   expect promised > 1
@@ -91,7 +84,7 @@ test "two tabs share a tip, and the round keeps it when its save is erased" {
   ask(second)
   expect [first, second].map(totals) == [one_tip; 2]
   second.close()
-  first.store(:local, "progress", none)
+  damage(first, :erased)
   finish_first_set(first)
   for _ in 0..2 {
     expect totals(first) == "4 strokes · par 6 · total wait 7 · 1 tip"
@@ -106,7 +99,7 @@ test "another tab's tip doesn't disturb this one's aim, and its fresh start clea
   ask(first)
   expect shown_aim(second) == "10° right 10%"
   start_over(second)
-  expect [first, second].map(totals) == [no_tips; 2] and news(first).starts_with("Pull back")
+  expect [first, second].map(totals) == [blank_card; 2] and news(first).starts_with("Pull back")
   finish_first_set(first)
   expect first.is_visible("Platinum record!") and second.is_visible("Platinum record!")
 }
@@ -132,19 +125,12 @@ test "two tabs that search at once get the same tip, which counts once" {
   expect [first, second].map(totals) == ["1 stroke · par 6 · total wait 0 · 1 tip"; 2]
 }
 
-fn save_unheard(tab: BrowserTab, card: [Stroke], tally: Tally) {
-  var progress = Progress {}
-  progress.cards[1] = card
-  progress.tallies[1] = tally
-  tab.store(:local, "progress", json.encode(progress), is_heard: false)
-}
-
 test "a tab that has missed a stroke, even during its search, is refused a tip and catches up" {
-  card: List<Stroke> = [Stroke { angle: -27, strength: 45 }, Stroke { angle: 180, strength: 1 }]
+  card = off_the_route + [slip]
   tab = open_game(progress: progress_with(card[..1]))
   is_searching = each(true, false)
   if is_searching { tab.click("Ask the roadie") }
-  save_unheard(tab, card, Tally {})
+  overwrite(tab, progress_with(card, tally: Tally {}), is_heard: false)
   if is_searching { wait(100ms) } else { tab.click("Ask the roadie") }
   expect tab.is_visible(refusal) and news(tab) == "Stroke 2. Four are still on the road."
   expect totals(tab) == "2 strokes · par 6 · total wait 1" and totals(open_game()) == totals(tab)
@@ -152,7 +138,8 @@ test "a tab that has missed a stroke, even during its search, is refused a tip a
 
 test "a tip that a tab has missed still costs its round the record" {
   tab = open_game(progress: progress_with(first_route[..3]))
-  save_unheard(tab, first_route[..3], Tally { shown_after: Set.of([3]) })
+  tally = Tally { shown_after: Set.of([3]) }
+  overwrite(tab, progress_with(first_route[..3], tally: tally), is_heard: false)
   putt(tab, -126, 53)
   expect tab.is_visible("Gold record!") and totals(tab).ends_with("· 1 tip")
   tab.click("Sets")
@@ -161,10 +148,11 @@ test "a tip that a tab has missed still costs its round the record" {
 
 test "a tab that has missed a tip and then a fresh start can't finish the round without that tip" {
   tab = open_game(progress: progress_with(first_route[..3]))
-  save_unheard(tab, [], Tally { shown_after: Set.of([3]) }.after_fresh_start(Clock.now()))
+  tally = Tally { shown_after: Set.of([3]) }.after_fresh_start(Clock.now())
+  overwrite(tab, progress_with([], tally: tally), is_heard: false)
   aim(tab, -126, 53)
   tab.click("Putt")
-  expect tab.is_visible(refusal) and totals(tab) == no_tips
+  expect tab.is_visible(refusal) and totals(tab) == blank_card
   finish_first_set(tab)
   expect tab.is_visible("Platinum record!")
 }
@@ -173,9 +161,7 @@ test "an open round keeps tips that are spoiled, even if another tab plays on wi
   tab = open_game()
   play_tip(tab)
   ask(tab)
-  text = tab.stored(:local, "progress") else panic("nothing was saved")
-  damaged = text.replace(each(`"tallies":`, `"shown_after":`), `"x":`)
-  tab.store(:local, "progress", each(damaged, text.replace("[0,1]", "[0,null]")))
+  damage(tab, each(no_tallies, :spoiled(`"shown_after":`, `"x":`), :spoiled("[0,1]", "[0,null]")))
   expect totals(tab) == "1 stroke · par 6 · total wait 0 · 2 tips"
   putt(open_game(), -63, 70)
   expect totals(tab) == "2 strokes · par 6 · total wait 1 · 2 tips"
@@ -189,7 +175,7 @@ test "tips go on when nothing can be saved" {
   for _ in first_route { play_tip(tab) }
   expect tab.is_visible("Vinyl record!")
   tab.click("Play again")
-  expect totals(tab) == no_tips
+  expect totals(tab) == blank_card
 }
 
 test "asking doesn't take back a stroke that couldn't be saved" {
@@ -205,7 +191,7 @@ test "asking doesn't take back a stroke that couldn't be saved" {
 // Asking wakes both the roadie and the task that follows other tabs, and the roadie goes first.
 test "a tip that needs no search saves the whole card over a shorter one that the tab hadn't seen" {
   tab = open_game(progress: progress_with(first_route[..2]))
-  tab.store(:local, "progress", progress_with(first_route[..1]), is_heard: false)
+  overwrite(tab, progress_with(first_route[..1]), is_heard: false)
   ask(tab)
   expect totals(tab) == "2 strokes · par 6 · total wait 1 · 1 tip"
   expect saved_card(tab) == first_route[..2]

@@ -3,25 +3,25 @@ import json
 import random
 import test_tabs { BrowserTab, wait }
 import ./builder/builder
-import ./player { aim, balls, let_balls_stop, open_game, totals }
+import ./player { aim, balls, let_balls_stop, open_game, reload, start_over, totals }
 import ./rules/offer { Offer }
 import ./rules/progress { Progress }
 import ./rules/round { replay }
 import ./rules/salvage
+import ./rules/samples { slip }
 import ./rules/scoring { arrivals }
 import ./rules/stroke { Stroke }
+import ./stored_progress { damage, overwrite, saved_text }
 
 with test_tabs
 
+// A slip is there to be taken back, since most of the builder's strokes bring someone in.
 type Move = putt | slip | mulligan | reload | change_set | start_over | watch | ask | erase | spoil
 type Doing = aiming | rolling | watching
 
 const players_moves: List<Move> = [
   :putt, :putt, :putt, :putt, :putt, :reload, :change_set, :start_over, :watch,
 ]
-
-// It's the stroke that's there to be taken back, since most of the builder's bring someone in.
-const slip = Stroke { angle: 180, strength: 1 }
 
 // What a round has had besides its strokes.
 type Help = tip(strokes_before: Int, is_after_mulligan: Bool) | mulligan
@@ -116,8 +116,7 @@ fn Model.make(edit self, who: Int, move: Move) {
       @seats[who].doing = if doing == :watching { :aiming } else { :watching }
     }
     :reload => {
-      tab.reload()
-      wait(100ms)
+      reload(tab)
       @seats[who] = Seat { tab, set, card: @cards[set], help: @help[set] }
     }
     :change_set => {
@@ -129,14 +128,13 @@ fn Model.make(edit self, who: Int, move: Move) {
 
     // These two change what's saved, and no tab's round.
     :erase => {
-      tab.store(:local, "progress", none)
+      overwrite(tab, none)
       @cards = [[], []]
       @help = [Set(), Set()]
     }
     :spoil => if @cards[set].last() is some(last) {
       stroke = copy last
-      text = tab.stored(:local, "progress") else panic("nothing was saved")
-      tab.store(:local, "progress", text.replace(json.encode(stroke), "null"))
+      damage(tab, :spoiled(json.encode(stroke), "null"))
       for edit saved in @cards { saved.truncate(saved.find(stroke) else continue) }
     }
   }
@@ -173,7 +171,7 @@ fn compare_with_model(moves: [Move], seed: Int) {
       if seat.doing == :rolling { seat.doing = :aiming }
     }
 
-    text = model.seats[0].tab.stored(:local, "progress") else `{}`
+    text = saved_text(model.seats[0].tab) else `{}`
     expect moves.has(:spoil) or json.try_decode<Progress>(text) is not none
     stored = salvage.from_text(text) else panic("it isn't JSON")
     for set, card in model.cards { expect (stored.cards.get(set + 1) else []) == card }

@@ -1,6 +1,6 @@
 import ../builder/search
 import ./offer
-import ./samples { ladders, nudge }
+import ./samples { ladders, nudge, slip }
 import ./stroke { Stroke }
 
 fn after(strokes: [Stroke]) -> Text { on_latest_stroke(replay(ladders, strokes)) }
@@ -49,7 +49,6 @@ test "a ball that splashes isn't parked, though it goes back to where it lay" {
 }
 
 test "the mulligan is the news until the next stroke or tip" {
-  slip = Stroke { angle: 180, strength: 1 }
   offered = offer.check(ladders, [nudge; 4]) else panic("no offer")
   var session = Session(offered, card: [nudge, slip])
   session.take_mulligan()

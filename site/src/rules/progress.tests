@@ -1,4 +1,4 @@
-import ./samples { ladders, nudge }
+import ./samples { ladders, nudge, slip }
 import ./offer
 
 fn after(strokes: [Stroke], tips: Size = 0) -> Session {
@@ -20,12 +20,11 @@ fn play_again(edit progress: Progress, strokes: [Stroke], tips: Size = 0) {
 }
 
 test "the best round has the fewest strokes, and then the least waiting" {
-  back = Stroke { angle: 180, strength: 1 }
   var progress = Progress {}
-  play_again(edit progress, [nudge, nudge, nudge, back, nudge])
+  play_again(edit progress, [nudge, nudge, nudge, slip, nudge])
   expect progress.bests.get(3) == Score { strokes: 5, wait: 12, award: :gold }
-  play_again(edit progress, [back, nudge, nudge, nudge, nudge])
-  play_again(edit progress, [nudge, back, nudge, nudge, nudge])
+  play_again(edit progress, [slip, nudge, nudge, nudge, nudge])
+  play_again(edit progress, [nudge, slip, nudge, nudge, nudge])
   expect progress.bests.get(3) == Score { strokes: 5, wait: 8, award: :gold }
   play_again(edit progress, [nudge; 4])
   play_again(edit progress, [nudge])
@@ -33,23 +32,19 @@ test "the best round has the fewest strokes, and then the least waiting" {
 }
 
 test "a better record beats fewer strokes, and less waiting beats fewer tips" {
-  back = Stroke { angle: 180, strength: 1 }
   var progress = Progress {}
   play_again(edit progress, [nudge; 4], tips: 4)
   expect progress.bests.get(3) == Score { strokes: 4, wait: 8, award: :vinyl, tips: 4 }
-  play_again(edit progress, [nudge, nudge, nudge, back, nudge])
+  play_again(edit progress, [nudge, nudge, nudge, slip, nudge])
   expect progress.bests.get(3) == Score { strokes: 5, wait: 12, award: :gold }
-  play_again(edit progress, [back, nudge, nudge, nudge, nudge], tips: 3)
+  play_again(edit progress, [slip, nudge, nudge, nudge, nudge], tips: 3)
   expect progress.bests.get(3) == Score { strokes: 5, wait: 8, award: :gold, tips: 3 }
   for tips in [1, 2] {
-    play_again(edit progress, [back, nudge, nudge, nudge, nudge], tips: tips)
+    play_again(edit progress, [slip, nudge, nudge, nudge, nudge], tips: tips)
   }
 
   expect progress.bests.get(3) == Score { strokes: 5, wait: 8, award: :gold, tips: 1 }
 }
-
-// It brings nobody in.
-const slip = Stroke { angle: 180, strength: 1 }
 
 fn after_mulligan_on(card: [Stroke], tips: Size = 0) -> Progress {
   var progress = Progress {}

@@ -1,11 +1,14 @@
-// Greens that are simple enough to work out by hand, and a judge of where a ball may be, for the
-// other tests.
+// Greens and strokes that are simple enough to work out by hand, and a judge of where a ball may
+// be, for the other tests.
 import ./green { Green, from_plan }
 import ./stroke { Stroke }
 import ./vector { Vector }
 
 // It moves a ball one cell up the screen.
 pub const nudge = Stroke { angle: 0, strength: 9 }
+
+// It moves a ball a tenth of a cell down the screen, and brings nobody in.
+pub const slip = Stroke { angle: 180, strength: 1 }
 
 // The cups are 2, 1, 4, 2 and 3 nudges from the tees.
 pub const ladders: [Green; 5] = [

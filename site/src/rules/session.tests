@@ -1,4 +1,4 @@
-import ./samples { ladders, nudge }
+import ./samples { ladders, nudge, slip }
 
 fn on_ladders() -> Session {
   Session(offer.check(ladders, [nudge; 4]) else panic("no offer"))
@@ -20,9 +20,6 @@ test "a ball that has arrived is given no path" {
   shot = session.shot else panic("nothing is rolling")
   expect shot.paths.map(path => path is none) == [false, true, false, false, false]
 }
-
-// It brings nobody in.
-const slip = Stroke { angle: 180, strength: 1 }
 
 fn after(card: [Stroke]) -> Session { Session(on_ladders().offer, card: card) }
 

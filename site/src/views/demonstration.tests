@@ -1,5 +1,6 @@
 import test_tabs { css, wait }
 import ../player { balls, let_balls_stop, open_game, putt, shown_aim, tees, totals }
+import ../stored_progress { saved_text }
 
 with test_tabs
 
@@ -14,7 +15,7 @@ test "the builder plays its route to the end, on a card of its own" {
   expect tab.is_visible("The builder's card") and tab.count(css(".musician")) == 5
   expect totals(tab) == "4 strokes · par 6 · total wait 7"
   tab.click("Back to my round")
-  expect balls(tab) == tees and tab.stored(:local, "progress") is none
+  expect balls(tab) == tees and saved_text(tab) is none
 }
 
 test "watching, however it's interrupted, leaves the player's round and aim alone" {

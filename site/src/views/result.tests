@@ -1,7 +1,7 @@
 import test_tabs { BrowserTab, css, wait }
 import ../player {
-  ask, balls, finish_first_set, first_route, let_balls_stop, news, open_game, play_tip, putt,
-  shown_aim, tees, totals,
+  ask, balls, blank_card, finish_first_set, first_route, let_balls_stop, news, open_game, play,
+  play_tip, putt, shown_aim, tees, totals,
 }
 
 with test_tabs
@@ -14,7 +14,7 @@ test "a finished round gets its verdict, takes no more strokes, and can be playe
   expect tab.is_visible("Platinum record!")
   expect tab.texts(css(".verdict")) == ["Together in 4 strokes, 2 under par. The builder took 4."]
   tab.click("Play again")
-  expect balls(tab) == tees and totals(tab) == "0 strokes · par 6 · total wait 0"
+  expect balls(tab) == tees and totals(tab) == blank_card
 }
 
 test "a finished green shows a trail for each stroke that its ball took" {
@@ -40,7 +40,7 @@ test "starting over while the balls roll leaves nothing of that stroke" {
   tab.click("Tear up the card")
   expect balls(tab) == tees
   let_balls_stop()
-  expect balls(tab) == tees and totals(tab) == "0 strokes · par 6 · total wait 0"
+  expect balls(tab) == tees and totals(tab) == blank_card
 }
 
 test "a slower round is told of the best one" {
@@ -113,7 +113,7 @@ fn listed_best(tab: BrowserTab) -> Text {
 test "the set list has the round with the best record, and its tips" {
   set_time_limit(120s)
   tab = open_game()
-  for stroke in first_route[..3] { putt(tab, stroke.angle, stroke.strength) }
+  play(tab, first_route[..3])
   putt(tab, 180, 1)
   putt(tab, -126, 53)
   expect tab.is_visible("Gold record!") and listed_best(tab) == "5 strokes, wait 11"

@@ -1,11 +1,11 @@
 import test_tabs { css }
-import ../player { aim, finish_first_set, let_balls_stop, open_game, putt, totals }
+import ../player { aim, blank_card, finish_first_set, let_balls_stop, open_game, putt, totals }
 
 with test_tabs
 
 test "the card starts empty" {
   tab = open_game()
-  expect totals(tab) == "0 strokes · par 6 · total wait 0"
+  expect totals(tab) == blank_card
   expect tab.texts(css(".arrival")) == ["Not yet"; 5]
   expect tab.texts(css(".wait")) == ["–"; 5]
 }
