@@ -92,27 +92,6 @@ test "a bandmate takes the stage once their ball has dropped, and the last start
   expect tab.count(css(".reunion .musician")) == 5
 }
 
-test "all five greens and the Putt button are in sight on a phone, a tablet and a laptop" {
-  set_time_limit(120s)
-  tab = open_game()
-  for (width, height) in [(390, 800), (768, 1024), (1280, 720), (1920, 1080)] {
-    tab.resize(width, height)
-    expect not tab.overflows_horizontally(css("html"))
-    button = tab.bounding_box("Putt")
-    expect button.y + button.height <= F64(height)
-  }
-}
-
-test "on a phone, dragging on the dial among the greens aims without putting" {
-  tab = open_game()
-  tab.resize(390, 800)
-  tab.finger_down(css(".course .dial"), 0.0, 0.0)
-  tab.finger_move(css(".course .dial"), -108.0, 0.0)
-  tab.finger_up()
-  let_balls_stop()
-  expect balls(tab) == tees and shown_aim(tab) == "90° left 100%"
-}
-
 test "random clicks and keys don't break the page" {
   set_time_limit(120s)
   open_game().run_random_steps(60)

@@ -1,4 +1,4 @@
-// How the page fits a phone. These run in Chromium.
+// How the page fits the screen. These run in Chromium.
 import test_tabs { BrowserTab, css, wait }
 import ./player { aim, ask, first_route, let_balls_stop, open_game, play_tip, putt }
 import ./rules/stroke { Stroke }
@@ -37,6 +37,17 @@ fn expect_playable(tab: BrowserTab, screen: Screen) {
   expect needed.filter(target => not is_in_sight(tab, screen, target)) == []
 }
 
+test "all five greens and the Putt button are in sight on a phone, a tablet and a laptop" {
+  set_time_limit(120s)
+  tab = open_game()
+  for (width, height) in [(390, 800), (768, 1024), (1280, 720), (1920, 1080)] {
+    tab.resize(width, height)
+    expect not tab.overflows_horizontally(css("html"))
+    button = tab.bounding_box("Putt")
+    expect button.y + button.height <= F64(height)
+  }
+}
+
 test "the greens, the sliders, Putt and Sets are in sight on a small phone" {
   set_time_limit(120s)
   screen = each(small_phones)
@@ -55,7 +66,7 @@ test "no heading of the scorecard runs into the next at 320 wide" {
 }
 
 // The fourth set has the longest title, and a touch screen gets larger buttons and text.
-test "they stay in sight while the balls roll, and however long the news is" {
+test "on a small phone, the greens and controls stay in sight through a roll and long news" {
   set_time_limit(240s)
   screen = each(small_phones)
   tab = open_game("/?set=4", has_touch: each(true, false))
@@ -76,7 +87,7 @@ test "they stay in sight while the balls roll, and however long the news is" {
   expect_playable(tab, screen)
 }
 
-test "a warning hides none of them" {
+test "on a small phone, a warning hides no green and no control" {
   set_time_limit(120s)
   screen = each(small_phones)
   tab = open_game(has_touch: true)
@@ -95,7 +106,7 @@ test "a warning hides none of them" {
   expect needed.filter(part => part.overlaps(warning)) == []
 }
 
-test "the next round begins in sight too" {
+test "on a small phone, Play again is in sight, and so are the next round's greens and controls" {
   set_time_limit(120s)
   screen = each(small_phones)
   is_helped = each(false, true)
@@ -150,7 +161,7 @@ test "nothing overlaps or scrolls sideways, in a long round, at its end or in th
   expect_tidy(tab)
 }
 
-test "a whole tip is in sight with the rest, and overlaps nothing down to 320 wide" {
+test "a whole tip is in sight with the greens and controls, and overlaps nothing down to 320 wide" {
   set_time_limit(240s)
   tab = open_game("/?set=3", has_touch: each(true, false))
   putt(tab, 54, 70)
@@ -184,5 +195,18 @@ test "nothing spills out of a dialog, even a long title that has a best" {
     tab.resize(screen.width, screen.height)
     expect not tab.overflows_horizontally(css("dialog, dialog button"))
     expect is_in_sight(tab, screen, css("dialog"))
+  }
+}
+
+// A window on a 1366x768 screen has some 650 pixels left for the page.
+test "How to play is wholly in sight on a laptop" {
+  set_time_limit(120s)
+  tab = open_game(has_touch: each(true, false))
+  tab.click("How to play")
+  for height in [768, 650] {
+    tab.resize(1366, height)
+    (frame, button) = (tab.bounding_box(css("dialog")), tab.bounding_box("Let's play"))
+    expect tab.bounding_box(css("dialog h2")).y >= frame.y >= 0.0
+    expect button.y + button.height <= frame.y + frame.height <= F64(height)
   }
 }

@@ -33,7 +33,7 @@ test "a mulligan waits for the balls to stop, puts them and the aim back, and St
   expect not tab.is_disabled("Mulligan")
 }
 
-test "Space plays the stroke again, and there's no second mulligan, even after a reload" {
+test "after a mulligan Space plays the stroke again, and there's no second, even after a reload" {
   tab = open_game()
   putt(tab, 0, 25)
   after_first = balls(tab)
@@ -52,7 +52,7 @@ test "Space plays the stroke again, and there's no second mulligan, even after a
   }
 }
 
-test "a double click takes back one stroke, and Space still putts" {
+test "a double click on Mulligan takes back one stroke, and Space still putts" {
   tab = open_game(progress: progress_with(two_misses))
   tab.point_at("Mulligan", 10.0, 10.0)
   for _ in 0..2 {
@@ -122,7 +122,7 @@ test "a mulligan calls off the roadie's search" {
   expect totals(tab) == "1 stroke · par 6 · total wait 0 · mulligan used"
 }
 
-test "it's saved at once, and is still the news after a reload or a look at the builder" {
+test "a mulligan is saved at once, and is still the news after a reload or a look at the builder" {
   tab = open_game(progress: progress_with(two_misses[..1]))
   tab.click("Mulligan")
   reload(tab)
@@ -147,7 +147,7 @@ test "an old save has its mulligan, and the round keeps it when its save is eras
   expect totals(tab) == two_and_mulligan
 }
 
-test "there's still just one when nothing can be saved" {
+test "a round has just one mulligan even when nothing can be saved" {
   tab = open_game(progress: progress_with(two_misses))
   tab.set_storage_full(true)
   tab.click("Mulligan")
@@ -264,7 +264,7 @@ test "a plan that was made after a slip goes with it, whichever tab takes it bac
 }
 
 // No search would find this plan, which wastes its first three strokes.
-test "the plan that was promised before the stroke is the plan again" {
+test "after a mulligan, the plan that was promised before the stroke is the plan again" {
   set_time_limit(120s)
   card = first_route[..3] + [slip]
   route = card + [slip, Stroke { angle: 0, strength: 1 }, slip, first_route[3]]

@@ -85,6 +85,16 @@ test "the dial aims at the pointer while it's held, and doesn't putt" {
   expect balls(tab) == tees and shown_aim(tab) == "90° right 100%"
 }
 
+test "on a phone, dragging on the dial among the greens aims without putting" {
+  tab = open_game()
+  tab.resize(390, 800)
+  tab.finger_down(css(".course .dial"), 0.0, 0.0)
+  tab.finger_move(css(".course .dial"), -108.0, 0.0)
+  tab.finger_up()
+  let_balls_stop()
+  expect balls(tab) == tees and shown_aim(tab) == "90° left 100%"
+}
+
 test "if another tab's stroke comes in the middle of a pull, letting go plays nothing" {
   tab = open_game()
   pull_back(tab, 0.0, -28.0)

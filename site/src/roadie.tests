@@ -101,7 +101,7 @@ test "the page can be used during a search, and a putt calls it off" {
 
 type Interruption = fresh_start | watching | change_of_set | other_tab
 
-test "so does a fresh start, watching the builder, a change of set or another tab's stroke" {
+test "starting over, watching the builder, a change of set or another tab's putt ends a search" {
   (tab, other) = (after_playing(off_the_route), open_game())
   aim(other, 180, 1)
   tab.click("Ask the roadie")

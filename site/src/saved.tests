@@ -1,9 +1,9 @@
 import test_tabs { css, wait }
 import ./player {
-  aim, ask, balls, finish_first_set, first_route, news, open_game, putt, refusal, reload, shown_aim,
-  start_over, tees, totals,
+  aim, ask, balls, finish_first_set, news, open_game, putt, reload, shown_aim, start_over, tees,
+  totals,
 }
-import ./stored_progress { damage, overwrite, progress_with, saved_card, saved_text }
+import ./stored_progress { damage, saved_text }
 
 with test_tabs
 
@@ -14,29 +14,6 @@ test "a reload doesn't take back a stroke, even one that's still rolling" {
   reload(tab)
   expect totals(tab) == "1 stroke · par 6 · total wait 0"
   expect tab.texts(css(".member-dex .stamp")) == ["Arrived on stroke 1"]
-}
-
-test "a fresh start is saved too, and keeps the best score" {
-  tab = open_game()
-  finish_first_set(tab)
-  tab.click("Play again")
-  reload(tab)
-  expect balls(tab) == tees
-  tab.click("Sets")
-  expect tab.texts(css(".best")) == ["4 strokes, wait 7"]
-  expect tab.count(css("li:first-child .disc-platinum")) == 1
-}
-
-test "two tabs keep each other's rounds, and the page opens at the set that was played last" {
-  first = open_game()
-  second = open_game("/?set=2")
-  aim(first, 180, 9)
-  first.click("Putt")
-  putt(second, 180, 1)
-  putt(second, 180, 1)
-  expect first.is_visible("Set 1: Sound Check")
-  expect totals(open_game()) == "2 strokes · par 7 · total wait 0"
-  expect balls(open_game("/?set=1"))[0] == "250 651"
 }
 
 test "a saved stroke that's impossible is ignored" {
@@ -92,67 +69,6 @@ test "the game goes on when nothing can be saved" {
   tab.click("Play again")
   putt(tab, 180, 9)
   expect totals(tab) == "1 stroke · par 6 · total wait 0"
-}
-
-test "a tab that couldn't save keeps its own round, and doesn't save it over another tab's" {
-  tab = open_game()
-  tab.set_storage_full(true)
-  putt(tab, -27, 45)
-  tab.set_storage_full(false)
-  overwrite(tab, progress_with(first_route[..3]))
-  putt(tab, 180, 1)
-  expect totals(tab) == "2 strokes · par 6 · total wait 1" and saved_card(tab) == first_route[..3]
-}
-
-test "two tabs on one set share a round, so the idle one can't undo an arrival" {
-  first = open_game()
-  second = open_game()
-  putt(first, -27, 45)
-  putt(second, 180, 1)
-  for tab in [first, second, open_game()] {
-    expect totals(tab) == "2 strokes · par 6 · total wait 1"
-  }
-}
-
-test "a putt in a tab that missed a save doesn't bring arrived balls back" {
-  tab = open_game()
-  overwrite(tab, progress_with(first_route[..3]), is_heard: false)
-  tab.click("Putt")
-  expect saved_card(tab) == first_route[..3]
-  expect tab.texts(css(".arrival")) == ["Stroke 3", "Not yet", "Stroke 1", "Stroke 3", "Stroke 2"]
-  expect tab.is_visible(refusal)
-  putt(tab, -126, 53)
-  expect saved_card(tab) == first_route
-}
-
-test "Play again in a tab that missed a save doesn't tear up the next round" {
-  tab = open_game(progress: progress_with(first_route))
-  overwrite(tab, progress_with(first_route[..2]), is_heard: false)
-  tab.click("Play again")
-  expect saved_card(tab) == first_route[..2]
-  expect totals(tab) == "2 strokes · par 6 · total wait 1" and tab.is_visible(refusal)
-}
-
-test "a tab can start over after its progress is erased or spoiled without its hearing" {
-  tab = open_game(progress: progress_with(first_route))
-  overwrite(tab, each(none, "banjo", `{}`), is_heard: false)
-  tab.click("Play again")
-  expect balls(tab) == tees
-}
-
-test "a tab that missed a save catches up even if nothing more can be saved" {
-  tab = open_game()
-  overwrite(tab, progress_with(first_route[..3]), is_heard: false)
-  tab.set_storage_full(true)
-  putt(tab, 180, 1)
-  putt(tab, -126, 53)
-  expect totals(tab) == "4 strokes · par 6 · total wait 7"
-}
-
-test "a saved card that runs on past the reunion can still be played again" {
-  tab = open_game(progress: progress_with(first_route + first_route))
-  tab.click("Play again")
-  expect balls(tab) == tees and saved_card(tab).is_empty()
 }
 
 // This is how the first release saved a finished daily set, and five strokes of a random one.

@@ -12,7 +12,7 @@ with test_tabs
 
 const one_tip = "0 strokes · par 6 · total wait 0 · 1 tip"
 
-test "asking again is free, even after a reload, and Start over clears the tip" {
+test "asking for a tip again is free, even after a reload, and Start over clears the tip" {
   tab = open_game()
   ask(tab)
   aim(tab, 10, 10)
@@ -178,7 +178,7 @@ test "tips go on when nothing can be saved" {
   expect totals(tab) == blank_card
 }
 
-test "asking doesn't take back a stroke that couldn't be saved" {
+test "asking for a tip doesn't take back a stroke that couldn't be saved" {
   tab = open_game()
   putt(tab, -27, 45)
   tab.set_storage_full(true)

@@ -205,18 +205,18 @@ test "however two tabs' moves overlap, each shows and saves just the strokes tha
   compare_with_model(players_moves, each(1, 2, 3))
 }
 
-test "that holds too if their progress is erased or spoiled now and then" {
+test "two tabs show and save just the strokes that counted, though the save is erased or spoiled" {
   set_time_limit(240s)
   compare_with_model(players_moves + [:putt, :putt, :erase, :spoil], each(1, 2, 3))
 }
 
-test "if they ask the roadie too, each shows and saves the round's tips, and gets its record" {
+test "two tabs that ask the roadie each show and save the round's tips, and get its record" {
   set_time_limit(240s)
   (losses, seed): (List<Move>, Int) = each(([], 1), ([], 2), ([:erase, :spoil], 3), ([:erase], 4))
   compare_with_model(players_moves + [:putt, :putt, :putt, :ask, :ask, :ask, :ask] + losses, seed)
 }
 
-test "if they take mulligans too, a round has one at most, and it takes back no tip or arrival" {
+test "two tabs get one mulligan a round at most, and it takes back no tip or arrival" {
   set_time_limit(240s)
   (losses, seed): (List<Move>, Int) = each(([], 1), ([], 2), ([:erase], 3), ([:erase, :spoil], 4))
   mulligans: List<Move> = [:mulligan; 8]

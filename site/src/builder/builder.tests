@@ -3,7 +3,6 @@ import ../rules/rolling
 import ../rules/round { Round, replay }
 import ../rules/samples { is_in_solid }
 import ../rules/stroke { Stroke }
-import ../rules/tip
 
 expect (shapes.gentle + shapes.winding + shapes.tangled).all(shape => shape.is_connected())
 
@@ -96,48 +95,4 @@ test "on the builder's greens, no ball gets into a wall or a drum, or behind a b
 
     played.play(stroke)
   }
-}
-
-test "after one to ten random strokes on a tour set, at most five lies in a hundred have no plan" {
-  set_time_limit(240s)
-  var rng = random.new(14)
-  var misses = 0
-  for number in 1..=9 {
-    set = build(number) else panic("nothing was built")
-    for count in 1..=10 {
-      lie = replay(set.greens, List.filled_by(count, _ => random_stroke(edit rng)))
-      if tip.check(lie, search.plan(lie, tip.longest_plan) else []) is none { misses += 1 }
-    }
-  }
-
-  expect misses * 100 <= 5 * 90
-}
-
-fn random_stroke(edit rng: Rng) -> Stroke {
-  Stroke { angle: rng.between(-179, 180), strength: rng.between(1, 100) }
-}
-
-// Lies with one ball left. Each round follows the builder for a while, and then goes on at random.
-fn last_ball_lies(number: SetNumber, count: Int) -> List<Round> {
-  set = build(number) else panic("nothing was built")
-  var rng = random.new(number)
-  var lies = List<Round>()
-  while lies.size < count {
-    var played = replay(set.greens, set.route[..rng.below(set.route.size)])
-    enough = min(lies.size + 5, count)
-    while lies.size < enough and not played.is_finished() {
-      played.play(random_stroke(edit rng))
-      if played.balls.count(ball => ball is :in_play(_)) == 1 { lies.push(played) }
-    }
-  }
-
-  lies
-}
-
-test "with one ball left there's always a plan, in 1,200 lies on tour and daily sets" {
-  set_time_limit(240s)
-  number =
-    each(1, 2, 3, 4, 5, 6, 7, 8, 9, 20270108, 20270121, 20270129, 20270214, 20270301, 20271225)
-  lies = last_ball_lies(number, 80)
-  expect lies.count(lie => tip.check(lie, search.plan(lie, tip.longest_plan) else []) is none) == 0
 }

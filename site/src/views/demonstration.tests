@@ -18,7 +18,7 @@ test "the builder plays its route to the end, on a card of its own" {
   expect balls(tab) == tees and saved_text(tab) is none
 }
 
-test "watching, however it's interrupted, leaves the player's round and aim alone" {
+test "watching the builder, however it's interrupted, leaves the player's round and aim alone" {
   tab = open_game()
   putt(tab, -27, 45)
   mine = balls(tab)

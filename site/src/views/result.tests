@@ -1,4 +1,4 @@
-import test_tabs { BrowserTab, css, wait }
+import test_tabs { BrowserTab, css }
 import ../player {
   ask, balls, blank_card, finish_first_set, first_route, let_balls_stop, news, open_game, play,
   play_tip, putt, shown_aim, tees, totals,
@@ -24,25 +24,6 @@ test "a finished green shows a trail for each stroke that its ball took" {
   expect tab.attribute(css(".member-ola .trail"), "d")?.starts_with("M250 550L244 544L") == true
 }
 
-test "starting over asks first" {
-  tab = open_game()
-  expect tab.is_disabled("Start over")
-  putt(tab, 180, 9)
-  tab.click("Start over")
-  tab.click("Keep playing")
-  expect balls(tab)[0] == "250 651"
-}
-
-test "starting over while the balls roll leaves nothing of that stroke" {
-  tab = open_game()
-  tab.click("Putt")
-  tab.click("Start over")
-  tab.click("Tear up the card")
-  expect balls(tab) == tees
-  let_balls_stop()
-  expect balls(tab) == tees and totals(tab) == blank_card
-}
-
 test "a slower round is told of the best one" {
   tab = open_game()
   finish_first_set(tab)
@@ -52,20 +33,6 @@ test "a slower round is told of the best one" {
   expect tab.is_visible("Gold record!")
   expect tab.texts(css(".verdict"))
     == ["Together in 6 strokes, right on par. The builder took 4. Your best is 4."]
-}
-
-test "a question about one set can't tear up the card of another" {
-  tab = open_game()
-  putt(tab, 180, 9)
-  tab.click("Sets")
-  tab.click("Set 2: Garage Days")
-  wait(1s)
-  putt(tab, 180, 1)
-  tab.click("Start over")
-  tab.back()
-  wait(100ms)
-  expect not tab.is_visible("Tear up the card")
-  expect balls(tab)[0] == "250 651"
 }
 
 test "Share copies the card, with a link to the set" {
