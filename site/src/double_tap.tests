@@ -1,7 +1,7 @@
 // A second tap or click, where the first has made the controls give way to others.
 import random
 import test_tabs { BrowserTab, css, wait }
-import ./player { aim, blank_card, first_route, open_game, shown_aim, totals }
+import ./player { aim, blank_card, choose, first_route, open_game, shown_aim, totals }
 import ./stored_progress { overwrite, progress_with, saved_text }
 
 with test_tabs
@@ -42,13 +42,14 @@ test "a double tap on Back to my round keeps the aim, and a later tap changes it
   tab = open_game(has_touch: true)
   tab.resize(width, height)
   aim(tab, -45, 70)
-  tab.tap("Watch the builder")
-  wait(1s)
+  choose(tab, "Watch the builder")
   place = place_in(tab, "Back to my round")
   Pointer.finger.press(tab, place)
   wait(150ms)
   Pointer.finger.press(tab, place)
   expect shown_aim(tab) == "45° left 70%" and totals(tab) == blank_card
+
+  // This tap comes after the half second.
   wait(1s)
   tab.tap("Angle")
   expect not shown_aim(tab).starts_with("45° left")
@@ -67,7 +68,7 @@ fn state(tab: BrowserTab) -> List<Text> {
   tab.texts(css("h2, .sliders b, .totals")) + [tab.address(), saved_text(tab) else ""]
 }
 
-test "whichever press makes way for other controls, a second one there changes nothing" {
+test "whichever press makes way for other controls, it counts, and a second there doesn't" {
   set_time_limit(240s)
   (pointer, width, height): (Pointer, Int, Int) = each(
     (:finger, 390, 844),
@@ -85,9 +86,11 @@ test "whichever press makes way for other controls, a second one there changes n
       // This brings it into sight.
       tab.focus(button)
       place = place_in(tab, button, across: 0.2 + 0.6 * rng.float())
+      unpressed = state(tab)
       pointer.press(tab, place)
       wait([150ms, 450ms][rng.below(2)])
       before = state(tab)
+      expect (button, before) != (button, unpressed)
 
       // It's a little off, and may be let go after the half second.
       pointer.down(tab, Place { x: place.x + 2.0, y: place.y - 2.0 })
@@ -103,8 +106,7 @@ test "a second click after one outside a dialog doesn't reach the slider that wa
   set_time_limit(120s)
   tab = open_game()
   place = place_in(tab, "Angle", across: 0.05)
-  tab.click("Sets")
-  wait(1s)
+  choose(tab, "Sets")
   for _ in 0..2 { Pointer.mouse.press(tab, place) }
   expect not tab.is_visible("Set list") and shown_aim(tab) == "straight up 25%"
 }
@@ -114,8 +116,7 @@ test "a quick press counts if it's somewhere else, or if the controls have staye
   pointer = each(Pointer.all)
   tab = open_game(has_touch: pointer == :finger)
   tab.resize(390, 844)
-  tab.click("Watch the builder")
-  wait(1s)
+  choose(tab, "Watch the builder")
   pointer.press(tab, place_in(tab, "Back to my round"))
   pointer.press(tab, place_in(tab, "Angle", across: 0.9))
   expect shown_aim(tab).contains("right")

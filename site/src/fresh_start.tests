@@ -2,7 +2,7 @@
 import random
 import test_tabs { BrowserTab, css, wait }
 import ./player {
-  after_playing, aim, ask, balls, blank_card, finish_first_set, first_route, let_balls_stop,
+  after_playing, aim, ask, balls, blank_card, choose, finish_first_set, first_route, let_balls_stop,
   open_game, play, putt, refusal, reload, start_over, tees, totals, two_misses, unheard_by,
 }
 import ./stored_progress {
@@ -19,16 +19,16 @@ test "starting over asks first" {
   tab = open_game()
   expect tab.is_disabled("Start over")
   putt(tab, 180, 9)
-  tab.click("Start over")
-  tab.click("Keep playing")
+  choose(tab, "Start over")
+  choose(tab, "Keep playing")
   expect balls(tab)[0] == "250 651"
 }
 
 test "starting over while the balls roll leaves nothing of that stroke" {
   tab = open_game()
   tab.click("Putt")
-  tab.click("Start over")
-  tab.click("Tear up the card")
+  choose(tab, "Start over")
+  choose(tab, "Tear up the card")
   expect balls(tab) == tees
   let_balls_stop()
   expect balls(tab) == tees and totals(tab) == blank_card
@@ -37,11 +37,11 @@ test "starting over while the balls roll leaves nothing of that stroke" {
 test "Start over's question about one set can't tear up the card of another" {
   tab = open_game()
   putt(tab, 180, 9)
-  tab.click("Sets")
-  tab.click("Set 2: Garage Days")
-  wait(1s)
+  choose(tab, "Sets")
+  choose(tab, "Set 2: Garage Days")
+  wait(100ms)
   putt(tab, 180, 1)
-  tab.click("Start over")
+  choose(tab, "Start over")
   tab.back()
   wait(100ms)
   expect not tab.is_visible("Tear up the card")
@@ -51,17 +51,17 @@ test "Start over's question about one set can't tear up the card of another" {
 test "a fresh start is saved, and keeps the best score" {
   tab = open_game()
   finish_first_set(tab)
-  tab.click("Play again")
+  choose(tab, "Play again")
   reload(tab)
   expect balls(tab) == tees
-  tab.click("Sets")
+  choose(tab, "Sets")
   expect tab.texts(css(".best")) == ["4 strokes, wait 7"]
   expect tab.count(css("li:first-child .disc-platinum")) == 1
 }
 
 test "a saved card that runs on past the reunion can still be played again" {
   tab = open_game(progress: progress_with(first_route + first_route))
-  tab.click("Play again")
+  choose(tab, "Play again")
   expect balls(tab) == tees and saved_card(tab).is_empty()
 }
 
@@ -77,7 +77,7 @@ test "another tab's fresh start is followed" {
 test "Play again in a tab that missed a save doesn't tear up the next round" {
   tab = open_game(progress: progress_with(first_route))
   overwrite(tab, progress_with(first_route[..2]), is_heard: false)
-  tab.click("Play again")
+  choose(tab, "Play again")
   expect saved_card(tab) == first_route[..2]
   expect totals(tab) == "2 strokes · par 6 · total wait 1" and tab.is_visible(refusal)
 }
@@ -101,7 +101,7 @@ test "a tab that has missed the end of its round and Play again is refused a put
   tab = open_game(progress: progress_with(first_route[..3]))
   _ = unheard_by(tab, other => {
     putt(other, -126, 53)
-    other.click("Play again")
+    choose(other, "Play again")
   })
 
   tab.click("Putt")
@@ -113,7 +113,7 @@ test "a tab that has missed the end of its round and Play again is refused a put
 test "a tab can start over after its progress is erased or spoiled without its hearing" {
   tab = open_game(progress: progress_with(first_route))
   overwrite(tab, each(none, "banjo", `{}`), is_heard: false)
-  tab.click("Play again")
+  choose(tab, "Play again")
   expect balls(tab) == tees
 }
 
@@ -157,7 +157,7 @@ test "however a card is lost, Play again and Start over work" {
   damage(tab, loss, is_heard: is_heard)
   putt(tab, -126, 53)
   damage(tab, loss, is_heard: is_heard)
-  tab.click("Play again")
+  choose(tab, "Play again")
   expect balls(tab) == tees and saved_card(tab).is_empty() and not tab.is_visible(refusal)
 
   play(tab, first_route[..2])
@@ -189,16 +189,10 @@ test "a damaged card that still has another tab's strokes is followed, and isn't
 
 // While the question is open.
 
-// The wait is so that the answer can't be half of a double click.
-fn open_question(tab: BrowserTab) {
-  tab.click("Start over")
-  wait(1s)
-}
-
 fn with_question_open() -> BrowserTab {
   tab = open_game()
   putt(tab, 0, 25)
-  open_question(tab)
+  choose(tab, "Start over")
   tab
 }
 
@@ -207,7 +201,7 @@ test "a yes to Start over doesn't tear up a round that another tab has begun sin
   start_over(other)
   putt(other, -45, 70)
   putt(other, -63, 70)
-  tab.click("Tear up the card")
+  choose(tab, "Tear up the card")
   expect tab.is_visible(refusal)
   for either in [tab, other] {
     expect totals(either) == "2 strokes · par 6 · total wait 1"
@@ -223,7 +217,7 @@ test "a yes to Start over is refused after another tab's putt, or its new round 
   is_new_round = each(false, true)
   if is_new_round { start_over(other) }
   if is_new_round { putt(other, 0, 25) } else { putt(other, 90, 40) }
-  tab.click("Tear up the card")
+  choose(tab, "Tear up the card")
   card = if is_new_round { one_stroke } else { "2 strokes · par 6 · total wait 0" }
   expect tab.is_visible(refusal) and [tab, other].map(totals) == [card; 2]
 }
@@ -238,7 +232,7 @@ test "a tip, play on another set or a lost save doesn't stop a yes to Start over
     :erasure => damage(tab, :erased)
   }
 
-  tab.click("Tear up the card")
+  choose(tab, "Tear up the card")
   expect not tab.is_visible(refusal) and [tab, other].map(totals) == [blank_card; 2]
 }
 
@@ -246,7 +240,7 @@ test "a yes to Start over is refused if all that's left of another tab's fresh s
   tab = with_question_open()
   _ = unheard_by(tab, start_over)
   damage(tab, no_cards, is_heard: each(true, false))
-  tab.click("Tear up the card")
+  choose(tab, "Tear up the card")
   expect tab.is_visible(refusal)
   start_over(tab)
   expect totals(tab) == blank_card
@@ -272,7 +266,6 @@ fn make(tab: BrowserTab, move: Move) -> Bool {
     :reload => reload(tab)
   }
 
-  wait(1s)
   true
 }
 
@@ -284,7 +277,7 @@ test "whatever another tab does, a yes to Start over counts just if the round is
   for turn in 0..32 {
     putt(tab, 180, 1)
     overwrite(other, saved_text(tab))
-    open_question(tab)
+    choose(tab, "Start over")
     (is_heard, is_erased) = (turn % 2 == 0, turn % 4 < 2)
     var has_changed = false
     for _ in 0..rng.between(1, 3) {
@@ -297,7 +290,7 @@ test "whatever another tab does, a yes to Start over counts just if the round is
     if is_erased and (is_heard or not has_changed) { damage(tab, :erased, is_heard: is_heard) }
 
     before = saved_text(tab)
-    tab.click("Tear up the card")
+    choose(tab, "Tear up the card")
     expect tab.is_visible(refusal) == has_changed
     expect totals(tab) == if has_changed { totals(other) } else { blank_card }
     expect (saved_text(tab) == before) == has_changed

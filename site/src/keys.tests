@@ -1,5 +1,7 @@
 import test_tabs { css, wait }
-import ./player { aim, ask, balls, first_route, let_balls_stop, open_game, putt, shown_aim, tees }
+import ./player {
+  aim, ask, balls, choose, first_route, let_balls_stop, open_game, putt, shown_aim, tees,
+}
 import ./stored_progress { progress_with, saved_card }
 
 with test_tabs
@@ -37,7 +39,8 @@ test "an arrow key on the Strength slider doesn't turn the stroke" {
 
 test "Space plays a stroke that was aimed while the balls were rolling" {
   tab = open_game()
-  for button in ["Putt", "How to play", "Let's play"] { tab.click(button) }
+  tab.click("Putt")
+  for button in ["How to play", "Let's play"] { choose(tab, button) }
   tab.press("left")
   let_balls_stop()
   tab.press("space")
@@ -79,6 +82,8 @@ test "holding Enter on Ask the roadie doesn't play the tip" {
   tab = open_game()
   tab.focus("Ask the roadie")
   tab.key_down("enter")
+
+  // The tip comes, and takes the focus to Putt.
   wait(1s)
   tab.key_repeat("enter")
   tab.key_up("enter")

@@ -1,6 +1,6 @@
 // How the page fits the screen. These run in Chromium.
 import test_tabs { BrowserTab, css, wait }
-import ./player { aim, ask, first_route, let_balls_stop, open_game, play_tip, putt }
+import ./player { aim, ask, choose, first_route, let_balls_stop, open_game, play_tip, putt }
 import ./rules/stroke { Stroke }
 import ./stored_progress { overwrite, progress_with }
 
@@ -81,7 +81,7 @@ test "on a small phone, the greens and controls stay in sight through a roll and
 
   expect tab.has_text(css(".news"), "Rory reached the clubhouse! Juno splashed, and went back.")
   expect is_in_sight(tab, screen, css(".news, .panel button, .dial"))
-  tab.click("Watch the builder")
+  choose(tab, "Watch the builder")
   expect is_in_sight(tab, screen, css(".green, button"))
   tab.click("Back to my round")
   expect_playable(tab, screen)
@@ -100,6 +100,8 @@ test "on a small phone, a warning hides no green and no control" {
   }
 
   tab.click("Putt")
+
+  // The warning settles into its place.
   wait(1s)
   warning = tab.bounding_box(css(if is_refused { "[data-kind=warning]" } else { "#notices" }))
   needed = tab.bounding_boxes(css(".green, .controls, .masthead button"))

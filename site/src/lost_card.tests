@@ -17,6 +17,8 @@ test "a round outlives erased progress, and its next putt saves the whole card" 
   tab = after_playing(first_route[..2])
   before = balls(tab)
   damage(tab, :erased)
+
+  // Nothing comes of it later, either.
   wait(1s)
   expect balls(tab) == before and totals(tab) == two_of_route
   expect saved_text(tab) is none

@@ -1,8 +1,8 @@
 // Taking a stroke back, and what the page then shows and saves.
 import test_tabs { BrowserTab, css, wait }
 import ./player {
-  aim, ask, balls, blank_card, first_route, let_balls_stop, news, off_the_route, open_game, play,
-  play_tip, putt, refusal, reload, shown_aim, start_over, tees, totals, two_misses,
+  aim, ask, balls, blank_card, choose, first_route, let_balls_stop, news, off_the_route, open_game,
+  play, play_tip, putt, refusal, reload, shown_aim, start_over, tees, totals, two_misses,
 }
 import ./rules/samples { slip }
 import ./rules/stroke { Stroke }
@@ -75,13 +75,13 @@ test "a mulligan costs no record, isn't in a best or the shared text, and Play a
   play(tab, first_route[1..])
   expect totals(tab) == "4 strokes · par 6 · total wait 7 · mulligan used"
   expect tab.is_visible("Platinum record!")
-  tab.click("Share")
+  choose(tab, "Share")
   shared = tab.copied() else panic("nothing was copied")
   expect shared.contains("\n4 strokes, par 6\n") and not shared.contains("ulligan")
-  tab.click("Sets")
+  choose(tab, "Sets")
   expect tab.texts(css(".best")) == ["4 strokes, wait 7"]
-  tab.click("Close")
-  tab.click("Play again")
+  choose(tab, "Close")
+  choose(tab, "Play again")
   putt(tab, 0, 25)
   expect not tab.is_disabled("Mulligan")
 }
@@ -117,6 +117,8 @@ test "a mulligan calls off the roadie's search" {
   tab.click("Ask the roadie")
   expect news(tab) == "The roadie is pacing it out…"
   tab.click("Mulligan")
+
+  // The search would be over by now.
   wait(1s)
   expect news(tab) == "Mulligan! Play stroke 2 again." and shown_aim(tab) == "90° right 40%"
   expect totals(tab) == "1 stroke · par 6 · total wait 0 · mulligan used"
@@ -126,9 +128,9 @@ test "a mulligan is saved at once, and is still the news after a reload or a loo
   tab = open_game(progress: progress_with(two_misses[..1]))
   tab.click("Mulligan")
   reload(tab)
-  tab.click("Watch the builder")
+  choose(tab, "Watch the builder")
   expect totals(tab) == blank_card and news(tab).starts_with("Here's how")
-  tab.click("Back to my round")
+  choose(tab, "Back to my round")
   expect totals(tab) == none_and_mulligan and news(tab) == "Mulligan! Play stroke 1 again."
   expect totals(open_game("/?set=2")) == "0 strokes · par 7 · total wait 0"
 }

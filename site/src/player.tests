@@ -23,6 +23,13 @@ pub fn open_game(
   tab
 }
 
+// Presses a button that's about to make way for other controls, or opens or closes a dialog. For
+// half a second after a click on one, the page drops a second press in the same place
+// (second_press.stet), and asking for that place moves a test to Chromium, which is slower. Enter
+// doesn't start the half second, and lets no time pass. So click such a button only to test the
+// pointer or the layout.
+pub fn choose(tab: BrowserTab, button: Str) { tab.press_in(button, "enter") }
+
 pub fn aim(tab: BrowserTab, angle: Int, strength: Int) {
   tab.type("Angle", "{angle}")
   tab.type("Strength", "{strength}")
@@ -107,8 +114,8 @@ pub fn play_tip(tab: BrowserTab) {
 }
 
 pub fn start_over(tab: BrowserTab) {
-  tab.click("Start over")
-  tab.click("Tear up the card")
+  choose(tab, "Start over")
+  choose(tab, "Tear up the card")
 }
 
 pub fn reload(tab: BrowserTab) {

@@ -1,5 +1,7 @@
 import test_tabs { BrowserTab, css, wait }
-import ./player { balls, first_route, let_balls_stop, off_the_route, open_game, shown_aim, tees }
+import ./player {
+  balls, choose, first_route, let_balls_stop, off_the_route, open_game, shown_aim, tees,
+}
 import ./stored_progress { damage, overwrite, progress_with, saved_card }
 
 with test_tabs
@@ -120,14 +122,10 @@ fn interrupt(tab: BrowserTab, interruption: Interruption) {
       overwrite(tab, progress_with(saved_card(tab)).replace(`"last_set":1`, `"last_set":2`))
     :other_card => overwrite(tab, progress_with(first_route[1..2]))
     :erased_progress => damage(tab, :erased)
-    :declined_fresh_start => for button in ["Start over", "Keep playing"] {
-      tab.press_in(button, "enter")
-    }
-    :fresh_start => for button in ["Start over", "Tear up the card"] {
-      tab.press_in(button, "enter")
-    }
+    :declined_fresh_start => for button in ["Start over", "Keep playing"] { choose(tab, button) }
+    :fresh_start => for button in ["Start over", "Tear up the card"] { choose(tab, button) }
     :look_at_builder => for button in ["Watch the builder", "Back to my round"] {
-      tab.press_in(button, "enter")
+      choose(tab, button)
     }
   }
 }

@@ -2,8 +2,8 @@
 import test_tabs { css }
 import ./builder/builder
 import ./player {
-  after_playing, aim, ask, balls, let_balls_stop, news, off_the_route, open_game, play_tip, promise,
-  putt, shown_aim, tees, totals,
+  after_playing, aim, ask, balls, choose, let_balls_stop, news, off_the_route, open_game, play_tip,
+  promise, putt, shown_aim, tees, totals,
 }
 import ./rules/stroke { Angle, Strength }
 import ./rules/tour { SetNumber }
@@ -42,10 +42,10 @@ test "the dotted lines show each whole roll, just while the aim is the tip's" {
 test "a tip gives way to the builder, and is there again afterward" {
   tab = open_game()
   ask(tab)
-  tab.click("Watch the builder")
+  choose(tab, "Watch the builder")
   expect news(tab) == "Here's how the builder did it. Your own round will keep."
   expect tab.count(css(".member-rory .will-rest")) == 0 and not totals(tab).contains("tip")
-  tab.click("Back to my round")
+  choose(tab, "Back to my round")
   expect news(tab) == first_tip and tab.count(css(".member-rory .will-rest")) == 1
 }
 
@@ -107,10 +107,10 @@ test "starting over, watching the builder, a change of set or another tab's putt
   tab.click("Ask the roadie")
   expect news(tab) == pacing
   match each(Interruption.all) {
-    :fresh_start => for button in ["Start over", "Tear up the card"] { tab.click(button) }
-    :watching => for button in ["Watch the builder", "Back to my round"] { tab.click(button) }
+    :fresh_start => for button in ["Start over", "Tear up the card"] { choose(tab, button) }
+    :watching => for button in ["Watch the builder", "Back to my round"] { choose(tab, button) }
     :change_of_set => {
-      for button in ["Sets", "Set 2: Garage Days"] { tab.click(button) }
+      for button in ["Sets", "Set 2: Garage Days"] { choose(tab, button) }
       tab.back()
     }
     :other_tab => other.click("Putt")

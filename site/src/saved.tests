@@ -1,7 +1,7 @@
 import test_tabs { css, wait }
 import ./player {
-  aim, ask, balls, finish_first_set, news, open_game, putt, reload, shown_aim, start_over, tees,
-  totals,
+  aim, ask, balls, choose, finish_first_set, news, open_game, putt, reload, shown_aim, start_over,
+  tees, totals,
 }
 import ./stored_progress { damage, saved_text }
 
@@ -28,7 +28,7 @@ test "an impossible stroke costs no other set's card, no best and no earlier arr
   set_time_limit(120s)
   tab = open_game()
   finish_first_set(tab)
-  tab.click("Next set")
+  choose(tab, "Next set")
   wait(100ms)
   for (angle, strength) in [(-63, 70), (36, 53)] { putt(tab, angle, strength) }
   (before, arrivals) = (balls(tab), tab.texts(css(".arrival")))
@@ -49,7 +49,7 @@ test "an impossible stroke costs no other set's card, no best and no earlier arr
   expect balls(tab) == after
   putt(tab, 180, 1)
   expect saved_text(tab) == text.replace(`:9}`, `:9},{"angle":180,"strength":1}`)
-  tab.click("Sets")
+  choose(tab, "Sets")
   expect tab.texts(css(".best")) == ["4 strokes, wait 7"]
   expect open_game("/?set=1").is_visible("Platinum record!")
 }
@@ -66,7 +66,7 @@ test "the game goes on when nothing can be saved" {
   tab.set_storage_full(true)
   finish_first_set(tab)
   expect tab.is_visible("Platinum record!")
-  tab.click("Play again")
+  choose(tab, "Play again")
   putt(tab, 180, 9)
   expect totals(tab) == "1 stroke · par 6 · total wait 0"
 }

@@ -49,8 +49,7 @@ fn begin(press: browser.PointerEvent) {
 }
 
 fn repeats(first: Click, press: browser.PointerEvent) -> Bool {
-  // Only a test's simulated browser presses twice in no time, and it has no places to compare.
-  if press.button != 0 or press.time_stamp == first.event.time_stamp { return false }
+  if press.button != 0 { return false }
   reach = if press.pointer_type == "mouse" { mouses_reach } else { fingers_reach }
   has_given_way(first.control, press) and (place(press) - place(first.event)).length() <= reach
 }

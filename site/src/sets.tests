@@ -1,5 +1,5 @@
 import test_tabs { css, role, wait }
-import ./player { balls, open_game, tees }
+import ./player { balls, choose, open_game, tees }
 import ./rules/tip
 
 data NoneForSecondSet {}
@@ -18,14 +18,14 @@ const apology = "This set couldn't be built. Please choose another."
 
 test "a set that can't be built isn't offered, the page says so, and another set opens" {
   tab = open_game(each("/?set=2", "/?set=1"))
-  tab.click("Sets")
-  tab.click("Set 2: Garage Days")
+  choose(tab, "Sets")
+  choose(tab, "Set 2: Garage Days")
   wait(100ms)
   expect tab.texts(css(".news")) == [apology]
   expect tab.count(css(".green")) == 0 and not tab.is_visible(role(:button, "Putt"))
 
-  tab.click("Sets")
-  tab.click("Set 1: Sound Check")
+  choose(tab, "Sets")
+  choose(tab, "Set 1: Sound Check")
   wait(100ms)
   expect balls(tab) == tees and tab.is_visible(role(:button, "Putt"))
   expect not tab.is_visible(apology)

@@ -1,8 +1,8 @@
 // How tips are counted and saved, and that the roadie's promise outlasts a reload.
 import test_tabs { css, wait }
 import ./player {
-  aim, ask, balls, blank_card, finish_first_set, first_route, news, off_the_route, open_game,
-  play_tip, promise, putt, refusal, reload, shown_aim, start_over, totals,
+  aim, ask, balls, blank_card, choose, finish_first_set, first_route, news, off_the_route,
+  open_game, play_tip, promise, putt, refusal, reload, shown_aim, start_over, totals,
 }
 import ./rules/samples { slip }
 import ./rules/tally { Tally }
@@ -39,7 +39,7 @@ test "a tip counts though it isn't played, and only on its own set" {
 test "Play again clears the tips" {
   tab = open_game()
   for _ in first_route { play_tip(tab) }
-  tab.click("Play again")
+  choose(tab, "Play again")
   expect totals(tab) == blank_card and totals(open_game()) == blank_card
 }
 
@@ -142,7 +142,7 @@ test "a tip that a tab has missed still costs its round the record" {
   overwrite(tab, progress_with(first_route[..3], tally: tally), is_heard: false)
   putt(tab, -126, 53)
   expect tab.is_visible("Gold record!") and totals(tab).ends_with("· 1 tip")
-  tab.click("Sets")
+  choose(tab, "Sets")
   expect tab.texts(css(".best")) == ["4 strokes, wait 7, 1 tip"]
 }
 
@@ -174,7 +174,7 @@ test "tips go on when nothing can be saved" {
   tab.set_storage_full(true)
   for _ in first_route { play_tip(tab) }
   expect tab.is_visible("Vinyl record!")
-  tab.click("Play again")
+  choose(tab, "Play again")
   expect totals(tab) == blank_card
 }
 

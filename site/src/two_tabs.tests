@@ -3,7 +3,7 @@ import json
 import random
 import test_tabs { BrowserTab, wait }
 import ./builder/builder
-import ./player { aim, balls, let_balls_stop, open_game, reload, start_over, totals }
+import ./player { aim, balls, choose, let_balls_stop, open_game, reload, start_over, totals }
 import ./rules/offer { Offer }
 import ./rules/progress { Progress }
 import ./rules/round { replay }
@@ -67,10 +67,6 @@ fn Model.start_over(edit self, set: Int) {
 
   @write(set, [], Set())
 }
-
-// For a button that makes way for others. If it were clicked, the page would ask where the next
-// quick click is, which only Chromium can say.
-fn choose(tab: BrowserTab, button: Str) { tab.press_in(button, "enter") }
 
 // Makes the move in both the tab and the model, unless the page has no control for it just now.
 fn Model.make(edit self, who: Int, move: Move) {

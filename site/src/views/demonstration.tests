@@ -1,12 +1,12 @@
 import test_tabs { css, wait }
-import ../player { balls, let_balls_stop, open_game, putt, shown_aim, tees, totals }
+import ../player { balls, choose, let_balls_stop, open_game, putt, shown_aim, tees, totals }
 import ../stored_progress { saved_text }
 
 with test_tabs
 
 test "the builder plays its route to the end, on a card of its own" {
   tab = open_game()
-  tab.click("Watch the builder")
+  choose(tab, "Watch the builder")
   expect tab.texts(css(".demonstration li"))
     == ["45° left, 70%", "63° left, 70%", "36° right, 38%", "126° left, 53%"]
   expect tab.attribute(css(".panel .arrow"), "transform") == "rotate(-45)"
@@ -14,7 +14,7 @@ test "the builder plays its route to the end, on a card of its own" {
   wait(25s)
   expect tab.is_visible("The builder's card") and tab.count(css(".musician")) == 5
   expect totals(tab) == "4 strokes · par 6 · total wait 7"
-  tab.click("Back to my round")
+  choose(tab, "Back to my round")
   expect balls(tab) == tees and saved_text(tab) is none
 }
 
@@ -22,11 +22,11 @@ test "watching the builder, however it's interrupted, leaves the player's round 
   tab = open_game()
   putt(tab, -27, 45)
   mine = balls(tab)
-  tab.click("Watch the builder")
+  choose(tab, "Watch the builder")
   expect balls(tab) == tees
   tab.press("left")
   wait(each(500ms, 2s))
-  tab.click("Back to my round")
+  choose(tab, "Back to my round")
   let_balls_stop()
   expect balls(tab) == mine and shown_aim(tab) == "27° left 45%"
   expect totals(tab) == "1 stroke · par 6 · total wait 0"

@@ -1,7 +1,7 @@
 import test_tabs { BrowserTab, css }
 import ../player {
-  ask, balls, blank_card, finish_first_set, first_route, let_balls_stop, news, open_game, play,
-  play_tip, putt, shown_aim, tees, totals,
+  ask, balls, blank_card, choose, finish_first_set, first_route, let_balls_stop, news, open_game,
+  play, play_tip, putt, shown_aim, tees, totals,
 }
 
 with test_tabs
@@ -13,7 +13,7 @@ test "a finished round gets its verdict, takes no more strokes, and can be playe
   let_balls_stop()
   expect tab.is_visible("Platinum record!")
   expect tab.texts(css(".verdict")) == ["Together in 4 strokes, 2 under par. The builder took 4."]
-  tab.click("Play again")
+  choose(tab, "Play again")
   expect balls(tab) == tees and totals(tab) == blank_card
 }
 
@@ -27,7 +27,7 @@ test "a finished green shows a trail for each stroke that its ball took" {
 test "a slower round is told of the best one" {
   tab = open_game()
   finish_first_set(tab)
-  tab.click("Play again")
+  choose(tab, "Play again")
   for angle in [180, 0] { putt(tab, angle, 9) }
   finish_first_set(tab)
   expect tab.is_visible("Gold record!")
@@ -71,9 +71,9 @@ test "tips can cost a record, which the result says, and they're in the shared t
 }
 
 fn listed_best(tab: BrowserTab) -> Text {
-  tab.click("Sets")
+  choose(tab, "Sets")
   best = tab.texts(css(".best")).join("")
-  tab.click("Close")
+  choose(tab, "Close")
   best
 }
 
@@ -89,7 +89,7 @@ test "the set list has the round with the best record, and its tips" {
     (1, "Gold record!", "4 strokes, wait 7, 1 tip"),
     (0, "Platinum record!", "4 strokes, wait 7"),
   ] {
-    tab.click("Play again")
+    choose(tab, "Play again")
     finish_with_tips(tab, tips)
     expect tab.is_visible(record) and listed_best(tab) == best
   }

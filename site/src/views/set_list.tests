@@ -1,15 +1,15 @@
 import test_tabs { BrowserTab, css, open_tab, wait }
 import time
 import ../player {
-  balls, finish_first_set, let_balls_stop, open_game, play_tip, reload, tees, totals,
+  balls, choose, finish_first_set, let_balls_stop, open_game, play_tip, reload, tees, totals,
 }
 
 with test_tabs
 
 test "a chosen set has its own address, which gives a friend the same greens" {
   tab = open_game()
-  tab.click("Sets")
-  tab.click("Set 2: Garage Days")
+  choose(tab, "Sets")
+  choose(tab, "Set 2: Garage Days")
   wait(100ms)
   expect tab.address() == "/?set=2"
   expect totals(tab) == "0 strokes · par 7 · total wait 0"
@@ -37,8 +37,8 @@ test "a reload stays on its set, though another tab has played another" {
 test "a stroke that's still rolling isn't carried into another set" {
   tab = open_game()
   tab.click("Putt")
-  tab.click("Sets")
-  tab.click("Set 2: Garage Days")
+  choose(tab, "Sets")
+  choose(tab, "Set 2: Garage Days")
   expect tab.count(css(".green")) == 0
   let_balls_stop()
   expect totals(tab) == "0 strokes · par 7 · total wait 0"
@@ -46,8 +46,8 @@ test "a stroke that's still rolling isn't carried into another set" {
 
 test "today's set is named for today" {
   tab = open_game()
-  tab.click("Sets")
-  tab.click("Today's set")
+  choose(tab, "Sets")
+  choose(tab, "Today's set")
   wait(100ms)
   expect tab.is_visible("The set for {time.date(Clock.now())}")
   expect tab.count(css(".ball")) == 5
@@ -61,7 +61,7 @@ test "an address that names no set opens the first" {
 test "a finished set leads to the next" {
   tab = open_game()
   finish_first_set(tab)
-  tab.click("Next set")
+  choose(tab, "Next set")
   wait(100ms)
   expect tab.is_visible("Set 2: Garage Days") and tab.count(css(".musician")) == 0
 }
@@ -77,7 +77,7 @@ test "after the last set of the tour, Next set opens a random one" {
   tab = open_game("/?set=9")
   for _ in 0..8 { play_tip(tab) }
   expect totals(tab) == "8 strokes · par 12 · total wait 10 · 8 tips"
-  tab.click("Next set")
+  choose(tab, "Next set")
   wait(100ms)
   expect_random_set(tab)
 }
@@ -85,8 +85,8 @@ test "after the last set of the tour, Next set opens a random one" {
 test "Surprise me opens a random set, which a reload keeps" {
   set_time_limit(120s)
   tab = open_game()
-  tab.click("Sets")
-  tab.click("Surprise me")
+  choose(tab, "Sets")
+  choose(tab, "Surprise me")
   wait(100ms)
   expect_random_set(tab)
   before = (tab.address(), totals(tab), balls(tab))
