@@ -87,7 +87,7 @@ Only tested:
 - There's a tour of nine sets, a set for each day, and random ones. After the tour, Next set opens a random one.
 - The address names the set, so a link gives a friend the same greens. An address with no set leads to the
   one that you played last.
-- The builder gives up after 20 drafts, and the page then says so.
+- The builder gives up after 20 drafts, and the page then says so. A test sees that by allowing it none.
 
 ### Par, records and bests
 
@@ -145,7 +145,7 @@ Only tested:
 - It returns the aim to the stroke that it took back, and Space then putts.
 - The card and the news show it, after a reload and in another tab too. Only the tab that took it gets the aim.
 - The roadie goes back to the plan from before the stroke, so as not to advise the same slip.
-- The page's saving code applies the rule under [Saving](#saving-and-several-tabs), and saves the mulligan.
+- The saving code applies the rule under [Saving](#saving-and-several-tabs), and saves the mulligan.
   It agrees even when storage is full.
 
 ### Saving, and several tabs
@@ -167,7 +167,7 @@ Proved, in standing.stet, progress.stet, salvage.stet and session.stet:
   or the save knew of, every saved arrival and every best.
 - Saving a putt, a tip, a mulligan or a fresh start clears that set's mark of damage, and touches no other set.
 - A round that's rebuilt from its card is the same round. Progress that's written as text reads back the same.
-- Only those four moves and the sound button save anything *(page)*.
+- Only those four and the sound button save anything *(page)*.
 - A round is replaced only by starting over, or by opening a set or following another tab, which both begin
   from a saved card *(page)*.
 - A tab follows a save only after checking that the set's card isn't lost *(page)*.
@@ -200,8 +200,8 @@ Proved, in progress.stet and app.stet:
 
 - It needs your yes, unless the round is finished *(page)*.
 - It comes only after a check that the round is unchanged, and after the saving code has agreed *(page)*.
-- It empties the saved card just when that's lost, or is the round in front of you with no mulligan or fresh
-  start missed. It clears that set's tips and mulligan, and keeps every best.
+- That code agrees just when the saved card is lost, or is the round in front of you with no mulligan or fresh
+  start missed. It empties that set's card, clears its tips and mulligan, and keeps every best.
 - A round that's been torn up never comes back over a save that has stayed sound. The save is marked as later
   than that round, so any tab that still has it is behind, and no putt, tip or mulligan takes the mark off.
 

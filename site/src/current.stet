@@ -26,13 +26,11 @@ pub fn resume(number: SetNumber, offer: Offer) {
 }
 
 pub fn start_over(fresh_start_at: Size) {
-  claim identical(@playing, (old @playing).map(earlier => Session(earlier.offer, tally: Tally {
-    fresh_start_at,
-  })))
+  spec mark = Tally { fresh_start_at }
+  claim identical(@playing, (old @playing).map(earlier => Session(earlier.offer, tally: mark)))
 
-  if @playing is some(now) {
-    @playing = Session(now.offer, tally: Tally { fresh_start_at })
-  }
+  tally = Tally { fresh_start_at }
+  if @playing is some(now) { @playing = Session(now.offer, tally: tally) }
 }
 
 pub fn putt(stroke: Stroke) {

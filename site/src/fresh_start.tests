@@ -212,7 +212,7 @@ test "a yes to Start over doesn't tear up a round that another tab has begun sin
   expect [tab, other].map(totals) == [blank_card; 2]
 }
 
-test "a yes to Start over is refused after another tab's putt, or its new round with the same card" {
+test "a yes to Start over is refused after another tab's putt, or its new round with that card" {
   (tab, other) = (with_question_open(), open_game())
   is_new_round = each(false, true)
   if is_new_round { start_over(other) }
